@@ -1,0 +1,21 @@
+# Notes
+
+## Open questions about the spec
+- **Is a time zone a fixed offset?** It's taken as one, in whole minutes, with no summer time. Some
+  countries have changed their calendar's offset, so for an old date the firmware has to pass the
+  offset of that time.
+- **Should old dates match the almanacs that were printed then?** They follow the spec's rules and
+  modern astronomy, even where an almanac of the time did otherwise.
+- **Which festivals?** The spec names none but New Year. The library has the widely kept Chinese
+  ones, and any other with a fixed lunar date can be saved as an anniversary.
+
+## Rules that must always hold
+1. Converting a date and back gives me the same day, whichever calendar I start from.
+2. A date that doesn't exist is refused, and one that does exist in the supported years never is.
+3. A month begins on the day of the new moon in my time zone, and lasts 29 or 30 days.
+4. The winter solstice is in month eleven. There's a leap month only when thirteen months run from
+   one eleventh month to the next, and it's the first with no major solar term in my time zone.
+5. An answer that hangs on an event too near midnight to call is marked uncertain, and the others
+   aren't.
+6. Grandmother's birthday comes once in every lunar year, and the countdown never skips it.
+7. No numbers that the firmware passes can crash or hang the clock.
