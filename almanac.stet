@@ -37,6 +37,16 @@ pub fn solar_term(term: Term) -> Int {
   solar_terms[term - first_term]
 }
 
+// Returns the lunation that a steady moon would be in.
+pub fn mean_lunation_at(minute: Int) -> Int {
+  (minute - mean_new_moon(0)).floor_div(minutes_per_lunation)
+}
+
+// Returns the last term that a steady sun would have reached.
+pub fn mean_term_at(minute: Int) -> Int {
+  48_000 + ((minute - mean_solar_term(48_000)) * 24).floor_div(minutes_per_year)
+}
+
 // Returns how many minutes early or late an event may really be. One covers the series, and from
 // 2025 there's another for each 25 years, since the earth's spin can't be foreseen.
 pub fn margin(minute: Int) -> Int {
