@@ -1,0 +1,63 @@
+// The dates that the firmware passes, and how they map to days. Their fields take any number, so
+// that a corrupt date is refused instead of stopping the clock.
+
+import time
+import ./months
+import ./sky { Day, Sky, Zone }
+
+// The supported lunar years. In China they run from January 31, 1900 to February 14, 2200.
+export const first_year = 1900
+export const last_year = 2199
+
+pub data GregorianDate { year: Int, month: Int, day: Int }
+
+pub data LunarDate {
+  // The Gregorian year in which this lunar year begins.
+  year: Int,
+
+  // From 1 to 12. A leap month has the number of the month before it.
+  month: Int,
+  is_leap: Bool,
+
+  // From 1 to 30.
+  day: Int,
+}
+
+pub type Problem =
+  // The zone isn't from -720 to 840 minutes east of Greenwich.
+  | bad_zone
+  // The date is outside the supported lunar years.
+  | out_of_range
+  // The calendar has no such date.
+  | no_such_date
+
+// The days of the Gregorian years 1900 to 2200, which take in the supported lunar ones.
+pub type NearDay = Int where -25_567 <= it <= 84_370
+
+pub fn sky_over(zone: Int) -> Sky fails Problem { Sky { zone: Zone.of(zone) else fail :bad_zone } }
+
+pub fn day_of_gregorian(sky: Sky, date: GregorianDate) -> NearDay fails Problem {
+  if not first_year <= date.year <= last_year + 1 { fail :out_of_range }
+  day = (time.Date.of(date.year, date.month, date.day) else fail :no_such_date).day_number()
+  if not first_year <= lunar_date(sky, day).year <= last_year { fail :out_of_range }
+  day
+}
+
+pub fn day_of_lunar(sky: Sky, date: LunarDate) -> NearDay fails Problem {
+  if not first_year <= date.year <= last_year { fail :out_of_range }
+  number = months.Number.of(date.month) else fail :no_such_date
+  month = months.find(sky, date.year, number, date.is_leap) else fail :no_such_date
+  if not 1 <= date.day <= sky.month_length(month) { fail :no_such_date }
+  sky.new_moon_day(month) + date.day - 1
+}
+
+pub fn gregorian_date(day: Day) -> GregorianDate {
+  date = time.Date.from_day_number(day)
+  GregorianDate { year: date.year, month: date.month, day: date.day }
+}
+
+pub fn lunar_date(sky: Sky, day: NearDay) -> LunarDate {
+  lunation = sky.lunation_on(day)
+  months.Name { year, month, is_leap } = months.name_of(sky, lunation)
+  LunarDate { year, month, is_leap, day: day - sky.new_moon_day(lunation) + 1 }
+}

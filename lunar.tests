@@ -1,0 +1,60 @@
+import ./tests/helpers { leap, on, ordinary }
+
+test "well-known days convert both ways" {
+  (gregorian, lunar) = each(
+    (on(1949, 10, 1), ordinary(1949, 8, 10)),
+    (on(2000, 1, 1), ordinary(1999, 11, 25)),
+    (on(2023, 3, 22), leap(2023, 2, 1)),
+    (on(2024, 2, 29), ordinary(2024, 1, 20)),
+    (on(2027, 2, 6), ordinary(2027, 1, 1)),
+    (on(2033, 12, 22), leap(2033, 11, 1)),
+  )
+
+  expect from_gregorian(gregorian, china).lunar == lunar
+  expect from_lunar(lunar, china).gregorian == gregorian
+}
+
+test "New Year follows the time zone" {
+  expect from_lunar(ordinary(1985, 1, 1), vietnam).gregorian == on(1985, 1, 21)
+  expect from_lunar(ordinary(1985, 1, 1), china).gregorian == on(1985, 2, 20)
+  expect from_lunar(ordinary(1997, 1, 1), china).gregorian == on(1997, 2, 7)
+  expect from_lunar(ordinary(1997, 1, 1), korea).gregorian == on(1997, 2, 8)
+}
+
+test "a month's length comes with each of its days" {
+  expect from_gregorian(on(2024, 2, 9), china).month_length == 30
+  expect from_gregorian(on(2025, 1, 28), china).month_length == 29
+}
+
+test "dates that don't exist are refused" {
+  for date in [on(2023, 2, 29), on(2100, 2, 29), on(2024, 4, 31), on(2024, 13, 1), on(2024, 1, 0)] {
+    expect from_gregorian(date, china) fails :no_such_date
+  }
+
+  for date in [ordinary(2024, 12, 30), leap(2024, 2, 1), leap(2023, 3, 1), leap(2023, 2, 30)] {
+    expect from_lunar(date, china) fails :no_such_date
+  }
+
+  for wrong in [Int.min_value(), -1, 0, 31, Int.max_value()] {
+    expect from_lunar(ordinary(2024, wrong, 1), china) fails :no_such_date
+    expect from_lunar(ordinary(2024, 2, wrong), china) fails :no_such_date
+  }
+}
+
+test "both calendars end on the same days" {
+  expect from_gregorian(on(1900, 1, 31), china).lunar == ordinary(1900, 1, 1)
+  expect from_gregorian(on(1900, 1, 30), china) fails :out_of_range
+  expect from_lunar(ordinary(1899, 12, 29), china) fails :out_of_range
+
+  expect from_gregorian(on(2200, 2, 14), china).lunar == ordinary(2199, 12, 30)
+  expect from_gregorian(on(2200, 2, 15), china) fails :out_of_range
+  expect from_lunar(ordinary(2200, 1, 1), china) fails :out_of_range
+}
+
+test "a zone that no place has is refused" {
+  for zone in [-720, 840] { expect from_gregorian(on(2027, 1, 6), zone) succeeds }
+  for zone in [-721, 841, 8 * 3600] {
+    expect from_gregorian(on(2027, 1, 6), zone) fails :bad_zone
+    expect from_lunar(ordinary(2027, 1, 6), zone) fails :bad_zone
+  }
+}
