@@ -18,39 +18,41 @@ pub type Lunation = Int where first_lunation <= it <= last_lunation
 // even ones are the major terms.
 pub type Term = Int where first_term <= it <= last_term
 
+// Counts minutes of Universal Time from the start of 1970. The range runs from 1890 to 2210.
+pub type Minute = Int where -80 * minutes_per_year <= it < 240 * minutes_per_year
+
 const first_lunation = -1260
 const last_lunation = 2510
 const first_term = 24 * 1898
 const last_term = 24 * 2203
 
-// Returns the minute in which the moon is new. All minutes here are Universal Time, from 1970.
-pub fn new_moon(lunation: Lunation) -> Int {
+// Returns the minute in which the moon is new.
+pub fn new_moon(lunation: Lunation) -> Minute {
   claim (result - mean_new_moon(lunation)).abs() <= moon_wander
 
   new_moons[lunation - first_lunation]
 }
 
 // Returns the minute in which the sun reaches a term.
-pub fn solar_term(term: Term) -> Int {
+pub fn solar_term(term: Term) -> Minute {
   claim (result - mean_solar_term(term)).abs() <= sun_wander
 
   solar_terms[term - first_term]
 }
 
 // Returns the lunation that a steady moon would be in.
-pub fn mean_lunation_at(minute: Int) -> Int {
+pub fn mean_lunation_at(minute: Minute) -> Int {
   (minute - mean_new_moon(0)).floor_div(minutes_per_lunation)
 }
 
 // Returns the last term that a steady sun would have reached.
-pub fn mean_term_at(minute: Int) -> Int {
+pub fn mean_term_at(minute: Minute) -> Int {
   48_000 + ((minute - mean_solar_term(48_000)) * 24).floor_div(minutes_per_year)
 }
 
 // Returns how many minutes early or late an event may really be. One covers the series, and from
 // 2025 there's another for each 25 years, since the earth's spin can't be foreseen.
-pub fn margin(minute: Int) -> Int {
-  require minute < 240 * minutes_per_year
+pub fn margin(minute: Minute) -> Int {
   claim 1 <= result <= 9
 
   start_of_2025 = 20_089 * minutes_per_day
@@ -83,9 +85,14 @@ type SolarTerms = [i32; term_count]
     (it[i] - mean_solar_term(first_term + i)).abs() <= sun_wander
   }
 
-const new_moons: NewMoons = arrays.filled_by(i => minute_of(moon.new_moon(first_lunation + i)))
-const solar_terms: SolarTerms = arrays.filled_by(i => minute_of(sun.solar_term(first_term + i)))
+const new_moons: NewMoons = arrays.filled_by(i => {
+  minute_of(moon.new_moon(first_lunation + i)) else panic("the moon's series diverged")
+})
 
-fn minute_of(julian_day: F64) -> i32 {
-  i32(earth.universal_minutes(julian_day).floor().to_int() else panic("a series diverged"))
+const solar_terms: SolarTerms = arrays.filled_by(i => {
+  minute_of(sun.solar_term(first_term + i)) else panic("the sun's series diverged")
+})
+
+fn minute_of(julian_day: F64) -> i32? {
+  i32.of(try earth.universal_minutes(julian_day).floor().to_int())
 }

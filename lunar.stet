@@ -2,6 +2,9 @@
 //
 // Every function takes the calendar's time zone, in minutes east of Greenwich.
 
+must not panic
+must terminate
+
 import ./dates { GregorianDate, LunarDate, NearDay, Problem }
 import ./sky { Sky }
 

@@ -69,6 +69,8 @@ fn solstice_month(sky: Sky, year: Int) -> Lunation {
 }
 
 fn first_without_major_term(sky: Sky, from: Lunation, end: Lunation) -> Lunation? {
+  require -1252 <= from and end <= 2500
+
   for lunation in from..end {
     if major_terms_before(sky, lunation + 1) == major_terms_before(sky, lunation) {
       return lunation
@@ -80,5 +82,7 @@ fn first_without_major_term(sky: Sky, from: Lunation, end: Lunation) -> Lunation
 
 // Only days count, so a term that's hours before a new moon is in the month that begins that day.
 fn major_terms_before(sky: Sky, lunation: Lunation) -> Int {
+  require -1252 <= lunation <= 2500
+
   sky.term_on(sky.new_moon_day(lunation) - 1) / 2
 }

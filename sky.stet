@@ -1,6 +1,6 @@
 // The days on which new moons and solar terms fall in one time zone.
 
-import ./almanac { Lunation, Term, minutes_per_day }
+import ./almanac { Lunation, Minute, Term, minutes_per_day }
 
 // Minutes east of Greenwich. Real time zones run from 12 hours behind to 14 ahead.
 pub type Zone = Int where -720 <= it <= 840
@@ -14,7 +14,7 @@ pub fn Sky.new_moon_day(self, lunation: Lunation) -> Int { @day_of(almanac.new_m
 
 pub fn Sky.term_day(self, term: Term) -> Int { @day_of(almanac.solar_term(term)) }
 
-fn Sky.day_of(self, minute: Int) -> Int { (minute + @zone).floor_div(minutes_per_day) }
+fn Sky.day_of(self, minute: Minute) -> Int { (minute + @zone).floor_div(minutes_per_day) }
 
 // Returns how many days a month has.
 pub fn Sky.month_length(self, lunation: Lunation) -> Int {
