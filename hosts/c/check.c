@@ -1,0 +1,89 @@
+// Tests the built library through its header, as firmware would call it.
+
+#include "lunar.h"
+
+#include <stdio.h>
+#include <stdlib.h>
+
+#define CHECK(condition) \
+  do { \
+    if (!(condition)) { \
+      fprintf(stderr, "%s:%d: failed: %s\n", __FILE__, __LINE__, #condition); \
+      exit(1); \
+    } \
+  } while (0)
+
+static bool same_gregorian(lunar_GregorianDate a, lunar_GregorianDate b) {
+  return a.year == b.year && a.month == b.month && a.day == b.day;
+}
+
+static bool same_lunar(lunar_LunarDate a, lunar_LunarDate b) {
+  return a.year == b.year && a.month == b.month && a.is_leap == b.is_leap && a.day == b.day;
+}
+
+static lunar_GregorianDate day_after(lunar_GregorianDate date) {
+  static const int lengths[] = {31, 28, 31, 30, 31, 30, 31, 31, 30, 31, 30, 31};
+  bool is_leap_year = date.year % 4 == 0 && (date.year % 100 != 0 || date.year % 400 == 0);
+  if (++date.day <= lengths[date.month - 1] + (date.month == 2 && is_leap_year)) return date;
+  return (lunar_GregorianDate){
+      .year = date.year + date.month / 12, .month = date.month % 12 + 1, .day = 1};
+}
+
+static bool is_refused(lunar_CalendarDayOrProblem answer, lunar_Problem problem) {
+  return answer.kind == lunar_CalendarDayOrProblem_failed && answer.failed == problem;
+}
+
+// Tries every lunar date in order. Those that exist have to be one Gregorian day after another,
+// and convert back.
+static void check_every_date(int zone) {
+  lunar_LunarDate date = {.year = lunar_first_year, .month = 1, .is_leap = false, .day = 1};
+  lunar_CalendarDayOrProblem first = lunar_from_lunar(&date, zone);
+  CHECK(first.kind == lunar_CalendarDayOrProblem_ok);
+
+  lunar_GregorianDate expected = first.ok.gregorian;
+  for (date.year = lunar_first_year; date.year <= lunar_last_year; date.year++) {
+    for (int slot = 0; slot < 24; slot++) {
+      date.month = slot / 2 + 1;
+      date.is_leap = slot % 2;
+      int64_t length = 0;
+      for (date.day = 1;; date.day++) {
+        lunar_CalendarDayOrProblem there = lunar_from_lunar(&date, zone);
+        if (there.kind != lunar_CalendarDayOrProblem_ok) break;
+        CHECK(same_gregorian(there.ok.gregorian, expected));
+
+        lunar_CalendarDayOrProblem back = lunar_from_gregorian(&expected, zone);
+        CHECK(back.kind == lunar_CalendarDayOrProblem_ok && same_lunar(back.ok.lunar, date));
+        length = back.ok.month_length;
+        expected = day_after(expected);
+      }
+
+      CHECK(date.day - 1 == length);
+      CHECK(length == 29 || length == 30 || (date.is_leap && length == 0));
+    }
+  }
+
+  CHECK(is_refused(lunar_from_gregorian(&expected, zone), lunar_Problem_out_of_range));
+}
+
+// A clock with a flat battery or erased flash can pass anything.
+static void check_corrupt_numbers(void) {
+  static const int64_t wrong[] = {INT64_MIN, INT32_MIN, -1000, 0xffff, INT32_MAX, INT64_MAX};
+  for (size_t i = 0; i < sizeof wrong / sizeof *wrong; i++) {
+    lunar_GregorianDate today = {.year = 2027, .month = 1, .day = 6};
+    CHECK(is_refused(lunar_from_gregorian(&today, wrong[i]), lunar_Problem_bad_zone));
+    today.day = wrong[i];
+    CHECK(is_refused(lunar_from_gregorian(&today, lunar_china), lunar_Problem_no_such_date));
+    today.year = wrong[i];
+    CHECK(is_refused(lunar_from_gregorian(&today, lunar_china), lunar_Problem_out_of_range));
+
+    lunar_LunarDate date = {.year = 2027, .month = wrong[i], .is_leap = true, .day = wrong[i]};
+    CHECK(is_refused(lunar_from_lunar(&date, lunar_china), lunar_Problem_no_such_date));
+  }
+}
+
+// The argument is how many minutes apart the zones that it tries are.
+int main(int argc, char **argv) {
+  CHECK(argc == 2 && atoi(argv[1]) > 0);
+  check_corrupt_numbers();
+  for (int zone = -720; zone <= 840; zone += atoi(argv[1])) check_every_date(zone);
+}
