@@ -7,6 +7,7 @@ must terminate
 
 import ./dates { GregorianDate, LunarDate, NearDay, Problem }
 import ./sky { Sky }
+import ./terms { SolarTerm }
 
 // The time zones that these countries' calendars use today.
 export const china = 480
@@ -21,6 +22,9 @@ pub data CalendarDay {
 
   // How many days the lunar month has, which is 29 or 30.
   month_length: Int,
+
+  // The last solar term that began on or before this day.
+  solar_term: SolarTerm,
 }
 
 // Looks up a day by its Gregorian date. The zone is in minutes east of Greenwich.
@@ -40,5 +44,6 @@ fn describe(sky: Sky, day: NearDay) -> CalendarDay {
     gregorian: dates.gregorian_date(day),
     lunar: dates.lunar_date(sky, day),
     month_length: sky.month_length(sky.lunation_on(day)),
+    solar_term: terms.name_of(sky.term_on(day)),
   }
 }

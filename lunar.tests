@@ -58,3 +58,42 @@ test "a zone that no place has is refused" {
     expect from_lunar(ordinary(2027, 1, 6), zone) fails :bad_zone
   }
 }
+
+test "each solar term of 2024 begins on its published day" {
+  first_days = [
+    (2, 4),
+    (2, 19),
+    (3, 5),
+    (3, 20),
+    (4, 4),
+    (4, 19),
+    (5, 5),
+    (5, 20),
+    (6, 5),
+    (6, 21),
+    (7, 6),
+    (7, 22),
+    (8, 7),
+    (8, 22),
+    (9, 7),
+    (9, 22),
+    (10, 8),
+    (10, 23),
+    (11, 7),
+    (11, 22),
+    (12, 6),
+    (12, 21),
+    (1, 6),
+    (1, 20),
+  ]
+
+  for index, (month, day) in first_days {
+    expect Int(from_gregorian(on(2024, month, day), china).solar_term) == index
+    expect Int(from_gregorian(on(2024, month, day - 1), china).solar_term) == (index + 23) % 24
+  }
+}
+
+test "the solar term follows the time zone" {
+  expect from_gregorian(on(1984, 12, 21), vietnam).solar_term == :winter_solstice
+  expect from_gregorian(on(1984, 12, 21), china).solar_term == :major_snow
+}
