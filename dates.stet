@@ -2,6 +2,7 @@
 // that a corrupt date is refused instead of stopping the clock.
 
 import time
+import ./doubts { Doubts }
 import ./months
 import ./sky { Day, Sky, Zone }
 
@@ -30,6 +31,9 @@ pub type Problem =
   | out_of_range
   // The calendar has no such date.
   | no_such_date
+  // The lunar date doesn't exist by the best estimate, but that hangs on an event that's too near
+  // midnight to call.
+  | doubtful_date
 
 // The days of the Gregorian years 1900 to 2200, which take in the supported lunar ones.
 pub type NearDay = Int where -25_567 <= it <= 84_370
@@ -45,10 +49,26 @@ pub fn day_of_gregorian(sky: Sky, date: GregorianDate) -> NearDay fails Problem 
 
 pub fn day_of_lunar(sky: Sky, date: LunarDate) -> NearDay fails Problem {
   if not first_year <= date.year <= last_year { fail :out_of_range }
-  number = months.Number.of(date.month) else fail :no_such_date
-  month = months.find(sky, date.year, number, date.is_leap) else fail :no_such_date
-  if not 1 <= date.day <= sky.month_length(month) { fail :no_such_date }
-  sky.new_moon_day(month) + date.day - 1
+  if not 1 <= date.month <= 12 { fail :no_such_date }
+  if find(sky, date) is some(day) { return day }
+
+  doubts = Doubts.about(sky, months.cycle_naming(date.year, date.month))
+  fail if doubts.allow(other => find(other, date) is not none) {
+    :doubtful_date
+  } else {
+    :no_such_date
+  }
+}
+
+fn find(sky: Sky, date: LunarDate) -> NearDay? {
+  require first_year <= date.year <= last_year and 1 <= date.month <= 12
+
+  month = try months.find(sky, date.year, date.month, date.is_leap)
+  if 1 <= date.day <= sky.month_length(month) {
+    sky.new_moon_day(month) + date.day - 1
+  } else {
+    none
+  }
 }
 
 pub fn gregorian_date(day: Day) -> GregorianDate {

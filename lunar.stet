@@ -6,6 +6,8 @@ must not panic
 must terminate
 
 import ./dates { GregorianDate, LunarDate, NearDay, Problem }
+import ./doubts { Doubts }
+import ./months
 import ./sky { Sky }
 import ./terms { SolarTerm }
 
@@ -25,6 +27,16 @@ pub data CalendarDay {
 
   // The last solar term that began on or before this day.
   solar_term: SolarTerm,
+  uncertain: Uncertain,
+}
+
+// Which parts of an answer are only best estimates. Each is true if that part would be different,
+// were some event that's too near midnight to call to fall on its other side.
+pub data Uncertain {
+  // Which lunar date goes with which Gregorian one.
+  date: Bool,
+  month_length: Bool,
+  solar_term: Bool,
 }
 
 // Looks up a day by its Gregorian date. The zone is in minutes east of Greenwich.
@@ -40,10 +52,23 @@ export fn from_lunar(date: LunarDate, zone: Int) -> CalendarDay fails Problem {
 }
 
 fn describe(sky: Sky, day: NearDay) -> CalendarDay {
+  lunation = sky.lunation_on(day)
+  lunar = dates.lunar_date(sky, day)
+  month_length = sky.month_length(lunation)
+  term = sky.term_on(day)
+
+  doubts = Doubts.about(sky, months.cycle_holding(sky, lunation))
+  uncertain = Uncertain {
+    date: doubts.allow(other => dates.lunar_date(other, day) != lunar),
+    month_length: doubts.allow(other => other.month_length(other.lunation_on(day)) != month_length),
+    solar_term: doubts.allow(other => other.term_on(day) != term),
+  }
+
   CalendarDay {
     gregorian: dates.gregorian_date(day),
-    lunar: dates.lunar_date(sky, day),
-    month_length: sky.month_length(sky.lunation_on(day)),
-    solar_term: terms.name_of(sky.term_on(day)),
+    lunar,
+    month_length,
+    solar_term: terms.name_of(term),
+    uncertain,
   }
 }

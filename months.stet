@@ -62,7 +62,7 @@ fn cycle(sky: Sky, year: CycleYear) -> Cycle {
 }
 
 // Returns the month that has the winter solstice at the end of a Gregorian year.
-fn solstice_month(sky: Sky, year: Int) -> Lunation {
+pub fn solstice_month(sky: Sky, year: Int) -> Lunation {
   require 1898 <= year <= 2201
 
   sky.lunation_on(sky.term_day(24 * (year + 1)))

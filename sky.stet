@@ -8,13 +8,48 @@ pub type Zone = Int where -720 <= it <= 840
 // Counts local days from January 1, 1970. The range runs from the middle of 1898 to that of 2202.
 pub type Day = Int where -26_100 <= it <= 84_900
 
-pub data Sky { zone: Zone }
+// One way that things may turn out. In the best estimate nothing is `moved`. In the others, some of
+// the events that are too near midnight to call fall on its other side.
+pub data Sky { zone: Zone, moved: Events = 0 }
 
-pub fn Sky.new_moon_day(self, lunation: Lunation) -> Int { @day_of(almanac.new_moon(lunation)) }
+// A set of events, with a bit for each. The bits repeat after 32 moons and after 32 terms, which is
+// more than one answer ever depends on.
+pub type Events = u64
 
-pub fn Sky.term_day(self, term: Term) -> Int { @day_of(almanac.solar_term(term)) }
+fn new_moon_bit(lunation: Lunation) -> Events { u64(1) << lunation.floor_mod(32) }
+fn term_bit(term: Term) -> Events { u64(1) << (32 + term % 32) }
 
-fn Sky.day_of(self, minute: Minute) -> Int { (minute + @zone).floor_div(minutes_per_day) }
+pub fn Sky.new_moon_day(self, lunation: Lunation) -> Int {
+  @day_of(almanac.new_moon(lunation), (@moved & new_moon_bit(lunation)) != 0)
+}
+
+pub fn Sky.term_day(self, term: Term) -> Int {
+  @day_of(almanac.solar_term(term), (@moved & term_bit(term)) != 0)
+}
+
+fn Sky.day_of(self, minute: Minute, is_moved: Bool) -> Int {
+  shift = if is_moved { @past_midnight(minute) else 0 } else { 0 }
+  (minute + shift + @zone).floor_div(minutes_per_day)
+}
+
+// Returns the error, in minutes, that would put an event on another day. Returns none if its margin
+// doesn't allow one.
+fn Sky.past_midnight(self, minute: Minute) -> Int? {
+  margin = almanac.margin(minute)
+  time_of_day = (minute + @zone).floor_mod(minutes_per_day)
+  if time_of_day < margin { return -margin }
+  if time_of_day + margin >= minutes_per_day { margin } else { none }
+}
+
+// Returns a set that has this new moon if it's too near midnight to call, and is otherwise empty.
+pub fn Sky.doubtful_new_moon(self, lunation: Lunation) -> Events {
+  if @past_midnight(almanac.new_moon(lunation)) is none { 0 } else { new_moon_bit(lunation) }
+}
+
+// The same, for a solar term.
+pub fn Sky.doubtful_term(self, term: Term) -> Events {
+  if @past_midnight(almanac.solar_term(term)) is none { 0 } else { term_bit(term) }
+}
 
 // Returns how many days a month has.
 pub fn Sky.month_length(self, lunation: Lunation) -> Int {

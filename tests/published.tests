@@ -32,8 +32,11 @@ test "every month from 1929 to 2100 has its published number and length" {
   for index, packed in years {
     year = 1929 + index
     for month in 1..=12 {
-      length = lunar.from_lunar(ordinary(year, month, 1), lunar.china).month_length
-      if length != 29 + ((packed >> (16 - month)) & 1) { differences.push("{year}-{month}") }
+      day = lunar.from_lunar(ordinary(year, month, 1), lunar.china)
+      if day.month_length != 29 + ((packed >> (16 - month)) & 1) {
+        expect day.uncertain.month_length
+        differences.push("{year}-{month}")
+      }
 
       if month == (packed & 15) {
         expect lunar.from_lunar(leap(year, month, 1), lunar.china).month_length
