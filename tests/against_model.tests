@@ -1,0 +1,78 @@
+// Compares every answer, and every mark of uncertainty, with the model's.
+
+import time
+import ../almanac
+import ../dates { GregorianDate, LunarDate }
+import ../lunar
+import ../sky { Sky, Zone }
+import ./helpers { on }
+import ./model
+
+type Year = Int where 1900 <= it <= 2199
+
+fn gregorian(day: Int) -> GregorianDate {
+  date = time.Date.from_day_number(day)
+  on(date.year, date.month, date.day)
+}
+
+fn compare_year(year: Year, zone: Zone) {
+  outcomes = model.outcomes(year, zone)
+  calendars = outcomes.map(events => events.months())
+  for month in calendars[0].filter(each_month => each_month.year == year) {
+    for day in month.start..month.start + month.length {
+      date = model.date_on(calendars[0], day)
+      term = outcomes[0].term_on(day)
+      answer = lunar.from_gregorian(gregorian(day), zone)
+      expect answer.lunar == date and answer.month_length == month.length
+      expect Int(answer.solar_term) == term
+      expect answer.uncertain == lunar.Uncertain {
+        date: calendars.any(months => model.date_on(months, day) != date),
+        month_length: calendars.any(months => model.month_on(months, day).length != month.length),
+        solar_term: outcomes.any(events => events.term_on(day) != term),
+      }
+
+      expect lunar.from_lunar(date, zone) == answer
+    }
+  }
+
+  for month in 1..=12 {
+    for (is_leap, day) in [(false, 30), (true, 1), (true, 30)] {
+      exists = calendars.map(months => {
+        model.find(months, year, month, is_leap) is some(found) and day <= found.length
+      })
+
+      if exists[0] { continue }
+      date = LunarDate { year, month, is_leap, day }
+      if exists.has(true) {
+        expect lunar.from_lunar(date, zone) fails :doubtful_date
+      } else {
+        expect lunar.from_lunar(date, zone) fails :no_such_date
+      }
+    }
+  }
+}
+
+// Returns the zone in which a minute is the first of its day.
+fn zone_with_midnight_at(minute: Int) -> Zone { (720 - minute).floor_mod(1440) - 720 }
+
+test "any year in any zone agrees with the model" (year: Year, zone: Zone) {
+  compare_year(year, zone)
+}
+
+// A random year seldom has a doubtful month number, so this finds every major term that's within a
+// day of a new moon, and puts midnight on one and then the other.
+test "years whose month numbers hang on midnight agree with the model" {
+  set_time_limit(120s)
+  decade = each(190..220)
+  for term in 240 * decade + 4..240 * decade + 244 by 2 {
+    minute = almanac.solar_term(term)
+    moon = almanac.new_moon(Sky { zone: 0 }.lunation_on(minute.floor_div(1440) + 2))
+    if (minute - moon).abs() > 1440 { continue }
+
+    year = (term - 4) / 24
+    for zone in [zone_with_midnight_at(minute), zone_with_midnight_at(moon + 1)] {
+      compare_year(year, zone)
+      if term % 24 <= 2 and year < 2199 { compare_year(year + 1, zone) }
+    }
+  }
+}
