@@ -76,3 +76,15 @@ test "years whose month numbers hang on midnight agree with the model" {
     }
   }
 }
+
+// The library only looks for doubts within one cycle, so its ends are where it could miss one.
+test "years with a doubtful event near the winter solstice agree with the model" {
+  set_time_limit(120s)
+  year = each(1900..2200)
+  solstice = 24 * (year + 1)
+  lunation = Sky { zone: 0 }.lunation_on(almanac.solar_term(solstice).floor_div(1440))
+  for step in -1..=1 {
+    compare_year(year, zone_with_midnight_at(almanac.new_moon(lunation + step)))
+    compare_year(year, zone_with_midnight_at(almanac.solar_term(solstice - 1 + step)))
+  }
+}
