@@ -8,6 +8,7 @@ must terminate
 import ./dates { GregorianDate, LunarDate, NearDay, Problem }
 import ./doubts { Doubts }
 import ./months
+import ./occasions { Anniversary, Countdown, Occasion }
 import ./sky { Sky }
 import ./terms { SolarTerm }
 
@@ -49,6 +50,13 @@ export fn from_gregorian(date: GregorianDate, zone: Int) -> CalendarDay fails Pr
 export fn from_lunar(date: LunarDate, zone: Int) -> CalendarDay fails Problem {
   sky = dates.sky_over(zone)
   describe(sky, dates.day_of_lunar(sky, date))
+}
+
+// Counts the days until an anniversary is next kept, which may be today.
+export fn next_anniversary(anniversary: Anniversary, today: GregorianDate, zone: Int) -> Countdown
+    fails Problem {
+  sky = dates.sky_over(zone)
+  Occasion.of(anniversary).count_down(sky, dates.day_of_gregorian(sky, today))
 }
 
 fn describe(sky: Sky, day: NearDay) -> CalendarDay {
