@@ -43,8 +43,12 @@ pub fn sky_over(zone: Int) -> Sky fails Problem { Sky { zone: Zone.of(zone) else
 pub fn day_of_gregorian(sky: Sky, date: GregorianDate) -> NearDay fails Problem {
   if not first_year <= date.year <= last_year + 1 { fail :out_of_range }
   day = (time.Date.of(date.year, date.month, date.day) else fail :no_such_date).day_number()
-  if not first_year <= lunar_date(sky, day).year <= last_year { fail :out_of_range }
+  if not is_supported(sky, day) { fail :out_of_range }
   day
+}
+
+pub fn is_supported(sky: Sky, day: NearDay) -> Bool {
+  first_year <= lunar_date(sky, day).year <= last_year
 }
 
 pub fn day_of_lunar(sky: Sky, date: LunarDate) -> NearDay fails Problem {

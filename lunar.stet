@@ -7,6 +7,7 @@ must terminate
 
 import ./dates { GregorianDate, LunarDate, NearDay, Problem }
 import ./doubts { Doubts }
+import ./festivals { Festival }
 import ./months
 import ./occasions { Anniversary, Countdown, Occasion }
 import ./sky { Sky }
@@ -57,6 +58,13 @@ export fn next_anniversary(anniversary: Anniversary, today: GregorianDate, zone:
     fails Problem {
   sky = dates.sky_over(zone)
   Occasion.of(anniversary).count_down(sky, dates.day_of_gregorian(sky, today))
+}
+
+// Counts the days until a festival, which may be today.
+export fn next_festival(festival: Festival, today: GregorianDate, zone: Int) -> Countdown
+    fails Problem {
+  sky = dates.sky_over(zone)
+  festivals.occasion_of(festival).count_down(sky, dates.day_of_gregorian(sky, today))
 }
 
 fn describe(sky: Sky, day: NearDay) -> CalendarDay {

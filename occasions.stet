@@ -2,7 +2,7 @@
 
 import ./dates { GregorianDate, NearDay, Problem }
 import ./doubts { Doubts }
-import ./months { CycleYear, Year }
+import ./months
 import ./sky { Day, Sky }
 
 // A lunar date that's kept every year, such as a birthday. In a year without its leap month, it's
@@ -20,35 +20,65 @@ pub data Countdown {
   is_uncertain: Bool,
 }
 
-// An anniversary that's known to exist in some years.
-pub data Occasion { month: months.Number, is_leap: Bool, day: DayOfMonth }
+// When in its year something is kept.
+pub type Occasion =
+  | on_date(Date)
+  // The day of the term that's this many after the winter solstice before the year.
+  | on_term(TermOfYear)
+  // This isn't always in ordinary month 12, since that can have a leap month after it.
+  | last_day_of_year
+
+// An anniversary whose numbers are in range.
+pub data Date { month: months.Number, is_leap: Bool = false, day: DayOfMonth }
 
 pub type DayOfMonth = Int where 1 <= it <= 30
+
+// The earlier terms can fall on either side of New Year.
+pub type TermOfYear = Int where 5 <= it <= 24
 
 pub fn Occasion.of(anniversary: Anniversary) -> Occasion fails Problem {
   Anniversary { month, is_leap, day } = anniversary
   if not (1 <= month <= 12 and 1 <= day <= 30) { fail :no_such_date }
-  Occasion { month, is_leap, day }
+  :on_date(Date { month, is_leap, day })
 }
+
+// The supported years, and the one before them.
+pub type Year = Int where 1899 <= it <= 2199
 
 pub fn Occasion.day_in(self, sky: Sky, year: Year) -> Day {
-  month = months.find(sky, year, @month, @is_leap) else months.find_ordinary(sky, year, @month)
-  sky.new_moon_day(month) + min(@day, sky.month_length(month)) - 1
+  match self {
+    :on_date(Date { month, is_leap, day }) => {
+      lunation = months.find(sky, year, month, is_leap) else months.find_ordinary(sky, year, month)
+      sky.new_moon_day(lunation) + min(day, sky.month_length(lunation)) - 1
+    }
+    :on_term(term) => sky.term_day(24 * year + term)
+    :last_day_of_year => sky.new_moon_day(months.find_ordinary(sky, year + 1, 1)) - 1
+  }
 }
 
-fn Occasion.cycle_in(self, year: Year) -> CycleYear { months.cycle_naming(year, @month) }
+// Returns the doubts that its day in a year depends on.
+fn Occasion.doubts_in(self, sky: Sky, year: Year) -> Doubts {
+  cycle = match self {
+    :on_date(date) => months.cycle_naming(year, date.month)
+    :on_term(_) => year
+    :last_day_of_year => year + 1
+  }
+
+  Doubts.about(sky, cycle)
+}
 
 pub fn Occasion.count_down(self, sky: Sky, today: NearDay) -> Countdown fails Problem {
+  require dates.is_supported(sky, today)
+
   this_year = dates.lunar_date(sky, today).year
   year = if @day_in(sky, this_year) >= today { this_year } else { this_year + 1 }
-  if not dates.first_year <= year <= dates.last_year { fail :out_of_range }
+  if year > dates.last_year { fail :out_of_range }
 
   day = @day_in(sky, year)
-  may_move = Doubts.about(sky, @cycle_in(year)).allow(other => @day_in(other, year) != day)
+  may_move = @doubts_in(sky, year).allow(other => @day_in(other, year) != day)
 
   // The one that seems to be over may really be today, or even a month away.
-  last_may_remain =
-    Doubts.about(sky, @cycle_in(year - 1)).allow(other => @day_in(other, year - 1) >= today)
+  last_may_remain = @doubts_in(sky, year - 1).allow(other => @day_in(other, year - 1) >= today)
 
   Countdown {
     date: dates.gregorian_date(day),

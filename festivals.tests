@@ -1,0 +1,46 @@
+import ./lunar { china, from_gregorian, next_festival, vietnam }
+import ./tests/helpers { on }
+
+test "the festivals of 2024 are on their published days" {
+  expect Festival.all.map(festival => next_festival(festival, on(2024, 2, 10), china).date) == [
+    on(2024, 2, 10),
+    on(2024, 2, 24),
+    on(2024, 4, 4),
+    on(2024, 6, 10),
+    on(2024, 8, 10),
+    on(2024, 8, 18),
+    on(2024, 9, 17),
+    on(2024, 10, 11),
+    on(2024, 12, 21),
+    on(2025, 1, 7),
+    on(2025, 1, 28),
+  ]
+}
+
+test "the countdown to New Year follows the time zone" {
+  expect next_festival(:new_year, on(1985, 1, 1), vietnam).days_left == 20
+  expect next_festival(:new_year, on(1985, 1, 1), china).days_left == 50
+}
+
+test "a festival isn't kept again in a leap month" {
+  expect next_festival(:dragon_boat, on(2009, 5, 29), china).date == on(2010, 6, 16)
+}
+
+test "the solstice of 2021 may have been on either of two days" {
+  for day in 21..=23 {
+    expect next_festival(:winter_solstice, on(2021, 12, day), china).is_uncertain == (day < 23)
+  }
+}
+
+test "New Year's Eve is the day before New Year, even after a leap month 12" {
+  var leap_twelfths = 0
+  for zone in -720..=840 by 60 {
+    for year in 1900..2199 {
+      eve = next_festival(:new_years_eve, on(year, 7, 1), zone)
+      expect eve.days_left + 1 == next_festival(:new_year, on(year, 7, 1), zone).days_left
+      if from_gregorian(eve.date, zone).lunar.is_leap { leap_twelfths += 1 }
+    }
+  }
+
+  expect leap_twelfths > 0
+}
