@@ -2,8 +2,10 @@
 
 import time
 import ../almanac
-import ../dates { GregorianDate, LunarDate }
+import ../dates { GregorianDate, LunarDate, Problem }
+import ../festivals { Festival }
 import ../lunar
+import ../occasions { Anniversary, Countdown }
 import ../sky { Sky, Zone }
 import ./helpers { on }
 import ./model
@@ -18,6 +20,15 @@ fn gregorian(day: Int) -> GregorianDate {
 fn compare_year(year: Year, zone: Zone) {
   outcomes = model.outcomes(year, zone)
   calendars = outcomes.map(events => events.months())
+  compare_days(year, zone, outcomes, calendars)
+  compare_refusals(year, zone, calendars)
+  if year < 2199 { compare_countdowns(year, zone, outcomes, calendars) }
+}
+
+// The months of each outcome.
+type Calendars = [List<model.Month>]
+
+fn compare_days(year: Year, zone: Zone, outcomes: [model.Events], calendars: Calendars) {
   for month in calendars[0].filter(each_month => each_month.year == year) {
     for day in month.start..month.start + month.length {
       date = model.date_on(calendars[0], day)
@@ -34,7 +45,9 @@ fn compare_year(year: Year, zone: Zone) {
       expect lunar.from_lunar(date, zone) == answer
     }
   }
+}
 
+fn compare_refusals(year: Year, zone: Zone, calendars: Calendars) {
   for month in 1..=12 {
     for (is_leap, day) in [(false, 30), (true, 1), (true, 30)] {
       exists = calendars.map(months => {
@@ -48,6 +61,52 @@ fn compare_year(year: Year, zone: Zone) {
       } else {
         expect lunar.from_lunar(date, zone) fails :no_such_date
       }
+    }
+  }
+}
+
+fn compare_countdowns(year: Year, zone: Zone, outcomes: [model.Events], calendars: Calendars) {
+  years = [year - 1, year, year + 1]
+  own_months = calendars[0].filter(month => month.year == year)
+  span = (own_months[0].start, own_months[0].start + own_months.sum(month => month.length))
+  for month in 1..=12 {
+    for (is_leap, day) in [(false, 1), (false, 30), (true, 1), (true, 30)] {
+      anniversary = Anniversary { month, is_leap, day }
+      kept = calendars.map(months => years.map(y => model.day_kept(months, y, anniversary)))
+      compare_countdown(span, kept, today => lunar.next_anniversary(anniversary, today, zone))
+    }
+  }
+
+  eves = calendars.map(months => years.map(y => model.last_day(months, y)))
+  compare_countdown(span, eves, today => lunar.next_festival(:new_years_eve, today, zone))
+  for (festival, term) in [(Festival.qingming, 7), (Festival.winter_solstice, 24)] {
+    kept = outcomes.map(events => [0, 24, 48].map(start => events.terms[start + term]))
+    compare_countdown(span, kept, today => lunar.next_festival(festival, today, zone))
+  }
+}
+
+// For each outcome, `kept` has an occasion's day last year, this year and next. The answer can only
+// change around those days, so this asks there and at both ends of the year's span.
+fn compare_countdown(
+  span: (Int, Int),
+  kept: [List<Int>],
+  count_down: fn(GregorianDate) -> Countdown fails Problem,
+) {
+  var todays: List<Int> = [span.0, span.1 - 1]
+  for day in kept.join([]) {
+    for today in day..=day + 1 {
+      if span.0 <= today < span.1 { todays.push_unique(today) }
+    }
+  }
+
+  for today in todays {
+    // In an outcome where New Year comes a month sooner, even next year's may be over.
+    next = kept.map(days => days.find_where(day => day >= today).map(index => days[index]))
+    best = next[0] else panic("next year's is still to come")
+    expect count_down(gregorian(today)) == Countdown {
+      date: gregorian(best),
+      days_left: best - today,
+      is_uncertain: next.any(day => day != best),
     }
   }
 }

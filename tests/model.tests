@@ -3,6 +3,7 @@
 
 import ../almanac
 import ../dates { LunarDate }
+import ../occasions { Anniversary }
 
 // The days of the new moons and the solar terms around a lunar year. The terms run from one winter
 // solstice to the fourth after it, and the year's months 1 to 10 follow the second.
@@ -73,4 +74,15 @@ pub fn date_on(months: [Month], day: Int) -> LunarDate {
 
 pub fn find(months: [Month], year: Int, number: Int, is_leap: Bool) -> Month? {
   months.first_where(month => (month.year, month.number, month.is_leap) == (year, number, is_leap))
+}
+
+pub fn day_kept(months: [Month], year: Int, anniversary: Anniversary) -> Int {
+  namesakes = months.filter(month => month.year == year and month.number == anniversary.month)
+  month = namesakes[if anniversary.is_leap { namesakes.size - 1 } else { 0 }]
+  month.start + min(anniversary.day, month.length) - 1
+}
+
+pub fn last_day(months: [Month], year: Int) -> Int {
+  month = months.last_where(each_month => each_month.year == year) else panic("it isn't modeled")
+  month.start + month.length - 1
 }
