@@ -78,6 +78,11 @@ static void check_corrupt_numbers(void) {
 
     lunar_LunarDate date = {.year = 2027, .month = wrong[i], .is_leap = true, .day = wrong[i]};
     CHECK(is_refused(lunar_from_lunar(&date, lunar_china), lunar_Problem_no_such_date));
+
+    lunar_Anniversary saved = {.month = 1, .is_leap = false, .day = wrong[i]};
+    today = (lunar_GregorianDate){.year = 2027, .month = 1, .day = 6};
+    lunar_CountdownOrProblem next = lunar_next_anniversary(&saved, &today, lunar_china);
+    CHECK(next.kind == lunar_CountdownOrProblem_failed && next.failed == lunar_Problem_no_such_date);
   }
 }
 

@@ -1,0 +1,122 @@
+// The face of a kitchen clock, printed as text. It does what firmware would: it keeps the time, the
+// names and the saved anniversaries, and asks the library for the rest.
+//
+//     clock [YYYY-MM-DD [MINUTES_EAST_OF_GREENWICH]]
+
+#include "lunar.h"
+
+#include <inttypes.h>
+#include <stdio.h>
+#include <time.h>
+
+static const char *const term_names[] = {
+    "Start of Spring",      "Rain Water",           "Awakening of Insects", "Spring Equinox",
+    "Clear and Bright",     "Grain Rain",           "Start of Summer",      "Grain Buds",
+    "Grain in Ear",         "Summer Solstice",      "Minor Heat",           "Major Heat",
+    "Start of Autumn",      "End of Heat",          "White Dew",            "Autumn Equinox",
+    "Cold Dew",             "Frost's Descent",      "Start of Winter",      "Minor Snow",
+    "Major Snow",           "Winter Solstice",      "Minor Cold",           "Major Cold",
+};
+
+static const char *const festival_names[] = {
+    [lunar_Festival_new_year] = "New Year",
+    [lunar_Festival_lantern] = "Lantern Festival",
+    [lunar_Festival_qingming] = "Qingming",
+    [lunar_Festival_dragon_boat] = "Dragon Boat Festival",
+    [lunar_Festival_double_seventh] = "Double Seventh",
+    [lunar_Festival_ghost] = "Ghost Festival",
+    [lunar_Festival_mid_autumn] = "Mid-Autumn Festival",
+    [lunar_Festival_double_ninth] = "Double Ninth",
+    [lunar_Festival_winter_solstice] = "Winter Solstice",
+    [lunar_Festival_laba] = "Laba Festival",
+    [lunar_Festival_new_years_eve] = "New Year's Eve",
+};
+
+static const char *const problem_texts[] = {
+    [lunar_Problem_bad_zone] = "no such time zone",
+    [lunar_Problem_out_of_range] = "outside the supported years",
+    [lunar_Problem_no_such_date] = "no such date",
+    [lunar_Problem_doubtful_date] = "probably no such date",
+};
+
+// Grandmother was born on July 21, 1952, which was day 30 of leap month 5.
+static const lunar_Anniversary grandmother = {.month = 5, .is_leap = true, .day = 30};
+
+static const char *mark(bool is_uncertain) { return is_uncertain ? " (uncertain)" : ""; }
+
+static void print_date(lunar_GregorianDate date) {
+  printf("%" PRId64 "-%02" PRId64 "-%02" PRId64, date.year, date.month, date.day);
+}
+
+static void show_day(const lunar_CalendarDay *day) {
+  print_date(day->gregorian);
+  printf("\nLunar year %" PRId64 ", %smonth %" PRId64 ", day %" PRId64 "%s\n", day->lunar.year,
+         day->lunar.is_leap ? "leap " : "", day->lunar.month, day->lunar.day,
+         mark(day->uncertain.date));
+  printf("The month has %" PRId64 " days%s\n", day->month_length,
+         mark(day->uncertain.month_length));
+  printf("Solar term: %s%s\n\n", term_names[day->solar_term], mark(day->uncertain.solar_term));
+}
+
+static void show_countdown(const char *name, lunar_CountdownOrProblem next) {
+  printf("%-24s", name);
+  if (next.kind != lunar_CountdownOrProblem_ok) {
+    puts(problem_texts[next.failed]);
+    return;
+  }
+
+  print_date(next.ok.date);
+  if (next.ok.days_left <= 1) {
+    printf("  %s", next.ok.days_left == 0 ? "today!" : "tomorrow");
+  } else {
+    printf("  in %" PRId64 " days", next.ok.days_left);
+  }
+
+  puts(mark(next.ok.is_uncertain));
+}
+
+// Shows the nearest festival, unless that's New Year, which always has its own line.
+static void show_nearest_festival(const lunar_GregorianDate *today, int zone) {
+  lunar_Festival nearest = lunar_Festival_new_year;
+  int64_t days_left = INT64_MAX;
+  for (lunar_Festival festival = 0; festival <= lunar_Festival_new_years_eve; festival++) {
+    lunar_CountdownOrProblem next = lunar_next_festival(festival, today, zone);
+    if (next.kind == lunar_CountdownOrProblem_ok && next.ok.days_left < days_left) {
+      nearest = festival;
+      days_left = next.ok.days_left;
+    }
+  }
+
+  if (nearest == lunar_Festival_new_year) return;
+  show_countdown(festival_names[nearest], lunar_next_festival(nearest, today, zone));
+}
+
+static lunar_GregorianDate today_in_china(void) {
+  time_t now = time(NULL) + 60 * lunar_china;
+  const struct tm *parts = gmtime(&now);
+  return (lunar_GregorianDate){
+      .year = parts->tm_year + 1900, .month = parts->tm_mon + 1, .day = parts->tm_mday};
+}
+
+int main(int argc, char **argv) {
+  lunar_GregorianDate today = today_in_china();
+  int zone = lunar_china;
+  char extra;
+  if (argc > 3 || (argc > 2 && sscanf(argv[2], "%6d%c", &zone, &extra) != 1) ||
+      (argc > 1 && sscanf(argv[1], "%4" SCNd64 "-%2" SCNd64 "-%2" SCNd64 "%c", &today.year,
+                          &today.month, &today.day, &extra) != 3)) {
+    fputs("usage: clock [YYYY-MM-DD [MINUTES_EAST_OF_GREENWICH]]\n", stderr);
+    return 2;
+  }
+
+  lunar_CalendarDayOrProblem day = lunar_from_gregorian(&today, zone);
+  if (day.kind != lunar_CalendarDayOrProblem_ok) {
+    fprintf(stderr, "clock: %s\n", problem_texts[day.failed]);
+    return 1;
+  }
+
+  show_day(&day.ok);
+  show_nearest_festival(&today, zone);
+  show_countdown("New Year", lunar_next_festival(lunar_Festival_new_year, &today, zone));
+  show_countdown("Grandmother's birthday", lunar_next_anniversary(&grandmother, &today, zone));
+}
