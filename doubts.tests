@@ -25,6 +25,10 @@ test "the months on both sides of a doubtful new moon have uncertain lengths" {
   }
 }
 
+test "a month's length is uncertain on a last day that may belong to a month just as long" {
+  expect from_lunar(ordinary(2057, 8, 30), china).uncertain.month_length
+}
+
 test "a thirtieth day that may yet exist is refused as doubtful" {
   expect from_lunar(ordinary(2057, 8, 30), china).uncertain.date
   expect from_lunar(ordinary(2057, 9, 30), china) fails :doubtful_date

@@ -37,7 +37,11 @@ pub data CalendarDay {
 pub data Uncertain {
   // Which lunar date goes with which Gregorian one.
   date: Bool,
+
+  // The length of the month that has this Gregorian date, or of the one that has this lunar name.
   month_length: Bool,
+
+  // The term on this Gregorian date.
   solar_term: Bool,
 }
 
@@ -76,7 +80,10 @@ fn describe(sky: Sky, day: NearDay) -> CalendarDay {
   doubts = Doubts.about(sky, months.cycle_holding(sky, lunation))
   uncertain = Uncertain {
     date: doubts.allow(other => dates.lunar_date(other, day) != lunar),
-    month_length: doubts.allow(other => other.month_length(other.lunation_on(day)) != month_length),
+    month_length: doubts.allow(other => {
+      namesake = months.find(other, lunar.year, lunar.month, lunar.is_leap) else return true
+      [other.lunation_on(day), namesake].any(month => other.month_length(month) != month_length)
+    }),
     solar_term: doubts.allow(other => other.term_on(day) != term),
   }
 

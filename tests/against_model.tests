@@ -38,7 +38,10 @@ fn compare_days(year: Year, zone: Zone, outcomes: [model.Events], calendars: Cal
       expect Int(answer.solar_term) == term
       expect answer.uncertain == lunar.Uncertain {
         date: calendars.any(months => model.date_on(months, day) != date),
-        month_length: calendars.any(months => model.month_on(months, day).length != month.length),
+        month_length: calendars.any(months => {
+          model.month_on(months, day).length != month.length
+            or model.find(months, year, month.number, month.is_leap)?.length != month.length
+        }),
         solar_term: outcomes.any(events => events.term_on(day) != term),
       }
 
