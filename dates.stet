@@ -66,17 +66,21 @@ pub fn day_of_lunar(sky: Sky, date: LunarDate) -> NearDay fails Problem {
 
 fn find(sky: Sky, date: LunarDate) -> NearDay? {
   require first_year <= date.year <= last_year and 1 <= date.month <= 12
+  claim if result is some(day) { lunar_date(sky, day) == date }
 
   month = try months.find(sky, date.year, date.month, date.is_leap)
-  if 1 <= date.day <= sky.month_length(month) {
-    sky.new_moon_day(month) + date.day - 1
-  } else {
-    none
-  }
+  if not 1 <= date.day <= sky.month_length(month) { return none }
+  day = sky.new_moon_day(month) + date.day - 1
+  proof sky.day_is_in_one_month(day, month)
+  day
 }
 
 pub fn gregorian_date(day: Day) -> GregorianDate {
+  claim time.Date.of(result.year, result.month, result.day)?.day_number() == some(day)
+  claim (first_year <= result.year <= last_year + 1) == (NearDay.of(day) is not none)
+
   date = time.Date.from_day_number(day)
+  proof time.date_round_trip_from_day(day)
   GregorianDate { year: date.year, month: date.month, day: date.day }
 }
 

@@ -20,6 +20,11 @@ data Cycle { first: Lunation, end: Lunation, leap: Lunation? }
 pub type CycleYear = Int where 1899 <= it <= 2201
 
 pub fn name_of(sky: Sky, lunation: Month) -> Name {
+  claim 1 <= result.month <= 12
+  claim if 1899 <= result.year <= 2200 {
+    find(sky, result.year, result.month, result.is_leap) == lunation
+  }
+
   year = cycle_holding(sky, lunation)
   Cycle { first, leap, .. } = cycle(sky, year)
   leaps = if leap is some(repeat) and repeat <= lunation { 1 } else { 0 }
@@ -31,7 +36,14 @@ pub fn name_of(sky: Sky, lunation: Month) -> Name {
 
 // Returns the month that has a name, or none for a leap month that its year doesn't have.
 pub fn find(sky: Sky, year: Year, month: Number, is_leap: Bool) -> Month? {
+  claim if result is some(lunation) { name_of(sky, lunation) == Name { year, month, is_leap } }
+
   ordinary = find_ordinary(sky, year, month)
+  proof month_is_in_one_cycle(sky, ordinary, cycle_naming(year, month))
+  proof if cycle(sky, cycle_naming(year, month)).leap == some(ordinary + 1) {
+    month_is_in_one_cycle(sky, ordinary + 1, cycle_naming(year, month))
+  }
+
   if not is_leap { return ordinary }
   if cycle(sky, cycle_naming(year, month)).leap == some(ordinary + 1) { ordinary + 1 } else { none }
 }
@@ -50,11 +62,17 @@ pub fn cycle_naming(year: Year, month: Number) -> CycleYear {
 
 // Returns the cycle that a month is in, which goes by the last solstice before the month ends.
 pub fn cycle_holding(sky: Sky, lunation: Month) -> CycleYear {
+  claim solstice_month(sky, result - 1) <= lunation < solstice_month(sky, result)
+
   last_day = sky.new_moon_day(lunation + 1) - 1
   sky.term_on(last_day) / 24
 }
 
 fn cycle(sky: Sky, year: CycleYear) -> Cycle {
+  claim result.first == solstice_month(sky, year - 1) and result.end == solstice_month(sky, year)
+  claim result.end - result.first == if result.leap is none { 12 } else { 13 }
+  claim if result.leap is some(leap) { result.first < leap < result.end }
+
   first = solstice_month(sky, year - 1)
   end = solstice_month(sky, year)
   leap = if end - first == 13 { first_without_major_term(sky, first + 1, end) } else { none }
@@ -69,9 +87,15 @@ pub fn solstice_month(sky: Sky, year: Int) -> Lunation {
 }
 
 fn first_without_major_term(sky: Sky, from: Lunation, end: Lunation) -> Lunation? {
-  require -1252 <= from and end <= 2500
+  require -1252 <= from <= end <= 2500
+  claim if result is some(found) { from <= found < end }
+  claim if result is none {
+    major_terms_before(sky, end) - major_terms_before(sky, from) >= end - from
+  }
 
   for lunation in from..end {
+    invariant major_terms_before(sky, lunation) - major_terms_before(sky, from) >= lunation - from
+
     if major_terms_before(sky, lunation + 1) == major_terms_before(sky, lunation) {
       return lunation
     }
@@ -85,4 +109,9 @@ fn major_terms_before(sky: Sky, lunation: Lunation) -> Int {
   require -1252 <= lunation <= 2500
 
   sky.term_on(sky.new_moon_day(lunation) - 1) / 2
+}
+
+proof fn month_is_in_one_cycle(sky: Sky, lunation: Month, year: CycleYear) {
+  require solstice_month(sky, year - 1) <= lunation < solstice_month(sky, year)
+  claim cycle_holding(sky, lunation) == year
 }

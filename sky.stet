@@ -75,3 +75,9 @@ pub fn Sky.term_on(self, day: Day) -> Term {
   nearest = almanac.mean_term_at((day + 8) * minutes_per_day)
   if @term_day(nearest) <= day { nearest } else { nearest - 1 }
 }
+
+pub proof fn Sky.day_is_in_one_month(self, day: Day, lunation: Lunation) {
+  require Lunation.of(lunation + 1) is not none
+  require @new_moon_day(lunation) <= day < @new_moon_day(lunation + 1)
+  claim @lunation_on(day) == lunation
+}
