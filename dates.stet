@@ -48,6 +48,9 @@ pub fn day_of_gregorian(sky: Sky, date: GregorianDate) -> NearDay fails Problem 
 }
 
 pub fn is_supported(sky: Sky, day: NearDay) -> Bool {
+  // These are the days of the Gregorian years 1901 to 2199.
+  claim if -25_202 <= day <= 84_005 { result }
+
   first_year <= lunar_date(sky, day).year <= last_year
 }
 

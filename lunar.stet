@@ -47,12 +47,18 @@ pub data Uncertain {
 
 // Looks up a day by its Gregorian date. The zone is in minutes east of Greenwich.
 export fn from_gregorian(date: GregorianDate, zone: Int) -> CalendarDay fails Problem {
+  claim never panics
+  claim terminates
+
   sky = dates.sky_over(zone)
   describe(sky, dates.day_of_gregorian(sky, date))
 }
 
 // Looks up a day by its lunar date. The zone is in minutes east of Greenwich.
 export fn from_lunar(date: LunarDate, zone: Int) -> CalendarDay fails Problem {
+  claim never panics
+  claim terminates
+
   sky = dates.sky_over(zone)
   describe(sky, dates.day_of_lunar(sky, date))
 }

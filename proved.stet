@@ -1,7 +1,11 @@
 // The calendar's rules, stated of the functions that the firmware calls.
 
-import ./dates { GregorianDate, LunarDate }
+import time
+import ./almanac { Lunation, Term }
+import ./dates { GregorianDate, LunarDate, NearDay, gregorian_date }
 import ./lunar { from_gregorian, from_lunar }
+import ./months { Month }
+import ./sky { Sky, Zone }
 
 pub proof fn gregorian_date_converts_back(date: GregorianDate, zone: Int) {
   claim if from_gregorian(date, zone) returns day {
@@ -12,5 +16,70 @@ pub proof fn gregorian_date_converts_back(date: GregorianDate, zone: Int) {
 pub proof fn lunar_date_converts_back(date: LunarDate, zone: Int) {
   claim if from_lunar(date, zone) returns day {
     day.lunar == date and from_gregorian(day.gregorian, zone) == day
+  }
+}
+
+// 1900 and 2200 are left out, since they're only partly supported. The round trips cover the rest:
+// a lunar date is accepted exactly if some accepted Gregorian date has it.
+pub proof fn only_dates_that_do_not_exist_are_refused(date: GregorianDate, zone: Zone) {
+  require 1901 <= date.year <= 2199
+  claim (from_gregorian(date, zone) succeeds)
+    == (time.Date.of(date.year, date.month, date.day) is not none)
+}
+
+pub proof fn every_year_has_twelve_ordinary_months(date: LunarDate, zone: Zone) {
+  require 1900 <= date.year <= 2199 and 1 <= date.month <= 12 and 1 <= date.day <= 29
+  claim if not date.is_leap { from_lunar(date, zone) succeeds }
+}
+
+// The spec's words, in terms of the almanac's minutes alone.
+spec fn local_day(minute: Int, zone: Int) -> Int { (minute + zone).floor_div(1440) }
+
+spec fn first_day(lunation: Month, zone: Int) -> Int { local_day(almanac.new_moon(lunation), zone) }
+
+spec fn length(lunation: Month, zone: Int) -> Int {
+  local_day(almanac.new_moon(lunation + 1), zone) - first_day(lunation, zone)
+}
+
+spec fn holds(lunation: Month, day: Int, zone: Int) -> Bool {
+  0 <= day - first_day(lunation, zone) < length(lunation, zone)
+}
+
+pub proof fn months_begin_with_the_new_moon(lunation: Month, day: NearDay, zone: Zone) {
+  require holds(lunation, day, zone)
+  claim if from_gregorian(gregorian_date(day), zone) returns answer {
+    answer.lunar.day == day - first_day(lunation, zone) + 1
+      and answer.month_length == length(lunation, zone)
+      and 29 <= answer.month_length <= 30
+  }
+
+  Sky { zone }.day_is_in_one_month(day, lunation)
+}
+
+spec fn solstice_day(year: Int, zone: Int) -> Int {
+  require 1899 <= year <= 2200
+
+  local_day(almanac.solar_term(24 * (year + 1)), zone)
+}
+
+pub proof fn the_winter_solstice_is_in_month_eleven(year: Int, zone: Zone) {
+  require 1900 <= year <= 2199
+  claim from_gregorian(gregorian_date(solstice_day(year, zone)), zone) returns answer
+    and answer.lunar.year == year
+    and answer.lunar.month == 11
+    and not answer.lunar.is_leap
+
+  sky = Sky { zone }
+  lunation = months.solstice_month(sky, year)
+  prove sky.lunation_on(solstice_day(year, zone)) == lunation
+  prove months.find(sky, year, 11, false) == some(lunation)
+  lookup(solstice_day(year, zone), zone)
+}
+
+proof fn lookup(day: NearDay, zone: Zone) {
+  claim (from_gregorian(gregorian_date(day), zone) succeeds)
+    == dates.is_supported(Sky { zone }, day)
+  claim if from_gregorian(gregorian_date(day), zone) returns answer {
+    answer.lunar == dates.lunar_date(Sky { zone }, day)
   }
 }
