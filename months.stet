@@ -1,6 +1,8 @@
 // Gives each month its number, and decides which ones are leap months.
 
-import ./almanac { Lunation }
+part proofs/months
+
+import ./almanac { Lunation, Term }
 import ./sky { Sky }
 
 // A leap month has the number of the month before it.
@@ -71,7 +73,11 @@ pub fn cycle_holding(sky: Sky, lunation: Month) -> CycleYear {
 fn cycle(sky: Sky, year: CycleYear) -> Cycle {
   claim result.first == solstice_month(sky, year - 1) and result.end == solstice_month(sky, year)
   claim result.end - result.first == if result.leap is none { 12 } else { 13 }
-  claim if result.leap is some(leap) { result.first < leap < result.end }
+  claim if result.leap is some(leap) {
+    result.first < leap < result.end
+      and not has_major_term(sky, leap)
+      and every earlier in result.first + 1..leap { has_major_term(sky, earlier) }
+  }
 
   first = solstice_month(sky, year - 1)
   end = solstice_month(sky, year)
@@ -88,7 +94,8 @@ pub fn solstice_month(sky: Sky, year: Int) -> Lunation {
 
 fn first_without_major_term(sky: Sky, from: Lunation, end: Lunation) -> Lunation? {
   require -1252 <= from <= end <= 2500
-  claim if result is some(found) { from <= found < end }
+  claim if result is some(found) { from <= found < end and not has_major_term(sky, found) }
+  claim every earlier in from..(result else end) { has_major_term(sky, earlier) }
   claim if result is none {
     major_terms_before(sky, end) - major_terms_before(sky, from) >= end - from
   }
@@ -96,6 +103,9 @@ fn first_without_major_term(sky: Sky, from: Lunation, end: Lunation) -> Lunation
   for lunation in from..end {
     invariant major_terms_before(sky, lunation) - major_terms_before(sky, from) >= lunation - from
 
+    invariant every earlier in from..lunation { has_major_term(sky, earlier) }
+
+    proof counting_finds_major_terms(sky, lunation)
     if major_terms_before(sky, lunation + 1) == major_terms_before(sky, lunation) {
       return lunation
     }
@@ -111,7 +121,13 @@ fn major_terms_before(sky: Sky, lunation: Lunation) -> Int {
   sky.term_on(sky.new_moon_day(lunation) - 1) / 2
 }
 
-proof fn month_is_in_one_cycle(sky: Sky, lunation: Month, year: CycleYear) {
-  require solstice_month(sky, year - 1) <= lunation < solstice_month(sky, year)
-  claim cycle_holding(sky, lunation) == year
+pub spec fn has_major_term(sky: Sky, lunation: Lunation) -> Bool {
+  opaque
+
+  require lunation <= 2500
+
+  any term: Term {
+    term % 2 == 0
+      and sky.new_moon_day(lunation) <= sky.term_day(term) < sky.new_moon_day(lunation + 1)
+  }
 }

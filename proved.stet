@@ -76,6 +76,57 @@ pub proof fn the_winter_solstice_is_in_month_eleven(year: Int, zone: Zone) {
   lookup(solstice_day(year, zone), zone)
 }
 
+spec fn has_major_term(lunation: Month, zone: Int) -> Bool {
+  any term: Term {
+    term % 2 == 0 and holds(lunation, local_day(almanac.solar_term(term), zone), zone)
+  }
+}
+
+pub proof fn the_leap_month_is_the_first_of_thirteen_without_a_major_term(
+  year: Int,
+  eleventh: Month,
+  next_eleventh: Month,
+  lunation: Month,
+  day: NearDay,
+  zone: Zone,
+) {
+  require 1900 <= year <= 2200
+  require holds(eleventh, solstice_day(year - 1, zone), zone)
+  require holds(next_eleventh, solstice_day(year, zone), zone)
+  require eleventh <= lunation < next_eleventh and holds(lunation, day, zone)
+  claim if from_gregorian(gregorian_date(day), zone) returns answer {
+    answer.lunar.is_leap
+      == (next_eleventh - eleventh == 13
+        and not has_major_term(lunation, zone)
+        and every earlier in eleventh..lunation { has_major_term(earlier, zone) })
+  }
+
+  sky = Sky { zone }
+  sky.day_is_in_one_month(solstice_day(year - 1, zone), eleventh)
+  sky.day_is_in_one_month(solstice_day(year, zone), next_eleventh)
+  sky.day_is_in_one_month(day, lunation)
+  prove months.solstice_month(sky, year - 1) == eleventh
+    and months.solstice_month(sky, year) == next_eleventh
+  prove every month in eleventh..=lunation {
+    has_major_term(month, zone) == months.has_major_term(sky, month)
+  } by {
+    same_major_terms(month, zone)
+  }
+
+  months.leap_rule(sky, year, lunation)
+  lookup(day, zone)
+}
+
+proof fn same_major_terms(lunation: Month, zone: Zone) {
+  claim has_major_term(lunation, zone) == months.has_major_term(Sky { zone }, lunation)
+
+  sky = Sky { zone }
+  unfold months.has_major_term(sky, lunation)
+  prove every term: Term {
+    sky.term_day(term) == local_day(almanac.solar_term(term), zone)
+  }
+}
+
 proof fn lookup(day: NearDay, zone: Zone) {
   claim (from_gregorian(gregorian_date(day), zone) succeeds)
     == dates.is_supported(Sky { zone }, day)

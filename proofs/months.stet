@@ -1,0 +1,47 @@
+part of months
+
+proof fn month_is_in_one_cycle(sky: Sky, lunation: Month, year: CycleYear) {
+  require solstice_month(sky, year - 1) <= lunation < solstice_month(sky, year)
+  claim cycle_holding(sky, lunation) == year
+}
+
+proof fn counting_finds_major_terms(sky: Sky, lunation: Lunation) {
+  require -1252 <= lunation < 2500
+  claim has_major_term(sky, lunation)
+    == (major_terms_before(sky, lunation + 1) != major_terms_before(sky, lunation))
+
+  unfold has_major_term(sky, lunation)
+  before = sky.term_on(sky.new_moon_day(lunation) - 1)
+  last = sky.term_on(sky.new_moon_day(lunation + 1) - 1)
+  prove every term: Term {
+    (sky.term_day(term) < sky.new_moon_day(lunation)) == (term <= before)
+  }
+
+  prove every term: Term {
+    (sky.term_day(term) < sky.new_moon_day(lunation + 1)) == (term <= last)
+  }
+
+  // If the month has any major term, this is one.
+  witness = last / 2 * 2
+  prove (sky.term_day(witness) >= sky.new_moon_day(lunation)) == (witness > before)
+}
+
+pub proof fn leap_rule(sky: Sky, year: CycleYear, lunation: Month) {
+  spec first = solstice_month(sky, year - 1)
+  spec end = solstice_month(sky, year)
+
+  require first <= lunation < end
+
+  claim name_of(sky, lunation).is_leap
+    == (end - first == 13
+      and not has_major_term(sky, lunation)
+      and every earlier in first..lunation { has_major_term(sky, earlier) })
+
+  month_is_in_one_cycle(sky, lunation, year)
+  prove has_major_term(sky, first) by {
+    unfold has_major_term(sky, first)
+    prove sky.new_moon_day(first) <= sky.term_day(24 * year) < sky.new_moon_day(first + 1)
+  }
+
+  prove name_of(sky, lunation).is_leap == (cycle(sky, year).leap == some(lunation))
+}
