@@ -56,6 +56,34 @@ pub proof fn months_begin_with_the_new_moon(lunation: Month, day: NearDay, zone:
   Sky { zone }.day_is_in_one_month(day, lunation)
 }
 
+pub proof fn each_date_follows_the_one_before(day: NearDay, next_day: NearDay, zone: Zone) {
+  require next_day == day + 1
+  claim if from_gregorian(gregorian_date(day), zone) returns today
+      and from_gregorian(gregorian_date(next_day), zone) returns tomorrow {
+    follows(tomorrow.lunar, today.lunar, today.month_length)
+  }
+
+  sky = Sky { zone }
+  lunation = sky.lunation_on(day)
+  sky.day_is_in_one_month(
+    next_day,
+    if next_day < sky.new_moon_day(lunation + 1) { lunation } else { lunation + 1 },
+  )
+  months.numbered_in_order(sky, lunation)
+  lookup(day, zone)
+  lookup(next_day, zone)
+}
+
+spec fn follows(next: LunarDate, date: LunarDate, month_length: Int) -> Bool {
+  months_on = 12 * (next.year - date.year) + next.month - date.month
+  if date.day < month_length {
+    months_on == 0 and next.is_leap == date.is_leap and next.day == date.day + 1
+  } else {
+    next.day == 1
+      and if next.is_leap { months_on == 0 and not date.is_leap } else { months_on == 1 }
+  }
+}
+
 spec fn solstice_day(year: Int, zone: Int) -> Int {
   require 1899 <= year <= 2200
 
@@ -132,5 +160,6 @@ proof fn lookup(day: NearDay, zone: Zone) {
     == dates.is_supported(Sky { zone }, day)
   claim if from_gregorian(gregorian_date(day), zone) returns answer {
     answer.lunar == dates.lunar_date(Sky { zone }, day)
+      and answer.month_length == Sky { zone }.month_length(Sky { zone }.lunation_on(day))
   }
 }

@@ -45,3 +45,21 @@ pub proof fn leap_rule(sky: Sky, year: CycleYear, lunation: Month) {
 
   prove name_of(sky, lunation).is_leap == (cycle(sky, year).leap == some(lunation))
 }
+
+pub proof fn numbered_in_order(sky: Sky, lunation: Month) {
+  spec this = name_of(sky, lunation)
+  spec next = name_of(sky, lunation + 1)
+
+  require lunation < 2495
+
+  claim 12 * next.year + next.month
+    == 12 * this.year + this.month + if next.is_leap { 0 } else { 1 }
+  claim not (this.is_leap and next.is_leap)
+
+  year = cycle_holding(sky, lunation)
+  if lunation + 1 < solstice_month(sky, year) {
+    month_is_in_one_cycle(sky, lunation + 1, year)
+  } else {
+    month_is_in_one_cycle(sky, lunation + 1, year + 1)
+  }
+}
