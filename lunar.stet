@@ -66,6 +66,9 @@ export fn from_lunar(date: LunarDate, zone: Int) -> CalendarDay fails Problem {
 // Counts the days until an anniversary is next kept, which may be today.
 export fn next_anniversary(anniversary: Anniversary, today: GregorianDate, zone: Int) -> Countdown
     fails Problem {
+  claim never panics
+  claim terminates
+
   sky = dates.sky_over(zone)
   Occasion.of(anniversary).count_down(sky, dates.day_of_gregorian(sky, today))
 }
@@ -73,6 +76,9 @@ export fn next_anniversary(anniversary: Anniversary, today: GregorianDate, zone:
 // Counts the days until a festival, which may be today.
 export fn next_festival(festival: Festival, today: GregorianDate, zone: Int) -> Countdown
     fails Problem {
+  claim never panics
+  claim terminates
+
   sky = dates.sky_over(zone)
   festivals.occasion_of(festival).count_down(sky, dates.day_of_gregorian(sky, today))
 }

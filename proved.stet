@@ -1,10 +1,13 @@
 // The calendar's rules, stated of the functions that the firmware calls.
 
+part proofs/proved
+
 import time
 import ./almanac { Lunation, Term }
 import ./dates { GregorianDate, LunarDate, NearDay, gregorian_date }
-import ./lunar { from_gregorian, from_lunar }
+import ./lunar { CalendarDay, from_gregorian, from_lunar, next_anniversary }
 import ./months { Month }
+import ./occasions { Anniversary, Occasion }
 import ./sky { Sky, Zone }
 
 pub proof fn gregorian_date_converts_back(date: GregorianDate, zone: Int) {
@@ -145,21 +148,85 @@ pub proof fn the_leap_month_is_the_first_of_thirteen_without_a_major_term(
   lookup(day, zone)
 }
 
-proof fn same_major_terms(lunation: Month, zone: Zone) {
-  claim has_major_term(lunation, zone) == months.has_major_term(Sky { zone }, lunation)
+// The days on which an anniversary is kept, as README.md describes them.
+spec fn is_kept_on(anniversary: Anniversary, day: CalendarDay, zone: Zone) -> Bool {
+  leap_month = LunarDate { year: day.lunar.year, month: anniversary.month, is_leap: true, day: 1 }
+  day.lunar.month == anniversary.month
+    and day.lunar.is_leap == (anniversary.is_leap and from_lunar(leap_month, zone) succeeds)
+    and day.lunar.day == min(anniversary.day, day.month_length)
+}
 
-  sky = Sky { zone }
-  unfold months.has_major_term(sky, lunation)
-  prove every term: Term {
-    sky.term_day(term) == local_day(almanac.solar_term(term), zone)
+spec fn is_possible(anniversary: Anniversary) -> Bool {
+  1 <= anniversary.month <= 12 and 1 <= anniversary.day <= 30
+}
+
+pub proof fn a_countdown_ends_on_the_birthday(birthday: Anniversary, today: NearDay, zone: Zone) {
+  claim if next_anniversary(birthday, gregorian_date(today), zone) returns countdown {
+    countdown.days_left >= 0
+      and countdown.date == gregorian_date(today + countdown.days_left)
+      and from_gregorian(countdown.date, zone) returns day
+      and is_kept_on(birthday, day, zone)
+  }
+
+  if is_possible(birthday) and dates.is_supported(Sky { zone }, today) {
+    counts_to_this_year_or_next(birthday, today, zone)
+    year = dates.lunar_date(Sky { zone }, today).year
+    kept_in_its_year(birthday, year, zone)
+    if year < 2199 {
+      kept_in_its_year(birthday, year + 1, zone)
+      years_are_in_order(day_kept(birthday, year + 1, zone), today, zone)
+    }
   }
 }
 
-proof fn lookup(day: NearDay, zone: Zone) {
-  claim (from_gregorian(gregorian_date(day), zone) succeeds)
-    == dates.is_supported(Sky { zone }, day)
-  claim if from_gregorian(gregorian_date(day), zone) returns answer {
-    answer.lunar == dates.lunar_date(Sky { zone }, day)
-      and answer.month_length == Sky { zone }.month_length(Sky { zone }.lunation_on(day))
+pub proof fn no_birthday_is_skipped(
+  birthday: Anniversary,
+  today: NearDay,
+  later: NearDay,
+  zone: Zone,
+) {
+  require is_possible(birthday) and today <= later
+  require from_gregorian(gregorian_date(today), zone) succeeds
+  require from_gregorian(gregorian_date(later), zone) returns day
+    and is_kept_on(birthday, day, zone)
+  claim next_anniversary(birthday, gregorian_date(today), zone) returns countdown
+    and countdown.days_left <= later - today
+
+  lookup(today, zone)
+  lookup(later, zone)
+  counts_to_this_year_or_next(birthday, today, zone)
+  kept_on_no_other_day(birthday, later, zone)
+  years_are_in_order(today, later, zone)
+  year = dates.lunar_date(Sky { zone }, today).year
+  kept_in_its_year(birthday, year, zone)
+  years_are_in_order(later, day_kept(birthday, year, zone), zone)
+  if year < 2199 {
+    kept_in_its_year(birthday, year + 1, zone)
+    years_are_in_order(later, day_kept(birthday, year + 1, zone), zone)
   }
+}
+
+pub proof fn a_birthday_comes_once_in_every_year(birthday: Anniversary, year: Int, zone: Zone) {
+  require is_possible(birthday) and 1900 <= year <= 2199
+  claim any day: NearDay { is_kept_in(birthday, year, day, zone) }
+  claim every day: NearDay, other: NearDay {
+    if is_kept_in(birthday, year, day, zone) and is_kept_in(birthday, year, other, zone) {
+      day == other
+    }
+  }
+
+  kept_in_its_year(birthday, year, zone)
+  lookup(day_kept(birthday, year, zone), zone)
+  prove is_kept_in(birthday, year, day_kept(birthday, year, zone), zone)
+  prove every day: NearDay {
+    if is_kept_in(birthday, year, day, zone) { day == day_kept(birthday, year, zone) }
+  } by {
+    kept_on_no_other_day(birthday, day, zone)
+  }
+}
+
+spec fn is_kept_in(birthday: Anniversary, year: Int, day: NearDay, zone: Zone) -> Bool {
+  from_gregorian(gregorian_date(day), zone) returns answer
+    and answer.lunar.year == year
+    and is_kept_on(birthday, answer, zone)
 }

@@ -63,3 +63,14 @@ pub proof fn numbered_in_order(sky: Sky, lunation: Month) {
     month_is_in_one_cycle(sky, lunation + 1, year + 1)
   }
 }
+
+pub proof fn years_are_in_order(sky: Sky, earlier: Month, later: Month) {
+  require earlier <= later
+  decreases later - earlier
+  claim name_of(sky, earlier).year <= name_of(sky, later).year
+
+  if earlier < later {
+    years_are_in_order(sky, earlier, later - 1)
+    numbered_in_order(sky, later - 1)
+  }
+}

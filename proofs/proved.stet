@@ -1,0 +1,94 @@
+// Steps for the proofs in proved.stet. None of its claims needs these to be understood.
+
+part of proved
+
+spec fn day_kept(birthday: Anniversary, year: Int, zone: Zone) -> Int {
+  require is_possible(birthday) and 1900 <= year <= 2199
+
+  Occasion.on_date(occasions.Date {
+    month: birthday.month,
+    is_leap: birthday.is_leap,
+    day: birthday.day,
+  }).day_in(Sky { zone }, year)
+}
+
+proof fn counts_to_this_year_or_next(birthday: Anniversary, today: NearDay, zone: Zone) {
+  spec year = dates.lunar_date(Sky { zone }, today).year
+
+  require is_possible(birthday) and dates.is_supported(Sky { zone }, today)
+
+  spec is_over = day_kept(birthday, year, zone) < today
+  claim (next_anniversary(birthday, gregorian_date(today), zone) succeeds)
+    == (not is_over or year < 2199)
+  claim if next_anniversary(birthday, gregorian_date(today), zone) returns countdown {
+    today + countdown.days_left == day_kept(birthday, if is_over { year + 1 } else { year }, zone)
+      and countdown.date == gregorian_date(today + countdown.days_left)
+  }
+}
+
+proof fn kept_in_its_year(birthday: Anniversary, year: Int, zone: Zone) {
+  require is_possible(birthday) and 1900 <= year <= 2199
+
+  spec day = day_kept(birthday, year, zone)
+  claim NearDay.of(day) is not none and dates.lunar_date(Sky { zone }, day).year == year
+  claim from_gregorian(gregorian_date(day), zone) returns answer
+    and is_kept_on(birthday, answer, zone)
+
+  sky = Sky { zone }
+  month = months.find(sky, year, birthday.month, birthday.is_leap)
+    else months.find_ordinary(sky, year, birthday.month)
+  prove months.find(sky, year, birthday.month, false)
+    == some(months.find_ordinary(sky, year, birthday.month))
+  sky.day_is_in_one_month(day, month)
+  lookup(day, zone)
+  leap_lookup(year, birthday.month, zone)
+}
+
+proof fn kept_on_no_other_day(birthday: Anniversary, day: NearDay, zone: Zone) {
+  require is_possible(birthday)
+  claim if from_gregorian(gregorian_date(day), zone) returns answer
+      and is_kept_on(birthday, answer, zone) {
+    day == day_kept(birthday, answer.lunar.year, zone)
+  }
+
+  lookup(day, zone)
+  if dates.is_supported(Sky { zone }, day) {
+    leap_lookup(dates.lunar_date(Sky { zone }, day).year, birthday.month, zone)
+  }
+}
+
+proof fn leap_lookup(year: Int, month: months.Number, zone: Zone) {
+  require 1900 <= year <= 2199
+  claim (from_lunar(LunarDate { year, month, is_leap: true, day: 1 }, zone) succeeds)
+    == (months.find(Sky { zone }, year, month, true) is not none)
+}
+
+proof fn years_are_in_order(a: NearDay, b: NearDay, zone: Zone) {
+  spec sky = Sky { zone }
+  claim if a <= b {
+    dates.lunar_date(sky, a).year <= dates.lunar_date(sky, b).year
+  }
+
+  if a <= b {
+    months.years_are_in_order(sky, sky.lunation_on(a), sky.lunation_on(b))
+  }
+}
+
+proof fn same_major_terms(lunation: Month, zone: Zone) {
+  claim has_major_term(lunation, zone) == months.has_major_term(Sky { zone }, lunation)
+
+  sky = Sky { zone }
+  unfold months.has_major_term(sky, lunation)
+  prove every term: Term {
+    sky.term_day(term) == local_day(almanac.solar_term(term), zone)
+  }
+}
+
+proof fn lookup(day: NearDay, zone: Zone) {
+  claim (from_gregorian(gregorian_date(day), zone) succeeds)
+    == dates.is_supported(Sky { zone }, day)
+  claim if from_gregorian(gregorian_date(day), zone) returns answer {
+    answer.lunar == dates.lunar_date(Sky { zone }, day)
+      and answer.month_length == Sky { zone }.month_length(Sky { zone }.lunation_on(day))
+  }
+}
