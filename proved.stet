@@ -87,6 +87,25 @@ spec fn follows(next: LunarDate, date: LunarDate, month_length: Int) -> Bool {
   }
 }
 
+pub proof fn the_solar_term_is_the_last_to_have_begun(
+  term: Term,
+  next: Term,
+  day: NearDay,
+  zone: Zone,
+) {
+  require next == term + 1
+  require local_day(almanac.solar_term(term), zone)
+    <= day
+    < local_day(almanac.solar_term(next), zone)
+
+  // Term 0 is a winter solstice, which has place 21 in the traditional order.
+  claim if from_gregorian(gregorian_date(day), zone) returns answer {
+    Int(answer.solar_term) == (term + 21) % 24
+  }
+
+  prove Sky { zone }.term_on(day) == term
+}
+
 spec fn solstice_day(year: Int, zone: Int) -> Int {
   require 1899 <= year <= 2200
 
