@@ -81,6 +81,10 @@ fn cycle(sky: Sky, year: CycleYear) -> Cycle {
 
   first = solstice_month(sky, year - 1)
   end = solstice_month(sky, year)
+
+  // Twelve months share the eleven major terms between the solstices, so one of them has none.
+  proof solstice_is_counted_in_its_month(sky, year - 1)
+  proof solstice_is_counted_in_its_month(sky, year)
   leap = if end - first == 13 { first_without_major_term(sky, first + 1, end) } else { none }
   Cycle { first, end, leap }
 }

@@ -26,6 +26,14 @@ proof fn counting_finds_major_terms(sky: Sky, lunation: Lunation) {
   prove (sky.term_day(witness) >= sky.new_moon_day(lunation)) == (witness > before)
 }
 
+proof fn solstice_is_counted_in_its_month(sky: Sky, year: Int) {
+  require 1898 <= year <= 2201
+
+  spec lunation = solstice_month(sky, year)
+  claim -1252 <= lunation < 2500
+  claim major_terms_before(sky, lunation) < 12 * (year + 1) <= major_terms_before(sky, lunation + 1)
+}
+
 pub proof fn leap_rule(sky: Sky, year: CycleYear, lunation: Month) {
   spec first = solstice_month(sky, year - 1)
   spec end = solstice_month(sky, year)
