@@ -1,4 +1,3 @@
-import time
 import ./tests/ephemeris
 
 fn printed(minute: Int) -> Text { "{Moment.from_seconds(minute * 60)}".first_bytes(16) }

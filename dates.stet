@@ -83,7 +83,6 @@ pub fn gregorian_date(day: Day) -> GregorianDate {
   claim (first_year <= result.year <= last_year + 1) == (NearDay.of(day) is not none)
 
   date = time.Date.from_day_number(day)
-  proof time.date_round_trip_from_day(day)
   GregorianDate { year: date.year, month: date.month, day: date.day }
 }
 

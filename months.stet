@@ -107,8 +107,6 @@ fn first_without_major_term(sky: Sky, from: Lunation, end: Lunation) -> Lunation
   for lunation in from..end {
     invariant major_terms_before(sky, lunation) - major_terms_before(sky, from) >= lunation - from
 
-    invariant every earlier in from..lunation { has_major_term(sky, earlier) }
-
     proof counting_finds_major_terms(sky, lunation)
     if major_terms_before(sky, lunation + 1) == major_terms_before(sky, lunation) {
       return lunation

@@ -121,7 +121,6 @@ pub proof fn the_winter_solstice_is_in_month_eleven(year: Int, zone: Zone) {
 
   sky = Sky { zone }
   lunation = months.solstice_month(sky, year)
-  prove sky.lunation_on(solstice_day(year, zone)) == lunation
   prove months.find(sky, year, 11, false) == some(lunation)
   lookup(solstice_day(year, zone), zone)
 }
@@ -164,7 +163,6 @@ pub proof fn the_leap_month_is_the_first_of_thirteen_without_a_major_term(
   }
 
   months.leap_rule(sky, year, lunation)
-  lookup(day, zone)
 }
 
 // The days on which an anniversary is kept, as README.md describes them.
@@ -211,7 +209,6 @@ pub proof fn no_birthday_is_skipped(
   claim next_anniversary(birthday, gregorian_date(today), zone) returns countdown
     and countdown.days_left <= later - today
 
-  lookup(today, zone)
   lookup(later, zone)
   counts_to_this_year_or_next(birthday, today, zone)
   kept_on_no_other_day(birthday, later, zone)
@@ -236,7 +233,6 @@ pub proof fn a_birthday_comes_once_in_every_year(birthday: Anniversary, year: In
 
   kept_in_its_year(birthday, year, zone)
   lookup(day_kept(birthday, year, zone), zone)
-  prove is_kept_in(birthday, year, day_kept(birthday, year, zone), zone)
   prove every day: NearDay {
     if is_kept_in(birthday, year, day, zone) { day == day_kept(birthday, year, zone) }
   } by {

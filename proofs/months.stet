@@ -10,7 +10,6 @@ proof fn counting_finds_major_terms(sky: Sky, lunation: Lunation) {
   claim has_major_term(sky, lunation)
     == (major_terms_before(sky, lunation + 1) != major_terms_before(sky, lunation))
 
-  unfold has_major_term(sky, lunation)
   before = sky.term_on(sky.new_moon_day(lunation) - 1)
   last = sky.term_on(sky.new_moon_day(lunation + 1) - 1)
   prove every term: Term {
@@ -46,12 +45,9 @@ pub proof fn leap_rule(sky: Sky, year: CycleYear, lunation: Month) {
       and every earlier in first..lunation { has_major_term(sky, earlier) })
 
   month_is_in_one_cycle(sky, lunation, year)
-  prove has_major_term(sky, first) by {
-    unfold has_major_term(sky, first)
-    prove sky.new_moon_day(first) <= sky.term_day(24 * year) < sky.new_moon_day(first + 1)
-  }
 
-  prove name_of(sky, lunation).is_leap == (cycle(sky, year).leap == some(lunation))
+  // The search can start after the eleventh month, since that has the solstice.
+  prove has_major_term(sky, first)
 }
 
 pub proof fn numbered_in_order(sky: Sky, lunation: Month) {

@@ -76,12 +76,6 @@ proof fn years_are_in_order(a: NearDay, b: NearDay, zone: Zone) {
 
 proof fn same_major_terms(lunation: Month, zone: Zone) {
   claim has_major_term(lunation, zone) == months.has_major_term(Sky { zone }, lunation)
-
-  sky = Sky { zone }
-  unfold months.has_major_term(sky, lunation)
-  prove every term: Term {
-    sky.term_day(term) == local_day(almanac.solar_term(term), zone)
-  }
 }
 
 proof fn lookup(day: NearDay, zone: Zone) {
