@@ -4,7 +4,6 @@
 // no floating-point arithmetic. The build also checks each entry against its table's `where`, which
 // is all that the proofs know of the sky.
 
-import arrays
 import ./astronomy/earth
 import ./astronomy/moon
 import ./astronomy/sun
@@ -85,14 +84,18 @@ type SolarTerms = [i32; term_count]
     (it[i] - mean_solar_term(first_term + i)).abs() <= sun_wander
   }
 
-const new_moons: NewMoons = arrays.filled_by(i => {
-  minute_of(moon.new_moon(first_lunation + i)) else panic("the moon's series diverged")
-})
+const new_moons: NewMoons =
+  tabulate<lunation_count>(first_lunation, moon.new_moon) else panic("a series diverged")
 
-const solar_terms: SolarTerms = arrays.filled_by(i => {
-  minute_of(sun.solar_term(first_term + i)) else panic("the sun's series diverged")
-})
+const solar_terms: SolarTerms =
+  tabulate<term_count>(first_term, sun.solar_term) else panic("a series diverged")
 
-fn minute_of(julian_day: F64) -> i32? {
-  i32.of(try earth.universal_minutes(julian_day).floor().to_int())
+fn tabulate<count>(first: i32, julian_day_of: fn(Int) -> F64) -> [i32; count]? {
+  var minutes: [i32; count] = [0; count]
+  for i in 0..count {
+    minute = try earth.universal_minutes(julian_day_of(first + i)).floor().to_int()
+    minutes[i] = try i32.of(minute)
+  }
+
+  minutes
 }
