@@ -34,6 +34,8 @@ pub type Problem =
   // The lunar date doesn't exist by the best estimate, but that hangs on an event that's too near
   // midnight to call.
   | doubtful_date
+  // The number isn't one of Festival's constants.
+  | no_such_festival
 
 // The days of the Gregorian years 1900 to 2200, which take in the supported lunar ones.
 pub type NearDay = Int where -25_567 <= it <= 84_370

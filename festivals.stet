@@ -16,6 +16,11 @@ pub type Festival =
   | laba
   | new_years_eve
 
+// The festivals are numbered from 0 to this.
+export const last_festival = Festival.new_years_eve
+
+expect Festival.all.last() == last_festival
+
 pub table occasion_of(festival: Festival) -> Occasion {
   :new_year        => :on_date(Date { month: 1, day: 1 })
   :lantern         => :on_date(Date { month: 1, day: 15 })

@@ -1,8 +1,13 @@
+import ./dates { GregorianDate }
 import ./lunar { china, from_gregorian, next_festival, vietnam }
 import ./tests/helpers { on }
 
+fn next(festival: Festival, today: GregorianDate, zone: Int) -> occasions.Countdown {
+  next_festival(Int(festival), today, zone)
+}
+
 test "the festivals of 2024 are on their published days" {
-  expect Festival.all.map(festival => next_festival(festival, on(2024, 2, 10), china).date) == [
+  expect Festival.all.map(festival => next(festival, on(2024, 2, 10), china).date) == [
     on(2024, 2, 10),
     on(2024, 2, 24),
     on(2024, 4, 4),
@@ -18,17 +23,17 @@ test "the festivals of 2024 are on their published days" {
 }
 
 test "the countdown to New Year follows the time zone" {
-  expect next_festival(:new_year, on(1985, 1, 1), vietnam).days_left == 20
-  expect next_festival(:new_year, on(1985, 1, 1), china).days_left == 50
+  expect next(:new_year, on(1985, 1, 1), vietnam).days_left == 20
+  expect next(:new_year, on(1985, 1, 1), china).days_left == 50
 }
 
 test "a festival isn't kept again in a leap month" {
-  expect next_festival(:dragon_boat, on(2009, 5, 29), china).date == on(2010, 6, 16)
+  expect next(:dragon_boat, on(2009, 5, 29), china).date == on(2010, 6, 16)
 }
 
 test "the solstice of 2021 may have been on either of two days" {
   for day in 21..=23 {
-    expect next_festival(:winter_solstice, on(2021, 12, day), china).is_uncertain == (day < 23)
+    expect next(:winter_solstice, on(2021, 12, day), china).is_uncertain == (day < 23)
   }
 }
 
@@ -36,11 +41,17 @@ test "New Year's Eve is the day before New Year, even after a leap month 12" {
   var leap_twelfths = 0
   for zone in -720..=840 by 60 {
     for year in 1900..2199 {
-      eve = next_festival(:new_years_eve, on(year, 7, 1), zone)
-      expect eve.days_left + 1 == next_festival(:new_year, on(year, 7, 1), zone).days_left
+      eve = next(:new_years_eve, on(year, 7, 1), zone)
+      expect eve.days_left + 1 == next(:new_year, on(year, 7, 1), zone).days_left
       if from_gregorian(eve.date, zone).lunar.is_leap { leap_twelfths += 1 }
     }
   }
 
   expect leap_twelfths > 0
+}
+
+test "a number that isn't a festival is refused" {
+  for wrong in [-1, Int(last_festival) + 1, 256] {
+    expect next_festival(wrong, on(2027, 1, 6), china) fails :no_such_festival
+  }
 }

@@ -73,14 +73,15 @@ export fn next_anniversary(anniversary: Anniversary, today: GregorianDate, zone:
   Occasion.of(anniversary).count_down(sky, dates.day_of_gregorian(sky, today))
 }
 
-// Counts the days until a festival, which may be today.
-export fn next_festival(festival: Festival, today: GregorianDate, zone: Int) -> Countdown
-    fails Problem {
+// Counts the days until a festival, which may be today. The festival is one of Festival's
+// constants. It's taken as a plain number, since a corrupt Festival would stop the clock.
+export fn next_festival(festival: Int, today: GregorianDate, zone: Int) -> Countdown fails Problem {
   claim never panics
   claim terminates
 
   sky = dates.sky_over(zone)
-  festivals.occasion_of(festival).count_down(sky, dates.day_of_gregorian(sky, today))
+  occasion = festivals.occasion_of(Festival.all.get(festival) else fail :no_such_festival)
+  occasion.count_down(sky, dates.day_of_gregorian(sky, today))
 }
 
 fn describe(sky: Sky, day: NearDay) -> CalendarDay {

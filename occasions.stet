@@ -68,7 +68,7 @@ fn Occasion.doubts_in(self, sky: Sky, year: Year) -> Doubts {
 }
 
 pub fn Occasion.count_down(self, sky: Sky, today: NearDay) -> Countdown fails Problem {
-  require dates.is_supported(sky, today)
+  proved require dates.is_supported(sky, today)
 
   this_year = dates.lunar_date(sky, today).year
   year = if @day_in(sky, this_year) >= today { this_year } else { this_year + 1 }

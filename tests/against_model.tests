@@ -81,10 +81,14 @@ fn compare_countdowns(year: Year, zone: Zone, outcomes: [model.Events], calendar
   }
 
   eves = calendars.map(months => years.map(y => model.last_day(months, y)))
-  compare_countdown(span, eves, today => lunar.next_festival(:new_years_eve, today, zone))
+  compare_countdown(
+    span,
+    eves,
+    today => lunar.next_festival(Int(Festival.new_years_eve), today, zone),
+  )
   for (festival, term) in [(Festival.qingming, 7), (Festival.winter_solstice, 24)] {
     kept = outcomes.map(events => [0, 24, 48].map(start => events.terms[start + term]))
-    compare_countdown(span, kept, today => lunar.next_festival(festival, today, zone))
+    compare_countdown(span, kept, today => lunar.next_festival(Int(festival), today, zone))
   }
 }
 

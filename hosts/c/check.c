@@ -33,6 +33,10 @@ static bool is_refused(lunar_CalendarDayOrProblem answer, lunar_Problem problem)
   return answer.kind == lunar_CalendarDayOrProblem_failed && answer.failed == problem;
 }
 
+static bool is_countdown_refused(lunar_CountdownOrProblem answer, lunar_Problem problem) {
+  return answer.kind == lunar_CountdownOrProblem_failed && answer.failed == problem;
+}
+
 // Tries every lunar date in order. Those that exist have to be one Gregorian day after another,
 // and convert back.
 static void check_every_date(int zone) {
@@ -82,7 +86,9 @@ static void check_corrupt_numbers(void) {
     lunar_Anniversary saved = {.month = 1, .is_leap = false, .day = wrong[i]};
     today = (lunar_GregorianDate){.year = 2027, .month = 1, .day = 6};
     lunar_CountdownOrProblem next = lunar_next_anniversary(&saved, &today, lunar_china);
-    CHECK(next.kind == lunar_CountdownOrProblem_failed && next.failed == lunar_Problem_no_such_date);
+    CHECK(is_countdown_refused(next, lunar_Problem_no_such_date));
+    next = lunar_next_festival(wrong[i], &today, lunar_china);
+    CHECK(is_countdown_refused(next, lunar_Problem_no_such_festival));
   }
 }
 

@@ -37,6 +37,7 @@ static const char *const problem_texts[] = {
     [lunar_Problem_out_of_range] = "outside the supported years",
     [lunar_Problem_no_such_date] = "no such date",
     [lunar_Problem_doubtful_date] = "probably no such date",
+    [lunar_Problem_no_such_festival] = "no such festival",
 };
 
 // Grandmother was born on July 21, 1952, which was day 30 of leap month 5.
@@ -79,7 +80,7 @@ static void show_countdown(const char *name, lunar_CountdownOrProblem next) {
 static void show_nearest_festival(const lunar_GregorianDate *today, int zone) {
   lunar_Festival nearest = lunar_Festival_new_year;
   int64_t days_left = INT64_MAX;
-  for (lunar_Festival festival = 0; festival <= lunar_Festival_new_years_eve; festival++) {
+  for (lunar_Festival festival = 0; festival <= lunar_last_festival; festival++) {
     lunar_CountdownOrProblem next = lunar_next_festival(festival, today, zone);
     if (next.kind == lunar_CountdownOrProblem_ok && next.ok.days_left < days_left) {
       nearest = festival;
