@@ -70,7 +70,7 @@ export fn next_anniversary(anniversary: Anniversary, today: GregorianDate, zone:
   claim terminates
 
   sky = dates.sky_over(zone)
-  Occasion.of(anniversary).count_down(sky, dates.day_of_gregorian(sky, today))
+  Occasion.of(anniversary).count_down(sky, today)
 }
 
 // Counts the days until a festival, which may be today. The festival is one of Festival's
@@ -81,7 +81,7 @@ export fn next_festival(festival: Int, today: GregorianDate, zone: Int) -> Count
 
   sky = dates.sky_over(zone)
   occasion = festivals.occasion_of(Festival.all.get(festival) else fail :no_such_festival)
-  occasion.count_down(sky, dates.day_of_gregorian(sky, today))
+  occasion.count_down(sky, today)
 }
 
 fn describe(sky: Sky, day: NearDay) -> CalendarDay {

@@ -1,6 +1,6 @@
 // Things that come once in each lunar year, and how long it is until the next one.
 
-import ./dates { GregorianDate, NearDay, Problem }
+import ./dates { GregorianDate, Problem }
 import ./doubts { Doubts }
 import ./months
 import ./sky { Day, Sky }
@@ -67,9 +67,8 @@ fn Occasion.doubts_in(self, sky: Sky, year: Year) -> Doubts {
   Doubts.about(sky, cycle)
 }
 
-pub fn Occasion.count_down(self, sky: Sky, today: NearDay) -> Countdown fails Problem {
-  proved require dates.is_supported(sky, today)
-
+pub fn Occasion.count_down(self, sky: Sky, from: GregorianDate) -> Countdown fails Problem {
+  today = dates.day_of_gregorian(sky, from)
   this_year = dates.lunar_date(sky, today).year
   year = if @day_in(sky, this_year) >= today { this_year } else { this_year + 1 }
   if year > dates.last_year { fail :out_of_range }
