@@ -18,6 +18,16 @@ test "the new moon at midnight in September 2057 puts a month and a day in doubt
   expect not from_gregorian(on(2057, 10, 1), korea).uncertain.date
 }
 
+test "no earlier month in China has an uncertain start" {
+  for year in 1900..=2057 {
+    for month in 1..=if year < 2057 { 12 } else { 8 } {
+      day = from_lunar(ordinary(year, month, 1), china)
+      expect not day.uncertain.date
+        and (not day.uncertain.month_length or (year, month) == (2057, 8))
+    }
+  }
+}
+
 test "the months on both sides of a doubtful new moon have uncertain lengths" {
   for month in 7..=10 {
     day = from_lunar(ordinary(2057, month, 10), china)

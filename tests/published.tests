@@ -1,4 +1,5 @@
-// Compares the library with the Chinese calendar as it's published.
+// Compares the library with the Chinese calendar as it's published. The table was written down
+// without a copy of the source at hand, and wasn't made from the library's answers.
 
 import ../lunar
 import ./helpers { leap, on, ordinary }
