@@ -19,3 +19,13 @@
    aren't.
 6. Grandmother's birthday comes once in every lunar year, and the countdown never skips it.
 7. No numbers that the firmware passes can crash or hang the clock.
+
+## Other rules
+- Only days are compared, and not times. A major term that's hours before a new moon on the same day
+  is in the new month, and a solar term is current for the whole day on which it begins.
+- A lunar year has the number of the Gregorian year in which it begins.
+- A lunar date that doesn't exist by the best estimate, but might, is refused as `doubtful_date`.
+- A countdown is also marked uncertain while the occasion that seems just over may still be to come.
+- A countdown that would end after lunar year 2199 is refused as `out_of_range`.
+- An anniversary in an ordinary month isn't kept again in its leap month, and nor is a festival. New
+  Year's Eve is the year's last day, even if that's in a leap month.
