@@ -31,6 +31,14 @@ test "a festival isn't kept again in a leap month" {
   expect next(:dragon_boat, on(2009, 5, 29), china).date == on(2010, 6, 16)
 }
 
+test "a festival doesn't wait for a leap month of its number" {
+  expect next(:dragon_boat, on(2009, 5, 1), china).date == on(2009, 5, 28)
+  expect next(:double_seventh, on(2006, 7, 1), china).date == on(2006, 7, 31)
+  expect next(:ghost, on(2006, 8, 1), china).date == on(2006, 8, 8)
+  expect next(:mid_autumn, on(1995, 9, 1), china).date == on(1995, 9, 9)
+  expect next(:double_ninth, on(2014, 9, 15), china).date == on(2014, 10, 2)
+}
+
 test "the solstice of 2021 may have been on either of two days" {
   for day in 21..=23 {
     expect next(:winter_solstice, on(2021, 12, day), china).is_uncertain == (day < 23)

@@ -19,6 +19,12 @@ test "New Year follows the time zone" {
   expect from_lunar(ordinary(1985, 1, 1), china).gregorian == on(1985, 2, 20)
   expect from_lunar(ordinary(1997, 1, 1), china).gregorian == on(1997, 2, 7)
   expect from_lunar(ordinary(1997, 1, 1), korea).gregorian == on(1997, 2, 8)
+  expect from_lunar(ordinary(2027, 1, 1), china).gregorian == on(2027, 2, 6)
+  expect from_lunar(ordinary(2027, 1, 1), japan).gregorian == on(2027, 2, 7)
+}
+
+test "each country's zone is its standard time" {
+  expect [vietnam, china, korea, japan] == [7 * 60, 8 * 60, 9 * 60, 9 * 60]
 }
 
 test "a month's length comes with each of its days" {
@@ -60,34 +66,35 @@ test "a zone that no place has is refused" {
 }
 
 test "each solar term of 2024 begins on its published day" {
-  first_days = [
-    (2, 4),
-    (2, 19),
-    (3, 5),
-    (3, 20),
-    (4, 4),
-    (4, 19),
-    (5, 5),
-    (5, 20),
-    (6, 5),
-    (6, 21),
-    (7, 6),
-    (7, 22),
-    (8, 7),
-    (8, 22),
-    (9, 7),
-    (9, 22),
-    (10, 8),
-    (10, 23),
-    (11, 7),
-    (11, 22),
-    (12, 6),
-    (12, 21),
-    (1, 6),
-    (1, 20),
+  first_days: [(SolarTerm, Int, Int); _] = [
+    (:start_of_spring, 2, 4),
+    (:rain_water, 2, 19),
+    (:awakening_of_insects, 3, 5),
+    (:spring_equinox, 3, 20),
+    (:clear_and_bright, 4, 4),
+    (:grain_rain, 4, 19),
+    (:start_of_summer, 5, 5),
+    (:grain_buds, 5, 20),
+    (:grain_in_ear, 6, 5),
+    (:summer_solstice, 6, 21),
+    (:minor_heat, 7, 6),
+    (:major_heat, 7, 22),
+    (:start_of_autumn, 8, 7),
+    (:end_of_heat, 8, 22),
+    (:white_dew, 9, 7),
+    (:autumn_equinox, 9, 22),
+    (:cold_dew, 10, 8),
+    (:frost_descent, 10, 23),
+    (:start_of_winter, 11, 7),
+    (:minor_snow, 11, 22),
+    (:major_snow, 12, 6),
+    (:winter_solstice, 12, 21),
+    (:minor_cold, 1, 6),
+    (:major_cold, 1, 20),
   ]
 
-  for index, (month, day) in first_days {
+  for index, (name, month, day) in first_days {
+    expect Int(name) == index
     expect Int(from_gregorian(on(2024, month, day), china).solar_term) == index
     expect Int(from_gregorian(on(2024, month, day - 1), china).solar_term) == (index + 23) % 24
   }
