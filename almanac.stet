@@ -54,8 +54,10 @@ pub fn mean_term_at(minute: Minute) -> Int {
 pub fn margin(minute: Minute) -> Int {
   claim 1 <= result <= 9
 
+  // Up to 2200, each of those steps has six leap days.
   start_of_2025 = 20_089 * minutes_per_day
-  if minute < start_of_2025 { 1 } else { 2 + (minute - start_of_2025) / (25 * minutes_per_year) }
+  step = (25 * 365 + 6) * minutes_per_day
+  if minute < start_of_2025 { 1 } else { 2 + (minute - start_of_2025) / step }
 }
 
 // A moon and a sun that moved steadily would have these periods, and the real ones never get

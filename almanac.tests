@@ -1,4 +1,5 @@
 import ./tests/ephemeris
+import ./tests/model
 
 fn printed(minute: Int) -> Text { "{Moment.from_seconds(minute * 60)}".first_bytes(16) }
 
@@ -12,6 +13,11 @@ test "the tables have the published minutes of some well-known events" {
 test "the margin is a minute in the past, and grows to eight by 2199" {
   margins = [1900, 2024, 2025, 2051, 2099, 2199].map(year => margin(solar_term(24 * year + 12)))
   expect margins == [1, 1, 2, 3, 4, 8]
+}
+
+test "every event has the margin of its Gregorian year" {
+  for minute in new_moons { expect margin(minute) == model.margin_at(minute) }
+  for minute in solar_terms { expect margin(minute) == model.margin_at(minute) }
 }
 
 // Tests that an angle passes 0 within the margin of a minute. That has to hold whether the earth

@@ -3,7 +3,7 @@
 part proofs/proved
 
 import time
-import ./almanac { Lunation, Term }
+import ./almanac { Lunation, Minute, Term }
 import ./dates { GregorianDate, LunarDate, NearDay, gregorian_date }
 import ./lunar { CalendarDay, from_gregorian, from_lunar, next_anniversary }
 import ./months { Month }
@@ -244,4 +244,9 @@ spec fn is_kept_in(birthday: Anniversary, year: Int, day: NearDay, zone: Zone) -
   from_gregorian(gregorian_date(day), zone) returns answer
     and answer.lunar.year == year
     and is_kept_on(birthday, answer, zone)
+}
+
+pub proof fn the_margin_grows_every_25_years_from_2025(minute: Minute) {
+  spec year = time.Date.from_day_number(local_day(minute, 0)).year
+  claim almanac.margin(minute) == if year < 2025 { 1 } else { 2 + (year - 2025) / 25 }
 }

@@ -1,6 +1,7 @@
-// A slow calendar that's written from the spec's words. It shares only the almanac with the
-// library, and works on plain lists of the days on which events fall.
+// A slow calendar that's written from the spec's words. It shares only the almanac's minutes with
+// the library, and works on plain lists of the days on which events fall.
 
+import time
 import ../almanac
 import ../dates { LunarDate }
 import ../occasions { Anniversary }
@@ -8,6 +9,12 @@ import ../occasions { Anniversary }
 // The days of the new moons and the solar terms around a lunar year. The terms run from one winter
 // solstice to the fourth after it, and the year's months 1 to 10 follow the second.
 pub data Events { year: Int, new_moons: List<Int>, terms: List<Int> }
+
+// Returns how many minutes early or late README.md says that an event may be.
+pub fn margin_at(minute: Int) -> Int {
+  year = time.Date.from_day_number(minute.floor_div(1440)).year
+  1 + [2025, 2050, 2075, 2100, 2125, 2150, 2175, 2200].count(step => step <= year)
+}
 
 // Returns every way that those events may fall. The best estimate comes first.
 pub fn outcomes(year: Int, zone: Int) -> List<Events> {
@@ -17,7 +24,7 @@ pub fn outcomes(year: Int, zone: Int) -> List<Events> {
 
   var all: List<List<Int>> = [[]]
   for minute in new_moons + terms {
-    margin = almanac.margin(minute)
+    margin = margin_at(minute)
     var days = List<Int>()
     for error in [0, -margin, margin] { days.push_unique((minute + error + zone).floor_div(1440)) }
     if days.size == 1 {
