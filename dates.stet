@@ -93,3 +93,10 @@ pub fn lunar_date(sky: Sky, day: NearDay) -> LunarDate {
   months.Name { year, month, is_leap } = months.name_of(sky, lunation)
   LunarDate { year, month, is_leap, day: day - sky.new_moon_day(lunation) + 1 }
 }
+
+pub proof fn day_is_found_by_its_date(sky: Sky, day: NearDay) {
+  require is_supported(sky, day)
+  claim day_of_lunar(sky, lunar_date(sky, day)) == day
+
+  prove find(sky, lunar_date(sky, day)) == some(day)
+}

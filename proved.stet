@@ -14,6 +14,10 @@ pub proof fn gregorian_date_converts_back(date: GregorianDate, zone: Int) {
   claim if from_gregorian(date, zone) returns day {
     day.gregorian == date and from_lunar(day.lunar, zone) == day
   }
+
+  if dates.sky_over(zone) returns sky and dates.day_of_gregorian(sky, date) returns day {
+    dates.day_is_found_by_its_date(sky, day)
+  }
 }
 
 pub proof fn lunar_date_converts_back(date: LunarDate, zone: Int) {

@@ -19,6 +19,18 @@ pub type Events = u64
 fn new_moon_bit(lunation: Lunation) -> Events { u64(1) << lunation.floor_mod(32) }
 fn term_bit(term: Term) -> Events { u64(1) << (32 + term % 32) }
 
+pub spec fn has_new_moon(events: Events, lunation: Int) -> Bool {
+  has_bit(events, lunation.floor_mod(32))
+}
+
+pub spec fn has_term(events: Events, term: Term) -> Bool { has_bit(events, 32 + term % 32) }
+
+// True if an error within its margin could put an event on another day.
+pub spec fn is_too_near_midnight(minute: Minute, zone: Zone) -> Bool {
+  margin = almanac.margin(minute)
+  (minute - margin + zone).floor_div(1440) != (minute + margin + zone).floor_div(1440)
+}
+
 pub fn Sky.new_moon_day(self, lunation: Lunation) -> Int {
   @day_of(almanac.new_moon(lunation), (@moved & new_moon_bit(lunation)) != 0)
 }
@@ -43,11 +55,15 @@ fn Sky.past_midnight(self, minute: Minute) -> Int? {
 
 // Returns a set that has this new moon if it's too near midnight to call, and is otherwise empty.
 pub fn Sky.doubtful_new_moon(self, lunation: Lunation) -> Events {
+  claim has_new_moon(result, lunation) == is_too_near_midnight(almanac.new_moon(lunation), @zone)
+
   if @past_midnight(almanac.new_moon(lunation)) is none { 0 } else { new_moon_bit(lunation) }
 }
 
 // The same, for a solar term.
 pub fn Sky.doubtful_term(self, term: Term) -> Events {
+  claim has_term(result, term) == is_too_near_midnight(almanac.solar_term(term), @zone)
+
   if @past_midnight(almanac.solar_term(term)) is none { 0 } else { term_bit(term) }
 }
 
