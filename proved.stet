@@ -8,6 +8,7 @@ import ./dates { GregorianDate, LunarDate, NearDay, gregorian_date }
 import ./lunar { CalendarDay, from_gregorian, from_lunar, next_anniversary }
 import ./months { Month }
 import ./occasions { Anniversary, Occasion }
+import ./outcomes { Outcome, best_estimate }
 import ./sky { Sky, Zone }
 
 pub proof fn gregorian_date_converts_back(date: GregorianDate, zone: Int) {
@@ -253,4 +254,16 @@ spec fn is_kept_in(birthday: Anniversary, year: Int, day: NearDay, zone: Zone) -
 pub proof fn the_margin_grows_every_25_years_from_2025(minute: Minute) {
   spec year = time.Date.from_day_number(local_day(minute, 0)).year
   claim almanac.margin(minute) == if year < 2025 { 1 } else { 2 + (year - 2025) / 25 }
+}
+
+pub proof fn an_answer_is_the_best_estimate(day: NearDay, zone: Zone) {
+  spec best = best_estimate(zone)
+  claim if from_gregorian(gregorian_date(day), zone) returns answer {
+    answer.lunar == best.date_on(day)
+      and answer.month_length == best.month_length(best.month_on(day))
+      and Int(answer.solar_term) == (best.term_on(day) + 21) % 24
+  }
+
+  outcomes.best_estimate_moves_nothing(zone)
+  best.same_day(Sky { zone }, day)
 }

@@ -78,3 +78,34 @@ pub proof fn years_are_in_order(sky: Sky, earlier: Month, later: Month) {
     numbered_in_order(sky, later - 1)
   }
 }
+
+// A cycle's leap month, if it has one.
+pub spec fn leap_in(sky: Sky, year: CycleYear) -> Lunation? {
+  opaque
+
+  spec first = solstice_month(sky, year - 1)
+  spec end = solstice_month(sky, year)
+  claim end - first == if result is none { 12 } else { 13 }
+  claim if result is some(leap) {
+    first < leap < end
+      and not has_major_term(sky, leap)
+      and every earlier in first..leap { has_major_term(sky, earlier) }
+  }
+
+  prove has_major_term(sky, solstice_month(sky, year - 1))
+  cycle(sky, year).leap
+}
+
+pub proof fn counted_from_the_eleventh(sky: Sky, year: CycleYear, lunation: Month) {
+  spec first = solstice_month(sky, year - 1)
+  spec name = name_of(sky, lunation)
+  spec leaps = if leap_in(sky, year) is some(leap) and leap <= lunation { 1 } else { 0 }
+
+  require first <= lunation < solstice_month(sky, year)
+
+  claim 12 * (name.year - year + 1) + name.month == 11 + lunation - first - leaps
+  claim name.is_leap == (leap_in(sky, year) == some(lunation))
+
+  month_is_in_one_cycle(sky, lunation, year)
+  unfold leap_in(sky, year)
+}

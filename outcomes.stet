@@ -1,0 +1,111 @@
+// The spec's calendar, for any way that the events may really fall. It's only used by claims.
+//
+// It knows nothing of `Sky.moved` or of `Doubts`. Every new moon and every term has an error of its
+// own, and the rules are applied to all of them.
+
+part proofs/outcomes
+
+import ./almanac { Lunation, Minute, Term }
+import ./dates { LunarDate, NearDay }
+import ./doubts { Doubts }
+import ./months { CycleYear, Month, Name }
+import ./sky { Day, Sky, Zone, has_new_moon, has_term }
+
+// How many minutes late each event is. One that isn't listed is on time, and an error that's beyond
+// an event's margin counts as the margin.
+pub spec data Outcome { zone: Zone, moon_errors: SpecMap<Int, Int>, term_errors: SpecMap<Int, Int> }
+
+pub spec fn best_estimate(zone: Zone) -> Outcome {
+  Outcome { zone, moon_errors: SpecMap<Int, Int>(), term_errors: SpecMap<Int, Int>() }
+}
+
+spec fn local_day(minute: Minute, error: Int, zone: Zone) -> Int {
+  margin = almanac.margin(minute)
+  (minute + max(-margin, min(error, margin)) + zone).floor_div(1440)
+}
+
+pub spec fn Outcome.new_moon_day(self, lunation: Lunation) -> Int {
+  local_day(almanac.new_moon(lunation), @moon_errors.get(lunation) else 0, @zone)
+}
+
+pub spec fn Outcome.term_day(self, term: Term) -> Int {
+  local_day(almanac.solar_term(term), @term_errors.get(term) else 0, @zone)
+}
+
+pub spec fn Outcome.month_length(self, lunation: Month) -> Int {
+  @new_moon_day(lunation + 1) - @new_moon_day(lunation)
+}
+
+// This function and the next two are defined by their claims, which only one answer meets.
+pub spec fn Outcome.month_on(self, day: Day) -> Lunation {
+  opaque
+
+  claim @new_moon_day(result) <= day < @new_moon_day(result + 1)
+
+  nearest = almanac.mean_lunation_at((day + 15) * 1440)
+  if @new_moon_day(nearest) <= day { nearest } else { nearest - 1 }
+}
+
+pub spec fn Outcome.term_on(self, day: Day) -> Term {
+  opaque
+
+  claim @term_day(result) <= day < @term_day(result + 1)
+
+  nearest = almanac.mean_term_at((day + 8) * 1440)
+  if @term_day(nearest) <= day { nearest } else { nearest - 1 }
+}
+
+spec fn Outcome.cycle_of(self, lunation: Month) -> CycleYear {
+  opaque
+
+  claim @eleventh_month(result - 1) <= lunation < @eleventh_month(result)
+
+  @term_on(@new_moon_day(lunation + 1) - 1) / 24
+}
+
+// The month that has the winter solstice at the end of a Gregorian year.
+spec fn Outcome.eleventh_month(self, year: Int) -> Lunation {
+  require 1898 <= year <= 2201
+
+  @month_on(@term_day(24 * (year + 1)))
+}
+
+spec fn Outcome.has_major_term(self, lunation: Lunation) -> Bool {
+  opaque
+
+  require lunation <= 2500
+
+  any term: Term {
+    term % 2 == 0 and @new_moon_day(lunation) <= @term_day(term) < @new_moon_day(lunation + 1)
+  }
+}
+
+// True if a month is the first without a major term, of thirteen that lead up to a year's eleventh.
+spec fn Outcome.is_leap(self, year: CycleYear, lunation: Int) -> Bool {
+  opaque
+
+  first = @eleventh_month(year - 1)
+  @eleventh_month(year) - first == 13
+    and first <= lunation < first + 13
+    and not @has_major_term(lunation)
+    and every earlier in first..lunation { @has_major_term(earlier) }
+}
+
+// Months are counted on from the eleventh, and a leap month repeats the number before it.
+pub spec fn Outcome.name_of(self, lunation: Month) -> Name {
+  opaque
+
+  year = @cycle_of(lunation)
+  first = @eleventh_month(year - 1)
+  leaps = if any month in first..=lunation { @is_leap(year, month) } { 1 } else { 0 }
+  count = 11 + lunation - first - leaps
+  is_leap = @is_leap(year, lunation)
+  if count <= 12 { return Name { year: year - 1, month: count, is_leap } }
+  Name { year, month: count - 12, is_leap }
+}
+
+pub spec fn Outcome.date_on(self, day: NearDay) -> LunarDate {
+  lunation = @month_on(day)
+  Name { year, month, is_leap } = @name_of(lunation)
+  LunarDate { year, month, is_leap, day: day - @new_moon_day(lunation) + 1 }
+}
