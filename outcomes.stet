@@ -9,7 +9,9 @@ import ./almanac { Lunation, Minute, Term }
 import ./dates { LunarDate, NearDay }
 import ./doubts { Doubts }
 import ./months { CycleYear, Month, Name }
-import ./sky { Day, Sky, Zone, has_new_moon, has_term }
+import ./sky {
+  Day, Events, Sky, Zone, day_if, error_if, has_new_moon, has_term, is_too_near_midnight,
+}
 
 // How many minutes late each event is. One that isn't listed is on time, and an error that's beyond
 // an event's margin counts as the margin.

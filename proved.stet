@@ -5,10 +5,11 @@ part proofs/proved
 import time
 import ./almanac { Lunation, Minute, Term }
 import ./dates { GregorianDate, LunarDate, NearDay, gregorian_date }
+import ./doubts { Doubts }
 import ./lunar { CalendarDay, from_gregorian, from_lunar, next_anniversary }
 import ./months { Month }
 import ./occasions { Anniversary, Occasion }
-import ./outcomes { Outcome, best_estimate }
+import ./outcomes { Outcome, best_estimate, outcome_of }
 import ./sky { Sky, Zone }
 
 pub proof fn gregorian_date_converts_back(date: GregorianDate, zone: Int) {
@@ -266,4 +267,35 @@ pub proof fn an_answer_is_the_best_estimate(day: NearDay, zone: Zone) {
 
   outcomes.best_estimate_moves_nothing(zone)
   best.same_day(Sky { zone }, day)
+}
+
+// An answer is marked exactly if it would be different in some outcome. So one that isn't marked
+// stays the same, wherever each event falls within its margin.
+pub proof fn a_date_is_marked_exactly_if_it_may_be_wrong(day: NearDay, zone: Zone) {
+  claim if from_gregorian(gregorian_date(day), zone) returns answer {
+    answer.uncertain.date == any outcome: Outcome {
+      outcome.zone == zone and outcome.date_on(day) != answer.lunar
+    }
+  }
+
+  sky = Sky { zone }
+  date = dates.lunar_date(sky, day)
+  year = months.cycle_holding(sky, sky.lunation_on(day))
+  marks(day, zone)
+  prove every other: Sky {
+    outcome_of(other).date_on(day) == dates.lunar_date(other, day)
+  } by {
+    outcome_of(other).same_day(other, day)
+  }
+
+  prove every outcome: Outcome {
+    if outcome.zone == zone and outcome.date_on(day) != date {
+      dates.lunar_date(outcome.sky_in(year), day) != date
+    }
+  } by {
+    other = outcome.sky_in(year)
+    months.name_tells_cycle(sky, sky.lunation_on(day))
+    months.name_tells_cycle(other, other.lunation_on(day))
+    if dates.lunar_date(other, day) == date { outcome.same_date(other, year, day) }
+  }
 }

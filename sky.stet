@@ -97,3 +97,23 @@ pub proof fn Sky.day_is_in_one_month(self, day: Day, lunation: Lunation) {
   require @new_moon_day(lunation) <= day < @new_moon_day(lunation + 1)
   claim @lunation_on(day) == lunation
 }
+
+// A sky can put an event on any day that its margin allows, and on no other.
+pub proof fn Sky.moves_new_moon(self, lunation: Lunation) {
+  claim @new_moon_day(lunation)
+    == day_if(has_new_moon(@moved, lunation), almanac.new_moon(lunation), @zone)
+}
+
+pub proof fn Sky.moves_term(self, term: Term) {
+  claim @term_day(term) == day_if(has_term(@moved, term), almanac.solar_term(term), @zone)
+}
+
+pub spec fn day_if(is_moved: Bool, minute: Minute, zone: Zone) -> Int {
+  (minute + error_if(is_moved, minute, zone) + zone).floor_div(1440)
+}
+
+// The error that takes an event toward the nearer midnight, if it's moved.
+pub spec fn error_if(is_moved: Bool, minute: Minute, zone: Zone) -> Int {
+  margin = almanac.margin(minute)
+  if not is_moved { 0 } else if (minute + zone).floor_mod(1440) < 720 { -margin } else { margin }
+}

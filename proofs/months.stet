@@ -109,3 +109,8 @@ pub proof fn counted_from_the_eleventh(sky: Sky, year: CycleYear, lunation: Mont
   month_is_in_one_cycle(sky, lunation, year)
   unfold leap_in(sky, year)
 }
+
+pub proof fn name_tells_cycle(sky: Sky, lunation: Month) {
+  spec name = name_of(sky, lunation)
+  claim cycle_holding(sky, lunation) == name.year + if name.month >= 11 { 1 } else { 0 }
+}

@@ -152,3 +152,156 @@ pub proof fn Outcome.same_day(self, sky: Sky, day: NearDay) {
   @same_date(sky, months.cycle_holding(sky, lunation), day)
   @day_is_in_one_month(day, lunation)
 }
+
+// Every sky is an outcome.
+
+pub spec fn outcome_of(sky: Sky) -> Outcome {
+  opaque
+
+  claim result.is_like(sky)
+
+  outcome = Outcome {
+    zone: sky.zone,
+    moon_errors: moon_errors(sky, 2511),
+    term_errors: term_errors(sky, 24 * 2203 + 1),
+  }
+
+  prove every lunation: Lunation {
+    outcome.new_moon_day(lunation) == sky.new_moon_day(lunation)
+  } by {
+    sky.moves_new_moon(lunation)
+  }
+
+  prove every term: Term { outcome.term_day(term) == sky.term_day(term) } by {
+    sky.moves_term(term)
+  }
+
+  outcome
+}
+
+spec fn moon_errors(sky: Sky, end: Int) -> SpecMap<Int, Int> {
+  require end <= 2511
+  decreases end + 1260
+  claim every lunation: Lunation {
+    if lunation < end {
+      result.get(lunation)
+        == some(error_if(has_new_moon(sky.moved, lunation), almanac.new_moon(lunation), sky.zone))
+    }
+  }
+
+  if end <= -1260 { return SpecMap<Int, Int>() }
+  error = error_if(has_new_moon(sky.moved, end - 1), almanac.new_moon(end - 1), sky.zone)
+  moon_errors(sky, end - 1).with_entry(end - 1, error)
+}
+
+spec fn term_errors(sky: Sky, end: Int) -> SpecMap<Int, Int> {
+  require end <= 24 * 2203 + 1
+  decreases end
+  claim every term: Term {
+    if term < end {
+      result.get(term)
+        == some(error_if(has_term(sky.moved, term), almanac.solar_term(term), sky.zone))
+    }
+  }
+
+  if end <= 24 * 1898 { return SpecMap<Int, Int>() }
+  error = error_if(has_term(sky.moved, end - 1), almanac.solar_term(end - 1), sky.zone)
+  term_errors(sky, end - 1).with_entry(end - 1, error)
+}
+
+// Within one cycle, every outcome is one of the skies that are tried. That's only so because no two
+// of the cycle's events share a bit.
+
+pub spec fn Outcome.sky_in(self, year: CycleYear) -> Sky {
+  opaque
+
+  claim @agrees_with(result, year) and Doubts.about(Sky { zone: @zone }, year).cover(result)
+
+  doubts = Doubts.about(Sky { zone: @zone }, year)
+  first = months.solstice_month(Sky { zone: @zone }, year - 1)
+  moons = @moved_moons(first - 1, first + 15)
+  terms = @moved_terms(24 * year - 2, 24 * year + 25)
+  sky = Sky { zone: @zone, moved: (moons | terms) & doubts.events }
+  proof bits_of_both(moons, terms, doubts.events)
+  prove every lunation: Lunation {
+    if first - 1 <= lunation < first + 15 { @new_moon_day(lunation) == sky.new_moon_day(lunation) }
+  } by {
+    sky.moves_new_moon(lunation)
+    two_days(almanac.new_moon(lunation), @moon_errors.get(lunation) else 0, @zone)
+  }
+
+  prove every term: Term {
+    if 24 * year - 2 <= term < 24 * year + 25 { @term_day(term) == sky.term_day(term) }
+  } by {
+    sky.moves_term(term)
+    two_days(almanac.solar_term(term), @term_errors.get(term) else 0, @zone)
+  }
+
+  sky
+}
+
+proof fn bits_of_both(a: Events, b: Events, mask: Events) {
+  claim every k in 0..64 {
+    has_bit((a | b) & mask, k) == ((has_bit(a, k) or has_bit(b, k)) and has_bit(mask, k))
+  }
+
+  claim (((a | b) & mask) & ~mask) == 0
+}
+
+spec fn is_moved(minute: Minute, error: Int, zone: Zone) -> Bool {
+  opaque
+
+  local_day(minute, error, zone) != local_day(minute, 0, zone)
+}
+
+// An event has at most one other day, and only if it's too near midnight to call.
+proof fn two_days(minute: Minute, error: Int, zone: Zone) {
+  claim local_day(minute, error, zone) == day_if(is_moved(minute, error, zone), minute, zone)
+  claim if is_moved(minute, error, zone) { is_too_near_midnight(minute, zone) }
+
+  unfold is_moved(minute, error, zone)
+}
+
+spec fn Outcome.moves_new_moon(self, lunation: Lunation) -> Bool {
+  is_moved(almanac.new_moon(lunation), @moon_errors.get(lunation) else 0, @zone)
+}
+
+spec fn Outcome.moves_term(self, term: Term) -> Bool {
+  is_moved(almanac.solar_term(term), @term_errors.get(term) else 0, @zone)
+}
+
+spec fn Outcome.moved_moons(self, from: Lunation, end: Lunation) -> Events {
+  require from <= end <= from + 32
+  decreases end - from
+  claim every k in 32..64 { not has_bit(result, k) }
+  claim every lunation: Lunation {
+    if from <= lunation < from + 32 {
+      has_new_moon(result, lunation) == (lunation < end and @moves_new_moon(lunation))
+    }
+  }
+
+  proof zero_has_no_bits()
+
+  if end == from { return 0 }
+  before = @moved_moons(from, end - 1)
+  bit = (end - 1).floor_mod(32)
+  proof set_bit_if(before, bit, @moves_new_moon(end - 1))
+  before | if @moves_new_moon(end - 1) { u64(1) <<% bit } else { 0 }
+}
+
+spec fn Outcome.moved_terms(self, from: Term, end: Term) -> Events {
+  require from <= end <= from + 32
+  decreases end - from
+  claim every k in 0..32 { not has_bit(result, k) }
+  claim every term: Term {
+    if from <= term < from + 32 { has_term(result, term) == (term < end and @moves_term(term)) }
+  }
+
+  proof zero_has_no_bits()
+
+  if end == from { return 0 }
+  before = @moved_terms(from, end - 1)
+  bit = 32 + (end - 1) % 32
+  proof set_bit_if(before, bit, @moves_term(end - 1))
+  before | if @moves_term(end - 1) { u64(1) <<% bit } else { 0 }
+}

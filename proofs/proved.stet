@@ -86,3 +86,14 @@ proof fn lookup(day: NearDay, zone: Zone) {
       and answer.month_length == Sky { zone }.month_length(Sky { zone }.lunation_on(day))
   }
 }
+
+proof fn marks(day: NearDay, zone: Zone) {
+  spec sky = Sky { zone }
+  spec doubts = Doubts.about(sky, months.cycle_holding(sky, sky.lunation_on(day)))
+  claim if from_gregorian(gregorian_date(day), zone) returns answer {
+    answer.lunar == dates.lunar_date(sky, day)
+      and answer.uncertain.date == any other: Sky {
+        doubts.cover(other) and dates.lunar_date(other, day) != dates.lunar_date(sky, day)
+      }
+  }
+}
