@@ -95,7 +95,8 @@ fn describe(sky: Sky, day: NearDay) -> CalendarDay {
     date: doubts.allow(other => dates.lunar_date(other, day) != lunar),
     month_length: doubts.allow(other => {
       namesake = months.find(other, lunar.year, lunar.month, lunar.is_leap) else return true
-      [other.lunation_on(day), namesake].any(month => other.month_length(month) != month_length)
+      other.month_length(other.lunation_on(day)) != month_length
+        or other.month_length(namesake) != month_length
     }),
     solar_term: doubts.allow(other => other.term_on(day) != term),
   }

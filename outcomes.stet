@@ -111,3 +111,12 @@ pub spec fn Outcome.date_on(self, day: NearDay) -> LunarDate {
   Name { year, month, is_leap } = @name_of(lunation)
   LunarDate { year, month, is_leap, day: day - @new_moon_day(lunation) + 1 }
 }
+
+// True if some month has this name and this many days.
+pub spec fn Outcome.has_month(self, name: Name, length: Int) -> Bool {
+  opaque
+
+  any lunation: Month {
+    @name_of(lunation) == name and @month_length(lunation) == length
+  }
+}

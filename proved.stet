@@ -281,7 +281,7 @@ pub proof fn a_date_is_marked_exactly_if_it_may_be_wrong(day: NearDay, zone: Zon
   sky = Sky { zone }
   date = dates.lunar_date(sky, day)
   year = months.cycle_holding(sky, sky.lunation_on(day))
-  marks(day, zone)
+  date_mark(day, zone)
   prove every other: Sky {
     outcome_of(other).date_on(day) == dates.lunar_date(other, day)
   } by {
@@ -297,5 +297,68 @@ pub proof fn a_date_is_marked_exactly_if_it_may_be_wrong(day: NearDay, zone: Zon
     months.name_tells_cycle(sky, sky.lunation_on(day))
     months.name_tells_cycle(other, other.lunation_on(day))
     if dates.lunar_date(other, day) == date { outcome.same_date(other, year, day) }
+  }
+}
+
+pub proof fn a_length_is_marked_exactly_if_it_may_be_wrong(day: NearDay, zone: Zone) {
+  claim if from_gregorian(gregorian_date(day), zone) returns answer {
+    answer.uncertain.month_length == any outcome: Outcome {
+      outcome.zone == zone and not has_right_length(answer, day, outcome)
+    }
+  }
+
+  if from_gregorian(gregorian_date(day), zone) returns answer {
+    sky = Sky { zone }
+    year = months.cycle_holding(sky, sky.lunation_on(day))
+    LunarDate { year: lunar_year, month, is_leap, .. } = answer.lunar
+    lookup(day, zone)
+    length_mark(day, zone)
+    months.name_tells_cycle(sky, sky.lunation_on(day))
+    prove every other: Sky {
+      has_right_length(answer, day, outcome_of(other)) == has_same_length(answer, day, other)
+    } by {
+      outcome_of(other).same_day(other, day)
+      outcome_of(other).same_length(other, lunar_year, month, is_leap, answer.month_length)
+    }
+
+    prove every outcome: Outcome {
+      if outcome.zone == zone {
+        has_right_length(answer, day, outcome) == has_same_length(answer, day, outcome.sky_in(year))
+      }
+    } by {
+      outcome.same_month_and_term(outcome.sky_in(year), year, day)
+      outcome.same_length(outcome.sky_in(year), lunar_year, month, is_leap, answer.month_length)
+    }
+  }
+}
+
+// The length has to be that of the month which has the day, and of the one which has the name.
+spec fn has_right_length(answer: CalendarDay, day: NearDay, outcome: Outcome) -> Bool {
+  LunarDate { year, month, is_leap, .. } = answer.lunar
+  outcome.month_length(outcome.month_on(day)) == answer.month_length
+    and outcome.has_month(months.Name { year, month, is_leap }, answer.month_length)
+}
+
+pub proof fn a_term_is_marked_exactly_if_it_may_be_wrong(day: NearDay, zone: Zone) {
+  claim if from_gregorian(gregorian_date(day), zone) returns answer {
+    answer.uncertain.solar_term == any outcome: Outcome {
+      outcome.zone == zone and (outcome.term_on(day) + 21) % 24 != Int(answer.solar_term)
+    }
+  }
+
+  sky = Sky { zone }
+  year = months.cycle_holding(sky, sky.lunation_on(day))
+  term_mark(day, zone)
+  prove every other: Sky {
+    outcome_of(other).term_on(day) == other.term_on(day)
+      and (other.term_on(day) - sky.term_on(day)).abs() <= 1
+  } by {
+    outcome_of(other).same_day(other, day)
+  }
+
+  prove every outcome: Outcome {
+    if outcome.zone == zone { outcome.term_on(day) == outcome.sky_in(year).term_on(day) }
+  } by {
+    outcome.same_month_and_term(outcome.sky_in(year), year, day)
   }
 }

@@ -130,6 +130,86 @@ pub proof fn Outcome.same_date(self, sky: Sky, year: CycleYear, day: NearDay) {
   @same_name(sky, year, sky.lunation_on(day))
 }
 
+// They agree about which month has a name of that cycle's.
+pub proof fn Outcome.same_namesake(
+  self,
+  sky: Sky,
+  year: months.Year,
+  month: months.Number,
+  is_leap: Bool,
+) {
+  spec name = Name { year, month, is_leap }
+  spec found = months.find(sky, year, month, is_leap)
+
+  require @agrees_with(sky, months.cycle_naming(year, month))
+
+  claim every lunation: Month { (@name_of(lunation) == name) == (found == some(lunation)) }
+  claim if found is some(lunation) {
+    @new_moon_day(lunation) == sky.new_moon_day(lunation)
+      and @month_length(lunation) == sky.month_length(lunation)
+  }
+
+  cycle = months.cycle_naming(year, month)
+  cycle_is_looked_at(sky, cycle)
+  @same_cycle(sky, cycle)
+  if months.find(sky, year, month, is_leap) is some(lunation) {
+    months.name_tells_cycle(sky, lunation)
+    @same_name(sky, cycle, lunation)
+  }
+
+  prove every lunation: Month {
+    if @name_of(lunation) == Name { year, month, is_leap } {
+      months.find(sky, year, month, is_leap) == some(lunation)
+    }
+  } by {
+    @name_tells_cycle(lunation)
+    @same_name(sky, cycle, lunation)
+  }
+}
+
+proof fn Outcome.name_tells_cycle(self, lunation: Month) {
+  spec name = @name_of(lunation)
+  claim @cycle_of(lunation) == name.year + if name.month >= 11 { 1 } else { 0 }
+
+  year = @cycle_of(lunation)
+  sky = @sky_in(year)
+  @same_cycle(sky, year)
+  @same_name(sky, year, lunation)
+  months.counted_from_the_eleventh(sky, year, lunation)
+}
+
+pub proof fn Outcome.same_length(
+  self,
+  sky: Sky,
+  year: months.Year,
+  month: months.Number,
+  is_leap: Bool,
+  length: Int,
+) {
+  require @agrees_with(sky, months.cycle_naming(year, month))
+  claim @has_month(Name { year, month, is_leap }, length)
+    == (months.find(sky, year, month, is_leap) is some(found) and sky.month_length(found) == length)
+
+  @same_namesake(sky, year, month, is_leap)
+  unfold @has_month(Name { year, month, is_leap }, length)
+}
+
+// On a day of a cycle by the best estimate, they agree about the month and the term.
+pub proof fn Outcome.same_month_and_term(self, sky: Sky, year: CycleYear, day: NearDay) {
+  spec best = Sky { zone: @zone }
+  spec lunation = sky.lunation_on(day)
+
+  require @agrees_with(sky, year) and months.cycle_holding(best, best.lunation_on(day)) == year
+
+  claim @month_on(day) == lunation and @month_length(lunation) == sky.month_length(lunation)
+  claim @term_on(day) == sky.term_on(day)
+
+  cycle_is_looked_at(Sky { zone: @zone }, year)
+  @same_month(sky, year, day)
+  prove 24 * year - 3 <= sky.term_on(day) <= 24 * year + 24
+  prove 24 * year - 3 <= @term_on(day) <= 24 * year + 24
+}
+
 // True if they put every event on the same day.
 pub spec fn Outcome.is_like(self, sky: Sky) -> Bool {
   sky.zone == @zone

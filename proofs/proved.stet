@@ -87,13 +87,43 @@ proof fn lookup(day: NearDay, zone: Zone) {
   }
 }
 
-proof fn marks(day: NearDay, zone: Zone) {
+proof fn date_mark(day: NearDay, zone: Zone) {
   spec sky = Sky { zone }
   spec doubts = Doubts.about(sky, months.cycle_holding(sky, sky.lunation_on(day)))
   claim if from_gregorian(gregorian_date(day), zone) returns answer {
     answer.lunar == dates.lunar_date(sky, day)
       and answer.uncertain.date == any other: Sky {
         doubts.cover(other) and dates.lunar_date(other, day) != dates.lunar_date(sky, day)
+      }
+  }
+}
+
+spec fn has_same_length(answer: CalendarDay, day: NearDay, other: Sky) -> Bool {
+  LunarDate { year, month, is_leap, .. } = answer.lunar
+  1900 <= year <= 2199
+    and 1 <= month <= 12
+    and other.month_length(other.lunation_on(day)) == answer.month_length
+    and months.find(other, year, month, is_leap) is some(namesake)
+    and other.month_length(namesake) == answer.month_length
+}
+
+proof fn length_mark(day: NearDay, zone: Zone) {
+  spec sky = Sky { zone }
+  spec doubts = Doubts.about(sky, months.cycle_holding(sky, sky.lunation_on(day)))
+  claim if from_gregorian(gregorian_date(day), zone) returns answer {
+    answer.uncertain.month_length == any other: Sky {
+      doubts.cover(other) and not has_same_length(answer, day, other)
+    }
+  }
+}
+
+proof fn term_mark(day: NearDay, zone: Zone) {
+  spec sky = Sky { zone }
+  spec doubts = Doubts.about(sky, months.cycle_holding(sky, sky.lunation_on(day)))
+  claim if from_gregorian(gregorian_date(day), zone) returns answer {
+    Int(answer.solar_term) == (sky.term_on(day) + 21) % 24
+      and answer.uncertain.solar_term == any other: Sky {
+        doubts.cover(other) and other.term_on(day) != sky.term_on(day)
       }
   }
 }
