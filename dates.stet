@@ -1,6 +1,8 @@
 // The dates that the firmware passes, and how they map to days. Their fields take any number, so
 // that a corrupt date is refused instead of stopping the clock.
 
+part proofs/dates
+
 import time
 import ./doubts { Doubts }
 import ./months
@@ -92,11 +94,4 @@ pub fn lunar_date(sky: Sky, day: NearDay) -> LunarDate {
   lunation = sky.lunation_on(day)
   months.Name { year, month, is_leap } = months.name_of(sky, lunation)
   LunarDate { year, month, is_leap, day: day - sky.new_moon_day(lunation) + 1 }
-}
-
-pub proof fn day_is_found_by_its_date(sky: Sky, day: NearDay) {
-  require is_supported(sky, day)
-  claim day_of_lunar(sky, lunar_date(sky, day)) == day
-
-  prove find(sky, lunar_date(sky, day)) == some(day)
 }

@@ -120,3 +120,12 @@ pub spec fn Outcome.has_month(self, name: Name, length: Int) -> Bool {
     @name_of(lunation) == name and @month_length(lunation) == length
   }
 }
+
+pub spec fn Outcome.has_date(self, date: LunarDate) -> Bool {
+  opaque
+
+  LunarDate { year, month, is_leap, day } = date
+  any lunation: Month {
+    @name_of(lunation) == Name { year, month, is_leap } and 1 <= day <= @month_length(lunation)
+  }
+}

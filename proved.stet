@@ -362,3 +362,61 @@ pub proof fn a_term_is_marked_exactly_if_it_may_be_wrong(day: NearDay, zone: Zon
     outcome.same_month_and_term(outcome.sky_in(year), year, day)
   }
 }
+
+pub proof fn a_lunar_date_is_refused_as_doubtful_exactly_if_it_may_exist(
+  date: LunarDate,
+  zone: Zone,
+) {
+  claim if not 1900 <= date.year <= 2199 {
+    from_lunar(date, zone) fails :out_of_range
+  } else if best_estimate(zone).has_date(date) {
+    from_lunar(date, zone) succeeds
+  } else if any outcome: Outcome { outcome.zone == zone and outcome.has_date(date) } {
+    from_lunar(date, zone) fails :doubtful_date
+  } else {
+    from_lunar(date, zone) fails :no_such_date
+  }
+
+  prove every outcome: Outcome {
+    if outcome.has_date(date) { 1 <= date.month <= 12 }
+  } by {
+    outcome.has_twelve_numbers(date)
+  }
+
+  if 1900 <= date.year <= 2199 and 1 <= date.month <= 12 {
+    year = months.cycle_naming(date.year, date.month)
+    dates.refusals(Sky { zone }, date)
+    outcomes.best_estimate_moves_nothing(zone)
+    best_estimate(zone).same_existence(Sky { zone }, date)
+    prove every other: Sky {
+      outcome_of(other).has_date(date) == dates.exists(other, date)
+    } by {
+      outcome_of(other).same_existence(other, date)
+    }
+
+    prove every outcome: Outcome {
+      outcome.has_date(date) == dates.exists(outcome.sky_in(year), date)
+    } by {
+      outcome.same_existence(outcome.sky_in(year), date)
+    }
+  }
+}
+
+pub proof fn a_gregorian_date_is_refused_for_the_right_reason(date: GregorianDate, zone: Zone) {
+  claim if not 1900 <= date.year <= 2200 {
+    from_gregorian(date, zone) fails :out_of_range
+  } else if time.Date.of(date.year, date.month, date.day) is some(real) {
+    if 1900 <= best_estimate(zone).date_on(real.day_number()).year <= 2199 {
+      from_gregorian(date, zone) succeeds
+    } else {
+      from_gregorian(date, zone) fails :out_of_range
+    }
+  } else {
+    from_gregorian(date, zone) fails :no_such_date
+  }
+
+  if 1900 <= date.year <= 2200 and time.Date.of(date.year, date.month, date.day) is some(real) {
+    outcomes.best_estimate_moves_nothing(zone)
+    best_estimate(zone).same_day(Sky { zone }, real.day_number())
+  }
+}

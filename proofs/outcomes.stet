@@ -169,6 +169,7 @@ pub proof fn Outcome.same_namesake(
 
 proof fn Outcome.name_tells_cycle(self, lunation: Month) {
   spec name = @name_of(lunation)
+  claim 1 <= name.month <= 12
   claim @cycle_of(lunation) == name.year + if name.month >= 11 { 1 } else { 0 }
 
   year = @cycle_of(lunation)
@@ -192,6 +193,25 @@ pub proof fn Outcome.same_length(
 
   @same_namesake(sky, year, month, is_leap)
   unfold @has_month(Name { year, month, is_leap }, length)
+}
+
+pub proof fn Outcome.same_existence(self, sky: Sky, date: LunarDate) {
+  require 1900 <= date.year <= 2199 and 1 <= date.month <= 12
+  require @agrees_with(sky, months.cycle_naming(date.year, date.month))
+  claim @has_date(date) == dates.exists(sky, date)
+
+  @same_namesake(sky, date.year, date.month, date.is_leap)
+  unfold @has_date(date)
+}
+
+pub proof fn Outcome.has_twelve_numbers(self, date: LunarDate) {
+  claim if @has_date(date) { 1 <= date.month <= 12 }
+
+  prove every lunation: Month { 1 <= @name_of(lunation).month <= 12 } by {
+    @name_tells_cycle(lunation)
+  }
+
+  unfold @has_date(date)
 }
 
 // On a day of a cycle by the best estimate, they agree about the month and the term.
