@@ -1,6 +1,8 @@
 // Things that come once in each lunar year, and how long it is until the next one.
 
-import ./dates { GregorianDate, Problem }
+part proofs/occasions
+
+import ./dates { GregorianDate, NearDay, Problem }
 import ./doubts { Doubts }
 import ./months
 import ./sky { Day, Sky }
@@ -33,8 +35,8 @@ pub data Date { month: months.Number, is_leap: Bool = false, day: DayOfMonth }
 
 pub type DayOfMonth = Int where 1 <= it <= 30
 
-// The earlier terms can fall on either side of New Year.
-pub type TermOfYear = Int where 5 <= it <= 24
+// These begin at the spring equinox, since an earlier term can be too near New Year.
+pub type TermOfYear = Int where 6 <= it <= 24
 
 pub fn Occasion.of(anniversary: Anniversary) -> Occasion fails Problem {
   Anniversary { month, is_leap, day } = anniversary
@@ -68,6 +70,9 @@ fn Occasion.doubts_in(self, sky: Sky, year: Year) -> Doubts {
 }
 
 pub fn Occasion.count_down(self, sky: Sky, from: GregorianDate) -> Countdown fails Problem {
+  claim never panics
+  claim terminates
+
   today = dates.day_of_gregorian(sky, from)
   this_year = dates.lunar_date(sky, today).year
   year = if @day_in(sky, this_year) >= today { this_year } else { this_year + 1 }

@@ -3,12 +3,15 @@
 // It knows nothing of `Sky.moved` or of `Doubts`. Every new moon and every term has an error of its
 // own, and the rules are applied to all of them.
 
-part proofs/outcomes
+part proofs/outcomes, proofs/kept
 
 import ./almanac { Lunation, Minute, Term }
 import ./dates { LunarDate, NearDay }
 import ./doubts { Doubts }
+import ./festivals { Festival }
 import ./months { CycleYear, Month, Name }
+import ./occasions { Anniversary, Date, Occasion }
+import ./terms { SolarTerm }
 import ./sky {
   Day, Events, Sky, Zone, day_if, error_if, has_new_moon, has_term, is_too_near_midnight,
 }
@@ -128,4 +131,46 @@ pub spec fn Outcome.has_date(self, date: LunarDate) -> Bool {
   any lunation: Month {
     @name_of(lunation) == Name { year, month, is_leap } and 1 <= day <= @month_length(lunation)
   }
+}
+
+// The days on which an anniversary is kept, as README.md describes them.
+pub spec fn Outcome.is_anniversary(self, anniversary: Anniversary, day: NearDay) -> Bool {
+  date = @date_on(day)
+  leap_month = LunarDate { year: date.year, month: anniversary.month, is_leap: true, day: 1 }
+  date.month == anniversary.month
+    and date.is_leap == (anniversary.is_leap and @has_date(leap_month))
+    and date.day == min(anniversary.day, @month_length(@month_on(day)))
+}
+
+pub spec fn Outcome.is_festival(self, festival: Festival, day: NearDay) -> Bool {
+  match festival {
+    :new_year => @is_ordinary(1, 1, day)
+    :lantern => @is_ordinary(1, 15, day)
+    :qingming => @begins(:clear_and_bright, day)
+    :dragon_boat => @is_ordinary(5, 5, day)
+    :double_seventh => @is_ordinary(7, 7, day)
+    :ghost => @is_ordinary(7, 15, day)
+    :mid_autumn => @is_ordinary(8, 15, day)
+    :double_ninth => @is_ordinary(9, 9, day)
+    :winter_solstice => @begins(:winter_solstice, day)
+    :laba => @is_ordinary(12, 8, day)
+    :new_years_eve => @is_eve(day)
+  }
+}
+
+spec fn Outcome.is_ordinary(self, month: Int, day_of_month: Int, day: NearDay) -> Bool {
+  date = @date_on(day)
+  date.month == month and not date.is_leap and date.day == day_of_month
+}
+
+// Term 0 is a winter solstice, which has place 21 in the traditional order.
+spec fn Outcome.begins(self, name: SolarTerm, day: NearDay) -> Bool {
+  term = @term_on(day)
+  @term_day(term) == day and (term + 21) % 24 == Int(name)
+}
+
+// True if ordinary month 1 begins on the next day.
+spec fn Outcome.is_eve(self, day: NearDay) -> Bool {
+  next = @month_on(day) + 1
+  @new_moon_day(next) == day + 1 and @name_of(next).month == 1 and not @name_of(next).is_leap
 }

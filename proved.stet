@@ -6,9 +6,10 @@ import time
 import ./almanac { Lunation, Minute, Term }
 import ./dates { GregorianDate, LunarDate, NearDay, gregorian_date }
 import ./doubts { Doubts }
-import ./lunar { CalendarDay, from_gregorian, from_lunar, next_anniversary }
+import ./festivals { Festival }
+import ./lunar { CalendarDay, from_gregorian, from_lunar, next_anniversary, next_festival }
 import ./months { Month }
-import ./occasions { Anniversary, Occasion }
+import ./occasions { Anniversary, Countdown, Occasion }
 import ./outcomes { Outcome, best_estimate, outcome_of }
 import ./sky { Sky, Zone }
 
@@ -418,5 +419,63 @@ pub proof fn a_gregorian_date_is_refused_for_the_right_reason(date: GregorianDat
   if 1900 <= date.year <= 2200 and time.Date.of(date.year, date.month, date.day) is some(real) {
     outcomes.best_estimate_moves_nothing(zone)
     best_estimate(zone).same_day(Sky { zone }, real.day_number())
+  }
+}
+
+// True if a countdown from today ends on a festival's day, with none before it.
+spec fn is_next_festival(
+  festival: Festival,
+  today: NearDay,
+  countdown: Countdown,
+  outcome: Outcome,
+) -> Bool {
+  end = today + countdown.days_left
+  today <= end and NearDay.of(end) is not none and every day: NearDay {
+    if today <= day <= end { outcome.is_festival(festival, day) == (day == end) }
+  }
+}
+
+pub proof fn a_countdown_ends_on_the_next_festival(festival: Festival, today: NearDay, zone: Zone) {
+  claim if next_festival(Int(festival), gregorian_date(today), zone) returns countdown {
+    is_next_festival(festival, today, countdown, best_estimate(zone))
+      and countdown.date == gregorian_date(today + countdown.days_left)
+  }
+
+  if next_festival(Int(festival), gregorian_date(today), zone) returns countdown {
+    counts_to_festival(festival, today, zone)
+    counts_to_the_next(festivals.occasion_of(festival), today, zone)
+    next_festival_is_kept(festival, today, countdown, best_estimate(zone))
+  }
+}
+
+// A countdown is only refused in the last year, once its festival is over.
+pub proof fn no_festival_is_refused(
+  festival: Festival,
+  today: NearDay,
+  later: NearDay,
+  zone: Zone,
+) {
+  claim if from_gregorian(gregorian_date(today), zone) returns answer
+      and (answer.lunar.year < 2199
+        or today <= later
+          and from_gregorian(gregorian_date(later), zone) succeeds
+          and best_estimate(zone).is_festival(festival, later)) {
+    next_festival(Int(festival), gregorian_date(today), zone) succeeds
+  }
+
+  sky = Sky { zone }
+  occasion = festivals.occasion_of(festival)
+  lookup(today, zone)
+  lookup(later, zone)
+  counts_to_festival(festival, today, zone)
+  if dates.is_supported(sky, today) {
+    year = occasion.next_year(sky, today)
+    occasion.counts_to_next_year(sky, today, year)
+    occasion.next_year_is_next(sky, today, year)
+    if year == 2200 and today <= later and dates.is_supported(sky, later) {
+      outcomes.best_estimate_moves_nothing(zone)
+      best_estimate(zone).none_is_left(sky, occasion, later)
+      best_estimate(zone).keeps_festival(festival, later)
+    }
   }
 }

@@ -114,3 +114,38 @@ pub proof fn name_tells_cycle(sky: Sky, lunation: Month) {
   spec name = name_of(sky, lunation)
   claim cycle_holding(sky, lunation) == name.year + if name.month >= 11 { 1 } else { 0 }
 }
+
+// True if a day is within 80 of when a month of this name usually begins.
+pub spec fn is_near(name: Name, day: Int) -> Bool {
+  (400 * (day - 30 * name.month) - 146_097 * (name.year - 1970)).abs() <= 400 * 80
+}
+
+pub proof fn stays_near(sky: Sky, lunation: Month) {
+  claim is_near(name_of(sky, lunation), sky.new_moon_day(lunation))
+
+  counted_from_the_eleventh(sky, cycle_holding(sky, lunation), lunation)
+  name_tells_cycle(sky, lunation)
+}
+
+pub spec fn new_year(sky: Sky, year: Year) -> Int { sky.new_moon_day(find_ordinary(sky, year, 1)) }
+
+pub proof fn month_is_in_its_year(sky: Sky, lunation: Month, year: Year) {
+  claim if name_of(sky, lunation).year >= year {
+    new_year(sky, year) <= sky.new_moon_day(lunation)
+  } else {
+    sky.new_moon_day(lunation + 1) <= new_year(sky, year)
+  }
+
+  first = find_ordinary(sky, year, 1)
+  prove find(sky, year, 1, false) == some(first)
+  if first <= lunation {
+    years_are_in_order(sky, first, lunation)
+  } else {
+    numbered_in_order(sky, first - 1)
+    years_are_in_order(sky, lunation, first - 1)
+  }
+}
+
+pub proof fn new_year_is_in_winter(sky: Sky, year: Year) {
+  claim sky.term_day(24 * year) < new_year(sky, year) <= sky.term_day(24 * year + 6)
+}

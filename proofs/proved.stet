@@ -127,3 +127,51 @@ proof fn term_mark(day: NearDay, zone: Zone) {
       }
   }
 }
+
+proof fn counts_to_festival(festival: Festival, today: NearDay, zone: Zone) {
+  spec from = gregorian_date(today)
+  claim if festivals.occasion_of(festival).count_down(Sky { zone }, from) returns countdown {
+    next_festival(Int(festival), from, zone) == countdown
+  } else {
+    next_festival(Int(festival), from, zone) fails
+  }
+}
+
+proof fn counts_to_the_next(occasion: Occasion, today: NearDay, zone: Zone) {
+  claim if occasion.count_down(Sky { zone }, gregorian_date(today)) returns countdown {
+    best_estimate(zone).next_keeps(occasion, today, today + countdown.days_left)
+      and countdown.date == gregorian_date(today + countdown.days_left)
+  }
+
+  sky = Sky { zone }
+  if dates.is_supported(sky, today) {
+    year = occasion.next_year(sky, today)
+    occasion.counts_to_next_year(sky, today, year)
+    occasion.next_year_is_next(sky, today, year)
+    if year < 2200 {
+      outcomes.best_estimate_moves_nothing(zone)
+      occasion.stays_near(sky, year)
+      best_estimate(zone)
+        .same_countdown(sky, sky, occasion, year, today, occasion.day_of(sky, year))
+    }
+  }
+}
+
+proof fn next_festival_is_kept(
+  festival: Festival,
+  today: NearDay,
+  countdown: Countdown,
+  outcome: Outcome,
+) {
+  claim is_next_festival(festival, today, countdown, outcome)
+    == outcome.next_keeps(festivals.occasion_of(festival), today, today + countdown.days_left)
+
+  occasion = festivals.occasion_of(festival)
+  prove every day: NearDay {
+    outcome.is_festival(festival, day) == outcome.keeps(occasion, day)
+  } by {
+    outcome.keeps_festival(festival, day)
+  }
+
+  unfold outcome.next_keeps(occasion, today, today + countdown.days_left)
+}
