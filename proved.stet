@@ -479,3 +479,65 @@ pub proof fn no_festival_is_refused(
     }
   }
 }
+
+pub proof fn a_festival_is_marked_exactly_if_it_may_be_wrong(
+  festival: Festival,
+  today: NearDay,
+  zone: Zone,
+) {
+  claim if next_festival(Int(festival), gregorian_date(today), zone) returns countdown {
+    countdown.is_uncertain == any outcome: Outcome {
+      outcome.zone == zone and not is_next_festival(festival, today, countdown, outcome)
+    }
+  }
+
+  if next_festival(Int(festival), gregorian_date(today), zone) returns countdown {
+    occasion = festivals.occasion_of(festival)
+    counts_to_festival(festival, today, zone)
+    countdown_mark(occasion, today, zone)
+    prove every outcome: Outcome {
+      is_next_festival(festival, today, countdown, outcome)
+        == outcome.next_keeps(occasion, today, today + countdown.days_left)
+    } by {
+      next_festival_is_kept(festival, today, countdown, outcome)
+    }
+  }
+}
+
+spec fn is_next_birthday(
+  birthday: Anniversary,
+  today: NearDay,
+  countdown: Countdown,
+  outcome: Outcome,
+) -> Bool {
+  end = today + countdown.days_left
+  today <= end and NearDay.of(end) is not none and every day: NearDay {
+    if today <= day <= end { outcome.is_anniversary(birthday, day) == (day == end) }
+  }
+}
+
+pub proof fn a_birthday_is_marked_exactly_if_it_may_be_wrong(
+  birthday: Anniversary,
+  today: NearDay,
+  zone: Zone,
+) {
+  claim if next_anniversary(birthday, gregorian_date(today), zone) returns countdown {
+    is_next_birthday(birthday, today, countdown, best_estimate(zone))
+      and countdown.is_uncertain == any outcome: Outcome {
+        outcome.zone == zone and not is_next_birthday(birthday, today, countdown, outcome)
+      }
+  }
+
+  if next_anniversary(birthday, gregorian_date(today), zone) returns countdown {
+    counts_to_birthday(birthday, today, zone)
+    occasion = occasion_of(birthday)
+    counts_to_the_next(occasion, today, zone)
+    countdown_mark(occasion, today, zone)
+    prove every outcome: Outcome {
+      is_next_birthday(birthday, today, countdown, outcome)
+        == outcome.next_keeps(occasion, today, today + countdown.days_left)
+    } by {
+      next_birthday_is_kept(birthday, today, countdown, outcome)
+    }
+  }
+}

@@ -117,3 +117,30 @@ pub proof fn Occasion.counts_to_next_year(self, sky: Sky, today: NearDay, year: 
     }
   }
 }
+
+pub proof fn Occasion.mark(self, sky: Sky, today: NearDay, year: Int) {
+  require dates.is_supported(sky, today) and year == @next_year(sky, today) and 1900 <= year <= 2199
+
+  spec this = Doubts.about(sky, @cycle_in(year))
+  spec last = Doubts.about(sky, @cycle_in(year - 1))
+  claim if @count_down(sky, dates.gregorian_date(today)) returns countdown {
+    countdown.is_uncertain
+      == ((any other: Sky {
+        this.cover(other) and other.moved != 0 and @day_of(other, year) != @day_of(sky, year)
+      })
+        or any other: Sky {
+          last.cover(other) and other.moved != 0 and @day_of(other, year - 1) >= today
+        })
+  }
+
+  prove dates.day_of_gregorian(sky, dates.gregorian_date(today)) == today
+  this_year = dates.lunar_date(sky, today).year
+  prove @day_of(sky, this_year) == @day_in(sky, this_year) by { unfold @day_of(sky, this_year) }
+  prove every other: Sky { @day_of(other, year) == @day_in(other, year) } by {
+    unfold @day_of(other, year)
+  }
+
+  prove every other: Sky { @day_of(other, year - 1) == @day_in(other, year - 1) } by {
+    unfold @day_of(other, year - 1)
+  }
+}

@@ -5,11 +5,7 @@ part of proved
 spec fn day_kept(birthday: Anniversary, year: Int, zone: Zone) -> Int {
   require is_possible(birthday) and 1900 <= year <= 2199
 
-  Occasion.on_date(occasions.Date {
-    month: birthday.month,
-    is_leap: birthday.is_leap,
-    day: birthday.day,
-  }).day_in(Sky { zone }, year)
+  occasion_of(birthday).day_in(Sky { zone }, year)
 }
 
 proof fn counts_to_this_year_or_next(birthday: Anniversary, today: NearDay, zone: Zone) {
@@ -171,6 +167,79 @@ proof fn next_festival_is_kept(
     outcome.is_festival(festival, day) == outcome.keeps(occasion, day)
   } by {
     outcome.keeps_festival(festival, day)
+  }
+
+  unfold outcome.next_keeps(occasion, today, today + countdown.days_left)
+}
+
+proof fn countdown_mark(occasion: Occasion, today: NearDay, zone: Zone) {
+  claim if occasion.count_down(Sky { zone }, gregorian_date(today)) returns countdown {
+    countdown.is_uncertain == any outcome: Outcome {
+      outcome.zone == zone and not outcome.next_keeps(occasion, today, today + countdown.days_left)
+    }
+  }
+
+  sky = Sky { zone }
+  if dates.is_supported(sky, today) {
+    year = occasion.next_year(sky, today)
+    occasion.counts_to_next_year(sky, today, year)
+    occasion.next_year_is_next(sky, today, year)
+    if year < 2200 {
+      end = occasion.day_of(sky, year)
+      occasion.mark(sky, today, year)
+      occasion.stays_near(sky, year)
+      prove every other: Sky {
+        if other.zone == zone {
+          outcome_of(other).next_keeps(occasion, today, end)
+            == (occasion.day_of(other, year) == end and occasion.day_of(other, year - 1) < today)
+        }
+      } by {
+        outcome_of(other).same_countdown(other, other, occasion, year, today, end)
+      }
+
+      prove every outcome: Outcome {
+        if outcome.zone == zone {
+          outcome.next_keeps(occasion, today, end)
+            == (occasion.day_of(outcome.sky_in(occasion.cycle_in(year)), year) == end
+              and occasion.day_of(outcome.sky_in(occasion.cycle_in(year - 1)), year - 1) < today)
+        }
+      } by {
+        this = outcome.sky_in(occasion.cycle_in(year))
+        last = outcome.sky_in(occasion.cycle_in(year - 1))
+        outcome.same_countdown(this, last, occasion, year, today, end)
+      }
+    }
+  }
+}
+
+spec fn occasion_of(birthday: Anniversary) -> Occasion {
+  require is_possible(birthday)
+
+  :on_date(occasions.Date { month: birthday.month, is_leap: birthday.is_leap, day: birthday.day })
+}
+
+proof fn counts_to_birthday(birthday: Anniversary, today: NearDay, zone: Zone) {
+  spec from = gregorian_date(today)
+  claim if next_anniversary(birthday, from, zone) returns countdown {
+    is_possible(birthday) and occasion_of(birthday).count_down(Sky { zone }, from) == countdown
+  }
+}
+
+proof fn next_birthday_is_kept(
+  birthday: Anniversary,
+  today: NearDay,
+  countdown: Countdown,
+  outcome: Outcome,
+) {
+  require is_possible(birthday)
+  claim is_next_birthday(birthday, today, countdown, outcome)
+    == outcome.next_keeps(occasion_of(birthday), today, today + countdown.days_left)
+
+  occasion = occasion_of(birthday)
+  prove every day: NearDay {
+    outcome.is_anniversary(birthday, day) == outcome.keeps(occasion, day)
+  } by {
+    unfold outcome.keeps(occasion, day)
   }
 
   unfold outcome.next_keeps(occasion, today, today + countdown.days_left)
