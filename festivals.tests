@@ -58,6 +58,14 @@ test "New Year's Eve is the day before New Year, even after a leap month 12" {
   expect leap_twelfths > 0
 }
 
+test "a countdown says what's wrong with its start or its end" {
+  expect next(:new_year, on(2027, 2, 29), china) fails :no_such_date
+  expect next(:new_year, on(2027, 1, 6), 841) fails :bad_zone
+  expect next(:new_year, on(1900, 1, 30), china) fails :out_of_range
+  expect next(:winter_solstice, on(2199, 12, 31), china) fails :out_of_range
+  expect next(:new_years_eve, on(2200, 2, 14), china).days_left == 0
+}
+
 test "a number that isn't a festival is refused" {
   for wrong in [-1, Int(last_festival) + 1, 256] {
     expect next_festival(wrong, on(2027, 1, 6), china) fails :no_such_festival

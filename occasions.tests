@@ -55,6 +55,11 @@ test "an anniversary that no year has is refused" {
   }
 }
 
+test "a countdown says what's wrong with its start" {
+  expect next_anniversary(born(1, 1), on(2027, 2, 29), china) fails :no_such_date
+  expect next_anniversary(born(1, 1), on(2027, 1, 6), 841) fails :bad_zone
+}
+
 test "a countdown starts and ends within the supported years" {
   expect next_anniversary(born(1, 1), on(1900, 1, 31), china).days_left == 0
   expect next_anniversary(born(1, 1), on(1900, 1, 30), china) fails :out_of_range

@@ -403,6 +403,26 @@ pub proof fn a_lunar_date_is_refused_as_doubtful_exactly_if_it_may_exist(
   }
 }
 
+pub proof fn only_a_zone_that_no_place_has_is_refused(
+  gregorian: GregorianDate,
+  lunar: LunarDate,
+  zone: Int,
+) {
+  spec is_real = -12 * 60 <= zone <= 14 * 60
+  claim (from_gregorian(gregorian, zone) fails :bad_zone) == not is_real
+  claim (from_lunar(lunar, zone) fails :bad_zone) == not is_real
+}
+
+pub proof fn a_countdown_only_starts_from_a_real_day(
+  birthday: Anniversary,
+  festival: Int,
+  today: GregorianDate,
+  zone: Int,
+) {
+  claim if next_anniversary(birthday, today, zone) succeeds { from_gregorian(today, zone) succeeds }
+  claim if next_festival(festival, today, zone) succeeds { from_gregorian(today, zone) succeeds }
+}
+
 pub proof fn a_gregorian_date_is_refused_for_the_right_reason(date: GregorianDate, zone: Zone) {
   claim if not 1900 <= date.year <= 2200 {
     from_gregorian(date, zone) fails :out_of_range
