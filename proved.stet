@@ -129,7 +129,6 @@ pub proof fn the_winter_solstice_is_in_month_eleven(year: Int, zone: Zone) {
   sky = Sky { zone }
   lunation = months.solstice_month(sky, year)
   prove months.find(sky, year, 11, false) == some(lunation)
-  lookup(solstice_day(year, zone), zone)
 }
 
 spec fn has_major_term(lunation: Month, zone: Int) -> Bool {
@@ -239,7 +238,6 @@ pub proof fn a_birthday_comes_once_in_every_year(birthday: Anniversary, year: In
   }
 
   kept_in_its_year(birthday, year, zone)
-  lookup(day_kept(birthday, year, zone), zone)
   prove every day: NearDay {
     if is_kept_in(birthday, year, day, zone) { day == day_kept(birthday, year, zone) }
   } by {
@@ -258,6 +256,9 @@ pub proof fn the_margin_grows_every_25_years_from_2025(minute: Minute) {
   claim almanac.margin(minute) == if year < 2025 { 1 } else { 2 + (year - 2025) / 25 }
 }
 
+// The claims from here on compare the library with outcomes.stet, which applies the spec's rules
+// with each event anywhere in its margin.
+
 pub proof fn an_answer_is_the_best_estimate(day: NearDay, zone: Zone) {
   spec best = best_estimate(zone)
   claim if from_gregorian(gregorian_date(day), zone) returns answer {
@@ -266,7 +267,6 @@ pub proof fn an_answer_is_the_best_estimate(day: NearDay, zone: Zone) {
       and Int(answer.solar_term) == (best.term_on(day) + 21) % 24
   }
 
-  outcomes.best_estimate_moves_nothing(zone)
   best.same_day(Sky { zone }, day)
 }
 
@@ -296,7 +296,6 @@ pub proof fn a_date_is_marked_exactly_if_it_may_be_wrong(day: NearDay, zone: Zon
   } by {
     other = outcome.sky_in(year)
     months.name_tells_cycle(sky, sky.lunation_on(day))
-    months.name_tells_cycle(other, other.lunation_on(day))
     if dates.lunar_date(other, day) == date { outcome.same_date(other, year, day) }
   }
 }
@@ -387,7 +386,6 @@ pub proof fn a_lunar_date_is_refused_as_doubtful_exactly_if_it_may_exist(
   if 1900 <= date.year <= 2199 and 1 <= date.month <= 12 {
     year = months.cycle_naming(date.year, date.month)
     dates.refusals(Sky { zone }, date)
-    outcomes.best_estimate_moves_nothing(zone)
     best_estimate(zone).same_existence(Sky { zone }, date)
     prove every other: Sky {
       outcome_of(other).has_date(date) == dates.exists(other, date)
@@ -437,7 +435,6 @@ pub proof fn a_gregorian_date_is_refused_for_the_right_reason(date: GregorianDat
   }
 
   if 1900 <= date.year <= 2200 and time.Date.of(date.year, date.month, date.day) is some(real) {
-    outcomes.best_estimate_moves_nothing(zone)
     best_estimate(zone).same_day(Sky { zone }, real.day_number())
   }
 }
@@ -462,7 +459,6 @@ pub proof fn a_countdown_ends_on_the_next_festival(festival: Festival, today: Ne
   }
 
   if next_festival(Int(festival), gregorian_date(today), zone) returns countdown {
-    counts_to_festival(festival, today, zone)
     counts_to_the_next(festivals.occasion_of(festival), today, zone)
     next_festival_is_kept(festival, today, countdown, best_estimate(zone))
   }
@@ -486,7 +482,6 @@ pub proof fn no_festival_is_refused(
   sky = Sky { zone }
   occasion = festivals.occasion_of(festival)
   lookup(today, zone)
-  lookup(later, zone)
   counts_to_festival(festival, today, zone)
   if dates.is_supported(sky, today) {
     year = occasion.next_year(sky, today)

@@ -98,7 +98,7 @@ pub proof fn Sky.day_is_in_one_month(self, day: Day, lunation: Lunation) {
   claim @lunation_on(day) == lunation
 }
 
-// A sky can put an event on any day that its margin allows, and on no other.
+// Moving an event is the same as giving it the largest error that its margin allows.
 pub proof fn Sky.moves_new_moon(self, lunation: Lunation) {
   claim @new_moon_day(lunation)
     == day_if(has_new_moon(@moved, lunation), almanac.new_moon(lunation), @zone)

@@ -27,6 +27,4 @@ pub proof fn refusals(sky: Sky, date: LunarDate) {
   } else {
     day_of_lunar(sky, date) fails :no_such_date
   }
-
-  prove every other: Sky { exists(other, date) == (find(other, date) is not none) }
 }

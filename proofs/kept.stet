@@ -37,7 +37,6 @@ proof fn Outcome.stays_near(self, occasion: Occasion, day: NearDay) {
   require @keeps(occasion, day)
   claim occasion.is_near(@year_kept(occasion, day), day)
 
-  unfold @keeps(occasion, day)
   @month_stays_near(@month_on(day))
   @month_stays_near(@month_on(day) + 1)
 }
@@ -56,13 +55,10 @@ proof fn Outcome.same_anniversary(self, sky: Sky, date: Date, year: occasions.Ye
   @same_namesake(sky, year, month, false)
   @same_namesake(sky, year, month, true)
   prove months.find(sky, year, month, false) == some(months.find_ordinary(sky, year, month))
-  prove @has_date(leap_month) == (months.find(sky, year, month, true) is not none) by {
-    unfold @has_date(leap_month)
-  }
+  prove @has_date(leap_month) == (months.find(sky, year, month, true) is not none)
 
   lunation = months.find(sky, year, month, is_leap) else months.find_ordinary(sky, year, month)
   if day == Occasion.on_date(date).day_of(sky, year) { @day_is_in_one_month(day, lunation) }
-  unfold @keeps(Occasion.on_date(date), day)
 }
 
 proof fn Outcome.same_day_kept(
@@ -79,14 +75,10 @@ proof fn Outcome.same_day_kept(
   match occasion {
     :on_date(date) => @same_anniversary(sky, date, year, day)
     :on_term(term) => {
-      unfold @keeps(occasion, day)
-      unfold occasion.day_of(sky, year)
       prove @term_day(24 * year + term) == sky.term_day(24 * year + term)
       prove if day == @term_day(24 * year + term) { @term_on(day) == 24 * year + term }
     }
     :last_day_of_year => {
-      unfold @keeps(occasion, day)
-      unfold occasion.day_of(sky, year)
       first = months.find_ordinary(sky, year + 1, 1)
       prove months.find(sky, year + 1, 1, false) == some(first)
       @same_namesake(sky, year + 1, 1, false)
@@ -123,7 +115,6 @@ pub proof fn Outcome.same_countdown(
 
   occasion.stays_near(Sky { zone: @zone }, year - 1)
   occasion.stays_near(last, year - 1)
-  occasion.stays_near(this, year)
   this_day = occasion.day_of(this, year)
   last_day = occasion.day_of(last, year - 1)
   prove every day: NearDay {
@@ -136,10 +127,7 @@ pub proof fn Outcome.same_countdown(
     if @keeps(occasion, day) { @stays_near(occasion, day) }
   }
 
-  prove last_day < end
-  prove @keeps(occasion, end) == (end == this_day)
   prove if today <= last_day { @keeps(occasion, last_day) }
-  unfold @next_keeps(occasion, today, end)
 }
 
 // Once the occasion of 2199 is over, no supported day has it.
@@ -153,12 +141,8 @@ pub proof fn Outcome.none_is_left(self, sky: Sky, occasion: Occasion, day: NearD
   months.month_is_in_its_year(sky, sky.lunation_on(day), 2200)
   months.new_year_is_in_winter(sky, 2200)
   if @keeps(occasion, day) { @stays_near(occasion, day) }
-  unfold @keeps(occasion, day)
 }
 
 pub proof fn Outcome.keeps_festival(self, festival: Festival, day: NearDay) {
   claim @is_festival(festival, day) == @keeps(festivals.occasion_of(festival), day)
-
-  unfold @keeps(festivals.occasion_of(festival), day)
-  prove @month_length(@month_on(day)) >= 29
 }

@@ -107,7 +107,6 @@ pub proof fn counted_from_the_eleventh(sky: Sky, year: CycleYear, lunation: Mont
   claim name.is_leap == (leap_in(sky, year) == some(lunation))
 
   month_is_in_one_cycle(sky, lunation, year)
-  unfold leap_in(sky, year)
 }
 
 pub proof fn name_tells_cycle(sky: Sky, lunation: Month) {

@@ -90,8 +90,6 @@ pub proof fn Occasion.next_year_is_next(self, sky: Sky, today: NearDay, next: In
   year = dates.lunar_date(sky, today).year
   months.month_is_in_its_year(sky, sky.lunation_on(today), year)
   months.month_is_in_its_year(sky, sky.lunation_on(today), year + 1)
-  prove months.new_year(sky, year) <= today < months.new_year(sky, year + 1)
-  @is_in_its_year(sky, next - 1)
   if next < 2200 {
     @is_in_its_year(sky, next)
     @stays_near(sky, next)
@@ -110,11 +108,9 @@ pub proof fn Occasion.counts_to_next_year(self, sky: Sky, today: NearDay, year: 
 
   prove dates.day_of_gregorian(sky, dates.gregorian_date(today)) == today
   this_year = dates.lunar_date(sky, today).year
-  prove @day_of(sky, this_year) == @day_in(sky, this_year) by { unfold @day_of(sky, this_year) }
+  prove @day_of(sky, this_year) == @day_in(sky, this_year)
   if this_year < 2199 {
-    prove @day_of(sky, this_year + 1) == @day_in(sky, this_year + 1) by {
-      unfold @day_of(sky, this_year + 1)
-    }
+    prove @day_of(sky, this_year + 1) == @day_in(sky, this_year + 1)
   }
 }
 
@@ -135,12 +131,8 @@ pub proof fn Occasion.mark(self, sky: Sky, today: NearDay, year: Int) {
 
   prove dates.day_of_gregorian(sky, dates.gregorian_date(today)) == today
   this_year = dates.lunar_date(sky, today).year
-  prove @day_of(sky, this_year) == @day_in(sky, this_year) by { unfold @day_of(sky, this_year) }
-  prove every other: Sky { @day_of(other, year) == @day_in(other, year) } by {
-    unfold @day_of(other, year)
-  }
+  prove @day_of(sky, this_year) == @day_in(sky, this_year)
+  prove every other: Sky { @day_of(other, year) == @day_in(other, year) }
 
-  prove every other: Sky { @day_of(other, year - 1) == @day_in(other, year - 1) } by {
-    unfold @day_of(other, year - 1)
-  }
+  prove every other: Sky { @day_of(other, year - 1) == @day_in(other, year - 1) }
 }

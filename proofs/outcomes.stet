@@ -64,9 +64,6 @@ proof fn Outcome.same_major_terms(self, sky: Sky, year: CycleYear, lunation: Lun
   prove every term: Term {
     (start <= @term_day(term) < end) == (start <= sky.term_day(term) < end)
   }
-
-  unfold @has_major_term(lunation)
-  unfold months.has_major_term(sky, lunation)
 }
 
 proof fn Outcome.same_leap(self, sky: Sky, year: CycleYear, lunation: Lunation) {
@@ -83,8 +80,6 @@ proof fn Outcome.same_leap(self, sky: Sky, year: CycleYear, lunation: Lunation) 
   } by {
     @same_major_terms(sky, year, month)
   }
-
-  unfold @is_leap(year, lunation)
 }
 
 proof fn Outcome.same_name(self, sky: Sky, year: CycleYear, lunation: Month) {
@@ -100,13 +95,10 @@ proof fn Outcome.same_name(self, sky: Sky, year: CycleYear, lunation: Month) {
   @same_leap(sky, year, lunation)
   prove every month in first..=lunation {
     @is_leap(year, month) == (months.leap_in(sky, year) == some(month))
-  } by {
-    @same_leap(sky, year, month)
   }
 
   prove if months.leap_in(sky, year) is some(leap) and leap <= lunation { @is_leap(year, leap) }
   months.counted_from_the_eleventh(sky, year, lunation)
-  unfold @name_of(lunation)
 }
 
 // On a day near a cycle, they agree about the month.
@@ -117,8 +109,6 @@ pub proof fn Outcome.same_month(self, sky: Sky, year: CycleYear, day: NearDay) {
   require @agrees_with(sky, year) and first - 1 <= lunation <= first + 13
 
   claim @month_on(day) == lunation and @month_length(lunation) == sky.month_length(lunation)
-
-  @day_is_in_one_month(day, lunation)
 }
 
 pub proof fn Outcome.same_date(self, sky: Sky, year: CycleYear, day: NearDay) {
@@ -152,10 +142,7 @@ pub proof fn Outcome.same_namesake(
   cycle = months.cycle_naming(year, month)
   cycle_is_looked_at(sky, cycle)
   @same_cycle(sky, cycle)
-  if months.find(sky, year, month, is_leap) is some(lunation) {
-    months.name_tells_cycle(sky, lunation)
-    @same_name(sky, cycle, lunation)
-  }
+  if months.find(sky, year, month, is_leap) is some(lunation) { @same_name(sky, cycle, lunation) }
 
   prove every lunation: Month {
     if @name_of(lunation) == Name { year, month, is_leap } {
@@ -192,7 +179,6 @@ pub proof fn Outcome.same_length(
     == (months.find(sky, year, month, is_leap) is some(found) and sky.month_length(found) == length)
 
   @same_namesake(sky, year, month, is_leap)
-  unfold @has_month(Name { year, month, is_leap }, length)
 }
 
 pub proof fn Outcome.same_existence(self, sky: Sky, date: LunarDate) {
@@ -201,17 +187,12 @@ pub proof fn Outcome.same_existence(self, sky: Sky, date: LunarDate) {
   claim @has_date(date) == dates.exists(sky, date)
 
   @same_namesake(sky, date.year, date.month, date.is_leap)
-  unfold @has_date(date)
 }
 
 pub proof fn Outcome.has_twelve_numbers(self, date: LunarDate) {
   claim if @has_date(date) { 1 <= date.month <= 12 }
 
-  prove every lunation: Month { 1 <= @name_of(lunation).month <= 12 } by {
-    @name_tells_cycle(lunation)
-  }
-
-  unfold @has_date(date)
+  prove every lunation: Month { 1 <= @name_of(lunation).month <= 12 }
 }
 
 // On a day of a cycle by the best estimate, they agree about the month and the term.
@@ -250,7 +231,6 @@ pub proof fn Outcome.same_day(self, sky: Sky, day: NearDay) {
   claim @month_on(day) == lunation and @month_length(lunation) == sky.month_length(lunation)
 
   @same_date(sky, months.cycle_holding(sky, lunation), day)
-  @day_is_in_one_month(day, lunation)
 }
 
 // Every sky is an outcome.
@@ -358,8 +338,6 @@ spec fn is_moved(minute: Minute, error: Int, zone: Zone) -> Bool {
 proof fn two_days(minute: Minute, error: Int, zone: Zone) {
   claim local_day(minute, error, zone) == day_if(is_moved(minute, error, zone), minute, zone)
   claim if is_moved(minute, error, zone) { is_too_near_midnight(minute, zone) }
-
-  unfold is_moved(minute, error, zone)
 }
 
 spec fn Outcome.moves_new_moon(self, lunation: Lunation) -> Bool {

@@ -165,11 +165,7 @@ proof fn next_festival_is_kept(
   occasion = festivals.occasion_of(festival)
   prove every day: NearDay {
     outcome.is_festival(festival, day) == outcome.keeps(occasion, day)
-  } by {
-    outcome.keeps_festival(festival, day)
   }
-
-  unfold outcome.next_keeps(occasion, today, today + countdown.days_left)
 }
 
 proof fn countdown_mark(occasion: Occasion, today: NearDay, zone: Zone) {
@@ -234,13 +230,4 @@ proof fn next_birthday_is_kept(
   require is_possible(birthday)
   claim is_next_birthday(birthday, today, countdown, outcome)
     == outcome.next_keeps(occasion_of(birthday), today, today + countdown.days_left)
-
-  occasion = occasion_of(birthday)
-  prove every day: NearDay {
-    outcome.is_anniversary(birthday, day) == outcome.keeps(occasion, day)
-  } by {
-    unfold outcome.keeps(occasion, day)
-  }
-
-  unfold outcome.next_keeps(occasion, today, today + countdown.days_left)
 }
