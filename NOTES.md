@@ -18,7 +18,8 @@
 5. An answer that hangs on an event too near midnight to call is marked uncertain, and the others
    aren't.
 6. Grandmother's birthday comes once in every lunar year, and the countdown never skips it.
-7. No numbers that the firmware passes can crash or hang the clock.
+7. The countdown to a festival ends on its next day, and never skips it.
+8. No numbers that the firmware passes can crash or hang the clock.
 
 ## Other rules
 - Only days are compared, and not times. A major term that's hours before a new moon on the same day
@@ -26,6 +27,8 @@
 - A lunar year has the number of the Gregorian year in which it begins.
 - A lunar date that doesn't exist by the best estimate, but might, is refused as `doubtful_date`.
 - A countdown is also marked uncertain while the occasion that seems just over may still be to come.
+- The supported years begin and end by the best estimate. A day just outside them is refused as
+  `out_of_range`, even if a doubtful New Year might bring it inside.
 - A countdown that would end after lunar year 2199 is refused as `out_of_range`.
 - An anniversary in an ordinary month isn't kept again in its leap month, and nor is a festival. New
   Year's Eve is the year's last day, even if that's in a leap month.

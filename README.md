@@ -65,25 +65,38 @@ The code in astronomy/ runs when the library is built, and leaves a table of eac
 
 ## What's proved
 These hold in every zone and supported year, for the minutes in that table. They're stated in
-proved.stet, and the last in lunar.stet.
-- Converting a date and back gives the same answer, from either calendar. So a lunar date is
-  accepted exactly if some accepted Gregorian date has it.
-- A Gregorian date from 1901 to 2199 is refused exactly if it doesn't exist.
+proved.stet, and the last in lunar.stet. Gregorian dates are numbered by Stet's `time` module, whose
+claims are taken as given.
+- Converting a date and back gives the same answer, from either calendar.
+- A date is accepted exactly if it exists and is in the supported lunar years, and otherwise it's
+  refused for the right reason. So is a zone outside -720 to 840.
 - A month begins on the local day of its new moon and has 29 or 30 days. Days and months are
   numbered in order, and the solar term is the last to have begun.
 - The winter solstice is in ordinary month 11. A month is a leap month exactly if it's the first
   without a major term, of thirteen from one eleventh month to the next.
 - An anniversary is kept on exactly one day of each lunar year. Its countdown ends on such a day,
   and never passes over one.
+- A festival's countdown ends on the first day, from today on, that has the festival's date or begins
+  its term. From a supported day, it's only refused in 2199, once the festival is over. No countdown
+  starts from a date or a zone that would be refused.
+- A date, a month's length, a solar term or a countdown that isn't marked uncertain stays the same
+  wherever each event falls within its margin. One that's marked would be different for some such
+  errors. A lunar date is refused as `doubtful_date` exactly if it only exists with some such errors.
+  outcomes.stet states the calendar with an error for every event, apart from the library's code.
+- The margin is the one given above, and each step comes on January 1 in Greenwich.
 - No call panics or loops forever.
 
 ## What's only tested
-- **The table.** Every event is within its margin of a second theory of the sun and the moon, and
-  each month from 1929 to 2100 is compared with the published Chinese calendar. They differ only over
-  one new moon in 2097, which is marked uncertain. The build also checks that events are evenly
-  spaced, which the proofs rely on.
-- **The marks of uncertainty,** and which refusal is given, against a slow model that's written from
-  the spec. The tests put midnight on the events where it matters most.
-- **The festivals' days,** and the partly supported Gregorian years 1900 and 2200.
+- **The table, and that the margins are wide enough.** Every event is within its margin of a second
+  theory of the sun and the moon, and each month from 1929 to 2100 is compared with the published
+  Chinese calendar. They differ only over one new moon in 2097, which is marked uncertain. The build
+  also checks that events are evenly spaced, which the proofs rely on.
+- **That the claims read the spec rightly.** Answers and their marks are compared with a slow model
+  that's written from the spec, with midnight on the events where it matters most. The festivals'
+  dates and the terms' names are compared with the published ones of 2024.
+- **The four countries' zones,** and which reason is given when a countdown is refused.
 - **The built library,** from C. test/hosts.sh converts every date in 105 zones and checks the
   sample clock, and slow/every-zone.sh tries all 1,561 zones.
+- **What it needs of the firmware.** test/bare.sh links and runs it with no C library, looks for
+  floating-point registers in its code, and checks its size. It measures the stack over calls on a
+  doubtful month in every zone. It only runs on x86-64 Linux.
