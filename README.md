@@ -76,13 +76,14 @@ claims are taken as given.
   without a major term, of thirteen from one eleventh month to the next.
 - An anniversary is kept on exactly one day of each lunar year. Its countdown ends on such a day,
   and never passes over one.
-- A festival's countdown ends on the first day, from today on, that has the festival's date or begins
-  its term. From a supported day, it's only refused in 2199, once the festival is over. No countdown
-  starts from a date or a zone that would be refused.
+- A festival's countdown ends on the first day, from today on, that has the festival's date or
+  begins its term. From a supported day, it's only refused in lunar year 2199, once the festival is
+  over. No countdown starts from a date or a zone that would be refused.
 - A date, a month's length, a solar term or a countdown that isn't marked uncertain stays the same
   wherever each event falls within its margin. One that's marked would be different for some such
-  errors. A lunar date is refused as `doubtful_date` exactly if it only exists with some such errors.
-  outcomes.stet states the calendar with an error for every event, apart from the library's code.
+  errors. A lunar date is refused as `doubtful_date` exactly if it only exists with some such
+  errors. outcomes.stet states the calendar with an error for every event, apart from the library's
+  code.
 - The margin is the one given above, and each step comes on January 1 in Greenwich.
 - No call panics or loops forever.
 
