@@ -52,6 +52,15 @@ test "the solstice at 23:59 in 2021 puts only that day's solar term in doubt" {
   }
 }
 
+test "a lunar date that may fall on either side of a solar term has an uncertain term" {
+  // Cold Dew begins on October 8, 2057. That's day 10 of month 9, or perhaps day 11.
+  for day in 9..=11 {
+    expect from_lunar(ordinary(2057, 9, day), china).uncertain.solar_term == (day == 10)
+  }
+
+  expect not from_gregorian(on(2057, 10, 8), china).uncertain.solar_term
+}
+
 test "a doubtful solstice can put a leap month and the next New Year in doubt" {
   // The solstice of 1984 was at 16:22 or 16:23 in Greenwich, between Hanoi's midnight and
   // Beijing's.
