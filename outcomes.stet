@@ -133,6 +133,15 @@ pub spec fn Outcome.has_date(self, date: LunarDate) -> Bool {
   }
 }
 
+// True if some day has this date and is in this term.
+pub spec fn Outcome.has_date_in(self, date: LunarDate, term: SolarTerm) -> Bool {
+  opaque
+
+  any day: NearDay {
+    @date_on(day) == date and (@term_on(day) + 21) % 24 == Int(term)
+  }
+}
+
 // The days on which an anniversary is kept, as README.md describes them.
 pub spec fn Outcome.is_anniversary(self, anniversary: Anniversary, day: NearDay) -> Bool {
   date = @date_on(day)

@@ -7,7 +7,9 @@ import ./almanac { Lunation, Minute, Term }
 import ./dates { GregorianDate, LunarDate, NearDay, gregorian_date }
 import ./doubts { Doubts }
 import ./festivals { Festival }
-import ./lunar { CalendarDay, from_gregorian, from_lunar, next_anniversary, next_festival }
+import ./lunar {
+  CalendarDay, Uncertain, from_gregorian, from_lunar, next_anniversary, next_festival,
+}
 import ./months { Month }
 import ./occasions { Anniversary, Countdown, Occasion }
 import ./outcomes { Outcome, best_estimate, outcome_of }
@@ -15,7 +17,7 @@ import ./sky { Sky, Zone }
 
 pub proof fn gregorian_date_converts_back(date: GregorianDate, zone: Int) {
   claim if from_gregorian(date, zone) returns day {
-    day.gregorian == date and from_lunar(day.lunar, zone) == day
+    day.gregorian == date and from_lunar(day.lunar, zone) returns back and is_same_day(back, day)
   }
 
   if dates.sky_over(zone) returns sky and dates.day_of_gregorian(sky, date) returns day {
@@ -25,8 +27,17 @@ pub proof fn gregorian_date_converts_back(date: GregorianDate, zone: Int) {
 
 pub proof fn lunar_date_converts_back(date: LunarDate, zone: Int) {
   claim if from_lunar(date, zone) returns day {
-    day.lunar == date and from_gregorian(day.gregorian, zone) == day
+    day.lunar == date
+      and from_gregorian(day.gregorian, zone) returns back
+      and is_same_day(back, day)
   }
+}
+
+// True if two answers agree in all but the term's mark, which depends on the date that was asked
+// for.
+spec fn is_same_day(a: CalendarDay, b: CalendarDay) -> Bool {
+  uncertain = Uncertain { ..b.uncertain, solar_term: a.uncertain.solar_term }
+  a == CalendarDay { ..b, uncertain }
 }
 
 // 1900 and 2200 are left out, since they're only partly supported. The round trips cover the rest:
@@ -360,6 +371,18 @@ pub proof fn a_term_is_marked_exactly_if_it_may_be_wrong(day: NearDay, zone: Zon
     if outcome.zone == zone { outcome.term_on(day) == outcome.sky_in(year).term_on(day) }
   } by {
     outcome.same_month_and_term(outcome.sky_in(year), year, day)
+  }
+}
+
+// A lunar date may be on another day in some outcome, or on none.
+pub proof fn the_term_of_a_lunar_date_is_marked_exactly_if_it_may_be_wrong(
+  date: LunarDate,
+  zone: Zone,
+) {
+  claim if from_lunar(date, zone) returns answer {
+    answer.uncertain.solar_term == any outcome: Outcome {
+      outcome.zone == zone and not outcome.has_date_in(date, answer.solar_term)
+    }
   }
 }
 

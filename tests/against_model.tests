@@ -45,7 +45,15 @@ fn compare_days(year: Year, zone: Zone, outcomes: [model.Events], calendars: Cal
         solar_term: outcomes.any(events => events.term_on(day) != term),
       }
 
-      expect lunar.from_lunar(date, zone) == answer
+      // The lunar date may be on another day in some outcome, or on none.
+      var uncertain = lunar.Uncertain { ..answer.uncertain, solar_term: false }
+      for index, events in outcomes {
+        if model.day_of(calendars[index], date).map(other => events.term_on(other)) != term {
+          uncertain.solar_term = true
+        }
+      }
+
+      expect lunar.from_lunar(date, zone) == lunar.CalendarDay { ..answer, uncertain }
     }
   }
 }

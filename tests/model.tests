@@ -83,6 +83,11 @@ pub fn find(months: [Month], year: Int, number: Int, is_leap: Bool) -> Month? {
   months.first_where(month => (month.year, month.number, month.is_leap) == (year, number, is_leap))
 }
 
+pub fn day_of(months: [Month], date: LunarDate) -> Int? {
+  month = try find(months, date.year, date.month, date.is_leap)
+  if date.day <= month.length { month.start + date.day - 1 } else { none }
+}
+
 pub fn day_kept(months: [Month], year: Int, anniversary: Anniversary) -> Int {
   namesakes = months.filter(month => month.year == year and month.number == anniversary.month)
   month = namesakes[if anniversary.is_leap { namesakes.size - 1 } else { 0 }]
