@@ -2,7 +2,7 @@
 A library for C firmware that works out the traditional East Asian date from the sun and the moon,
 in any time zone, for the lunar years 1900 to 2199. It converts dates both ways, and counts down to
 festivals and lunar birthdays. It keeps no state, and needs no heap, floating point or C library:
-just 60 KB of flash and under 2 KB of stack. Stet only builds for 64-bit processors.
+just 60 KiB of flash and under 2 KB of stack. Stet only builds for 64-bit processors.
 
 ## Build it, and run the sample clock
 ```sh
@@ -59,6 +59,8 @@ the ordinary month of the same number. One on day 30 is kept on day 29 of a shor
 margin is two minutes, and it grows by one every 25 years, since the earth's spin can't be foreseen.
 An answer is then the best estimate, and is marked if any combination of such events on the other
 side of midnight would change it. In China no lunar date is uncertain until September 28, 2057.
+The solar term's mark is about the date that you passed. A Gregorian day can certainly be in a term
+while its lunar date, which may really be the day before, isn't.
 
 **Astronomy.** New moons, the sun (VSOP87) and nutation follow Meeus's *Astronomical Algorithms*.
 The code in astronomy/ runs when the library is built, and leaves a table of each event's minute.
@@ -67,7 +69,8 @@ The code in astronomy/ runs when the library is built, and leaves a table of eac
 These hold in every zone and supported year, for the minutes in that table. They're stated in
 proved.stet, and the last in lunar.stet. Gregorian dates are numbered by Stet's `time` module, whose
 claims are taken as given.
-- Converting a date and back gives the same answer, from either calendar.
+- Converting a date and back gives the same answer, from either calendar, apart from the solar
+  term's mark.
 - A date is accepted exactly if it exists and is in the supported lunar years, and otherwise it's
   refused for the right reason. So is a zone outside -720 to 840.
 - A month begins on the local day of its new moon and has 29 or 30 days. Days and months are

@@ -71,7 +71,8 @@ pub fn day_of_lunar(sky: Sky, date: LunarDate) -> NearDay fails Problem {
   }
 }
 
-fn find(sky: Sky, date: LunarDate) -> NearDay? {
+// Returns the day that has a lunar date, or none if there's no such date.
+pub fn find(sky: Sky, date: LunarDate) -> NearDay? {
   require first_year <= date.year <= last_year and 1 <= date.month <= 12
   claim if result is some(day) { lunar_date(sky, day) == date }
 

@@ -41,7 +41,8 @@ pub data Uncertain {
   // The length of the month that has this Gregorian date, or of the one that has this lunar name.
   month_length: Bool,
 
-  // The term on this Gregorian date.
+  // The term on the date that was asked for. If that's a lunar date, it's also marked when it may
+  // fall on a day in another term, or may not exist.
   solar_term: Bool,
 }
 
@@ -51,7 +52,7 @@ export fn from_gregorian(date: GregorianDate, zone: Int) -> CalendarDay fails Pr
   claim terminates
 
   sky = dates.sky_over(zone)
-  describe(sky, dates.day_of_gregorian(sky, date))
+  describe(sky, dates.day_of_gregorian(sky, date), :gregorian)
 }
 
 // Looks up a day by its lunar date. The zone is in minutes east of Greenwich.
@@ -60,7 +61,7 @@ export fn from_lunar(date: LunarDate, zone: Int) -> CalendarDay fails Problem {
   claim terminates
 
   sky = dates.sky_over(zone)
-  describe(sky, dates.day_of_lunar(sky, date))
+  describe(sky, dates.day_of_lunar(sky, date), :lunar)
 }
 
 // Counts the days until an anniversary is next kept, which may be today.
@@ -84,11 +85,18 @@ export fn next_festival(festival: Int, today: GregorianDate, zone: Int) -> Count
   occasion.count_down(sky, today)
 }
 
-fn describe(sky: Sky, day: NearDay) -> CalendarDay {
+type Calendar = gregorian | lunar
+
+fn describe(sky: Sky, day: NearDay, asked_in: Calendar) -> CalendarDay {
+  require dates.is_supported(sky, day)
+
   lunation = sky.lunation_on(day)
   lunar = dates.lunar_date(sky, day)
   month_length = sky.month_length(lunation)
   term = sky.term_on(day)
+
+  // The closures below look this date up in other skies.
+  prove dates.first_year <= lunar.year <= dates.last_year and 1 <= lunar.month <= 12
 
   doubts = Doubts.about(sky, months.cycle_holding(sky, lunation))
   uncertain = Uncertain {
@@ -98,7 +106,14 @@ fn describe(sky: Sky, day: NearDay) -> CalendarDay {
       other.month_length(other.lunation_on(day)) != month_length
         or other.month_length(namesake) != month_length
     }),
-    solar_term: doubts.allow(other => other.term_on(day) != term),
+    solar_term: doubts.allow(other => {
+      asked_day = match asked_in {
+        :gregorian => day
+        :lunar => dates.find(other, lunar) else return true
+      }
+
+      other.term_on(asked_day) != term
+    }),
   }
 
   CalendarDay {

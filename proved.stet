@@ -14,6 +14,7 @@ import ./months { Month }
 import ./occasions { Anniversary, Countdown, Occasion }
 import ./outcomes { Outcome, best_estimate, outcome_of }
 import ./sky { Sky, Zone }
+import ./terms { SolarTerm }
 
 pub proof fn gregorian_date_converts_back(date: GregorianDate, zone: Int) {
   claim if from_gregorian(date, zone) returns day {
@@ -382,6 +383,30 @@ pub proof fn the_term_of_a_lunar_date_is_marked_exactly_if_it_may_be_wrong(
   claim if from_lunar(date, zone) returns answer {
     answer.uncertain.solar_term == any outcome: Outcome {
       outcome.zone == zone and not outcome.has_date_in(date, answer.solar_term)
+    }
+  }
+
+  sky = Sky { zone }
+  if dates.day_of_lunar(sky, date) returns day and from_lunar(date, zone) returns answer {
+    year = months.cycle_naming(date.year, date.month)
+    term = sky.term_on(day)
+    lunar_term_mark(date, day, zone)
+    months.name_tells_cycle(sky, sky.lunation_on(day))
+    prove every other: Sky {
+      if other.zone == zone {
+        outcome_of(other).has_date_in(date, answer.solar_term) == has_same_term(date, term, other)
+      }
+    } by {
+      same_term_in(outcome_of(other), other, date, day, answer.solar_term)
+    }
+
+    prove every outcome: Outcome {
+      if outcome.zone == zone {
+        outcome.has_date_in(date, answer.solar_term)
+          == has_same_term(date, term, outcome.sky_in(year))
+      }
+    } by {
+      same_term_in(outcome, outcome.sky_in(year), date, day, answer.solar_term)
     }
   }
 }

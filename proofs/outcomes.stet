@@ -189,6 +189,34 @@ pub proof fn Outcome.same_existence(self, sky: Sky, date: LunarDate) {
   @same_namesake(sky, date.year, date.month, date.is_leap)
 }
 
+// They agree about which term a lunar date is in.
+pub proof fn Outcome.same_term_of_date(self, sky: Sky, date: LunarDate, term: SolarTerm) {
+  require 1900 <= date.year <= 2199 and 1 <= date.month <= 12
+  require @agrees_with(sky, months.cycle_naming(date.year, date.month))
+  claim @has_date_in(date, term)
+    == (dates.find(sky, date) is some(day) and (sky.term_on(day) + 21) % 24 == Int(term))
+
+  year = months.cycle_naming(date.year, date.month)
+  @same_namesake(sky, date.year, date.month, date.is_leap)
+  prove every day: NearDay {
+    if @date_on(day) == date { dates.find(sky, date) == some(day) }
+  }
+
+  if dates.find(sky, date) is some(day) {
+    months.name_tells_cycle(sky, sky.lunation_on(day))
+    @same_date(sky, year, day)
+    @same_term(sky, year, day)
+  }
+}
+
+proof fn Outcome.same_term(self, sky: Sky, year: CycleYear, day: NearDay) {
+  require @agrees_with(sky, year) and months.cycle_holding(sky, sky.lunation_on(day)) == year
+  claim @term_on(day) == sky.term_on(day)
+
+  prove 24 * year - 3 <= sky.term_on(day) <= 24 * year + 24
+  prove 24 * year - 3 <= @term_on(day) <= 24 * year + 24
+}
+
 pub proof fn Outcome.has_twelve_numbers(self, date: LunarDate) {
   claim if @has_date(date) { 1 <= date.month <= 12 }
 

@@ -124,6 +124,55 @@ proof fn term_mark(day: NearDay, zone: Zone) {
   }
 }
 
+spec fn has_same_term(date: LunarDate, term: Int, other: Sky) -> Bool {
+  1900 <= date.year <= 2199
+    and 1 <= date.month <= 12
+    and dates.find(other, date) is some(day)
+    and other.term_on(day) == term
+}
+
+proof fn lunar_term_mark(date: LunarDate, day: NearDay, zone: Zone) {
+  spec sky = Sky { zone }
+  spec doubts = Doubts.about(sky, months.cycle_holding(sky, sky.lunation_on(day)))
+
+  require dates.day_of_lunar(sky, date) == day
+
+  claim from_lunar(date, zone) returns answer
+    and Int(answer.solar_term) == (sky.term_on(day) + 21) % 24
+    and answer.uncertain.solar_term == any other: Sky {
+      doubts.cover(other) and not has_same_term(date, sky.term_on(day), other)
+    }
+}
+
+// A lunar date never moves so far that a term's name could come round again.
+proof fn term_stays_near(sky: Sky, other: Sky, a: NearDay, b: NearDay) {
+  require dates.lunar_date(sky, a) == dates.lunar_date(other, b)
+  claim (sky.term_on(a) - other.term_on(b)).abs() < 24
+
+  months.stays_near(sky, sky.lunation_on(a))
+  months.stays_near(other, other.lunation_on(b))
+  prove (a - b).abs() <= 160
+}
+
+proof fn same_term_in(
+  outcome: Outcome,
+  other: Sky,
+  date: LunarDate,
+  day: NearDay,
+  name: SolarTerm,
+) {
+  spec sky = Sky { zone: outcome.zone }
+
+  require 1900 <= date.year <= 2199 and 1 <= date.month <= 12
+  require dates.lunar_date(sky, day) == date and Int(name) == (sky.term_on(day) + 21) % 24
+  require outcome.agrees_with(other, months.cycle_naming(date.year, date.month))
+
+  claim outcome.has_date_in(date, name) == has_same_term(date, sky.term_on(day), other)
+
+  outcome.same_term_of_date(other, date, name)
+  if dates.find(other, date) is some(moved) { term_stays_near(sky, other, day, moved) }
+}
+
 proof fn counts_to_festival(festival: Festival, today: NearDay, zone: Zone) {
   spec from = gregorian_date(today)
   claim if festivals.occasion_of(festival).count_down(Sky { zone }, from) returns countdown {

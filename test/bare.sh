@@ -1,5 +1,5 @@
 #!/bin/sh
-# Checks what README.md promises to firmware: no C library, heap or floating point, 60 KB of flash
+# Checks what README.md promises to firmware: no C library, heap or floating point, 60 KiB of flash
 # and under 2 KB of stack. It runs in the package's folder.
 set -eu
 
