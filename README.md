@@ -81,7 +81,9 @@ claims are taken as given.
   and never passes over one.
 - A festival's countdown ends on the first day, from today on, that has the festival's date or
   begins its term. From a supported day, it's only refused in lunar year 2199, once the festival is
-  over. No countdown starts from a date or a zone that would be refused.
+  over.
+- No countdown starts from a date or a zone that would be refused, or counts to an impossible
+  anniversary or an unknown festival. The reason that it gives for a refusal is one that applies.
 - A date, a month's length, a solar term or a countdown that isn't marked uncertain stays the same
   wherever each event falls within its margin. One that's marked would be different for some such
   errors. A lunar date is refused as `doubtful_date` exactly if it only exists with some such
@@ -98,7 +100,7 @@ claims are taken as given.
 - **That the claims read the spec rightly.** Answers and their marks are compared with a slow model
   that's written from the spec, with midnight on the events where it matters most. The festivals'
   dates and the terms' names are compared with the published ones of 2024.
-- **The four countries' zones,** and which reason is given when a countdown is refused.
+- **The four countries' zones.**
 - **The built library,** from C. test/hosts.sh converts every date in 105 zones and checks the
   sample clock, and slow/every-zone.sh tries all 1,561 zones.
 - **What it needs of the firmware.** test/bare.sh links and runs it with no C library, looks for

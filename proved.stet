@@ -4,7 +4,7 @@ part proofs/proved
 
 import time
 import ./almanac { Lunation, Minute, Term }
-import ./dates { GregorianDate, LunarDate, NearDay, gregorian_date }
+import ./dates { GregorianDate, LunarDate, NearDay, Problem, gregorian_date }
 import ./doubts { Doubts }
 import ./festivals { Festival }
 import ./lunar {
@@ -467,6 +467,40 @@ pub proof fn a_countdown_only_starts_from_a_real_day(
 ) {
   claim if next_anniversary(birthday, today, zone) succeeds { from_gregorian(today, zone) succeeds }
   claim if next_festival(festival, today, zone) succeeds { from_gregorian(today, zone) succeeds }
+}
+
+pub proof fn a_birthday_is_refused_for_the_right_reason(
+  birthday: Anniversary,
+  today: GregorianDate,
+  zone: Int,
+) {
+  claim if next_anniversary(birthday, today, zone) fails problem {
+    problem == :no_such_date and not is_possible(birthday) or stops_countdown(problem, today, zone)
+  } else {
+    is_possible(birthday)
+  }
+}
+
+pub proof fn a_festival_is_refused_for_the_right_reason(
+  festival: Int,
+  today: GregorianDate,
+  zone: Int,
+) {
+  spec is_festival = 0 <= festival < Festival.all.size
+  claim if next_festival(festival, today, zone) fails problem {
+    problem == :no_such_festival and not is_festival or stops_countdown(problem, today, zone)
+  } else {
+    is_festival
+  }
+}
+
+// True if a countdown's start is refused for this reason, or it may run past the last year.
+spec fn stops_countdown(problem: Problem, today: GregorianDate, zone: Int) -> Bool {
+  if from_gregorian(today, zone) returns day {
+    problem == :out_of_range and day.lunar.year == 2199
+  } else {
+    from_gregorian(today, zone) fails reason and reason == problem
+  }
 }
 
 pub proof fn a_gregorian_date_is_refused_for_the_right_reason(date: GregorianDate, zone: Zone) {
