@@ -53,6 +53,7 @@ pub fn Doubts.about(sky: Sky, year: CycleYear) -> Doubts {
 
   // Its first month can begin two terms before the solstice.
   for term in 24 * year - 2..24 * year + 25 {
+    // Adding terms loses none of the new moons.
     invariant has_doubtful_moons(events, sky.zone, first - 1, first + 15)
 
     // Each term so far is in the set, if it's doubtful.

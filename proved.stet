@@ -391,7 +391,6 @@ pub proof fn the_term_of_a_lunar_date_is_marked_exactly_if_it_may_be_wrong(
     year = months.cycle_naming(date.year, date.month)
     term = sky.term_on(day)
     lunar_term_mark(date, day, zone)
-    months.name_tells_cycle(sky, sky.lunation_on(day))
     prove every other: Sky {
       if other.zone == zone {
         outcome_of(other).has_date_in(date, answer.solar_term) == has_same_term(date, term, other)

@@ -76,7 +76,6 @@ proof fn Outcome.same_day_kept(
     :on_date(date) => @same_anniversary(sky, date, year, day)
     :on_term(term) => {
       prove @term_day(24 * year + term) == sky.term_day(24 * year + term)
-      prove if day == @term_day(24 * year + term) { @term_on(day) == 24 * year + term }
     }
     :last_day_of_year => {
       first = months.find_ordinary(sky, year + 1, 1)
@@ -122,6 +121,7 @@ pub proof fn Outcome.same_countdown(
       @keeps(occasion, day) == (day == this_day or day == last_day)
     }
   } by {
+    // Only this year's occasion and last year's are near enough to fall on such a day.
     @same_day_kept(this, occasion, year, day)
     @same_day_kept(last, occasion, year - 1, day)
     if @keeps(occasion, day) { @stays_near(occasion, day) }

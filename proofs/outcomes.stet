@@ -203,7 +203,6 @@ pub proof fn Outcome.same_term_of_date(self, sky: Sky, date: LunarDate, term: So
   }
 
   if dates.find(sky, date) is some(day) {
-    months.name_tells_cycle(sky, sky.lunation_on(day))
     @same_date(sky, year, day)
     @same_term(sky, year, day)
   }
