@@ -49,8 +49,10 @@ int main(void) {
 | `lunar_next_festival(lunar_Festival_new_year, &today, zone)` | The same, for one of eleven festivals |
 
 The zone is the calendar's, in minutes east of Greenwich, without summer time. `lunar_china`,
-`lunar_japan`, `lunar_korea` and `lunar_vietnam` are today's. Any number may be corrupt, and is then
-refused, but a `bool` has to be 0 or 1. The header describes each field and each refusal.
+`lunar_japan`, `lunar_korea` and `lunar_vietnam` are today's, and an old birth date may need the
+offset of its time. A number that's out of range is refused. But `is_leap` isn't checked, and any
+byte but 0 or 1 there can put a birthday in the wrong month, so check what you read back from flash.
+The header describes each field and each refusal.
 
 **Birthdays.** One in a leap month is kept in that leap month if the year has it, and otherwise in
 the ordinary month of the same number. One on day 30 is kept on day 29 of a short month.
@@ -60,7 +62,8 @@ margin is two minutes, and it grows by one every 25 years, since the earth's spi
 An answer is then the best estimate, and is marked if any combination of such events on the other
 side of midnight would change it. In China no lunar date is uncertain until September 28, 2057.
 The solar term's mark is about the date that you passed. A Gregorian day can certainly be in a term
-while its lunar date, which may really be the day before, isn't.
+while its lunar date, which may really be the day before, isn't. A month's length is marked if it
+may be wrong either for the month that has the day or for the month that the answer names.
 
 **Astronomy.** New moons, the sun (VSOP87) and nutation follow Meeus's *Astronomical Algorithms*.
 The code in astronomy/ runs when the library is built, and leaves a table of each event's minute.
@@ -86,17 +89,18 @@ claims are taken as given.
   anniversary or an unknown festival. The reason that it gives for a refusal is one that applies.
 - A date, a month's length, a solar term or a countdown that isn't marked uncertain stays the same
   wherever each event falls within its margin. One that's marked would be different for some such
-  errors. A lunar date is refused as `doubtful_date` exactly if it only exists with some such
-  errors. outcomes.stet states the calendar with an error for every event, apart from the library's
-  code.
+  errors, in the senses given under Uncertainty. A lunar date of a supported year is refused as
+  `doubtful_date` exactly if it only exists with some such errors. outcomes.stet states the calendar
+  with an error for every event, apart from the library's code.
 - The margin is the one given above, and each step comes on January 1 in Greenwich.
-- No call panics or loops forever.
+- No call panics or loops forever, given a `bool` that's 0 or 1.
 
 ## What's only tested
 - **The table, and that the margins are wide enough.** Every event is within its margin of a second
   theory of the sun and the moon, and each month from 1929 to 2100 is compared with the published
   Chinese calendar. They differ only over one new moon in 2097, which is marked uncertain. The build
-  also checks that events are evenly spaced, which the proofs rely on.
+  also checks that events are evenly spaced, which the proofs rely on. Both theories' coefficients
+  and the published calendar were written down from memory, and haven't been checked against print.
 - **That the claims read the spec rightly.** Answers and their marks are compared with a slow model
   that's written from the spec, with midnight on the events where it matters most. The festivals'
   dates and the terms' names are compared with the published ones of 2024.
