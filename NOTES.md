@@ -1,23 +1,11 @@
 # Notes
 
 ## Open questions about the spec
-- **Is a time zone a fixed offset?** It's taken as one, in whole minutes, with no summer time. Some
-  countries have changed their calendar's offset, so for an old date the firmware has to pass the
-  offset of that time. It matters for birth dates: `china` gives February 4 for New Year 1916, and
-  Beijing's old offset of 466 gives February 3. From 1930 to 1967, offsets 420 and 480, which
-  Vietnam has both used, differ on one day in 23. The alternative is a table of past offsets.
-- **Should old dates match the almanacs that were printed then?** They follow the spec's rules and
-  modern astronomy, even where an almanac of the time did otherwise.
-- **Which festivals?** The spec names none but New Year. The library has the widely kept Chinese
-  ones, and any other with a fixed lunar date can be saved as an anniversary.
-- **Should a damaged `is_leap` be refused?** It's a C `bool`, so the library can't check it. With a
-  byte of 2, a birthday in leap month 6 of 2025 comes 30 days early, unmarked. As a `uint8_t` it
-  could be refused, but so would a caller's `.is_leap = flags & 0x10`, which works today.
-- **Should the ends of the supported years allow for doubt?** They go by the best estimate. A day
-  just outside them is refused as `out_of_range`, even if a doubtful New Year might bring it inside,
-  which only happens in zones -82 and 312 to 320. So is a countdown whose day in 2199 seems to be
-  over, but may not be. The alternative is to refuse those as `doubtful_date`.
-- **Does the clock have a 64-bit processor?** Stet builds for no other, and many clocks have less.
+- **Is an unknown custom refused when the date isn't in a leap month?** It is, since every birthday
+  and memorial has a custom, and a wrong one shows that the entry is damaged. The alternative is to
+  count it as unused there, and ignore it.
+- **In which zone does lunar year 2199 end, for a 49th or 100th day?** In the entry's own, as for
+  its anniversaries. The alternative is the zone of the date's time, where it can end a day apart.
 
 ## Rules that must always hold
 1. Converting a date and back gives me the same day, whichever calendar I start from.
@@ -29,9 +17,18 @@
    aren't.
 6. Grandmother's birthday comes once in every lunar year, and the countdown never skips it.
 7. The countdown to a festival ends on its next day, and never skips it.
-8. No numbers that the firmware passes can crash or hang the clock.
+8. No numbers that the firmware passes can crash or hang the clock, and nor can any bytes in an
+   entry.
+9. The list never leaves out an entry that's due sooner than one it shows, and a bad entry never
+   hides or changes a good one.
+10. No observance is skipped, and each anniversary comes once per lunar year, numbered one higher
+    than the last where the year is known.
 
 ## Other rules
+- Old dates follow the spec's rules and modern astronomy, whatever the almanacs of the time said.
+- The supported years begin and end by the best estimate. A day just outside them is `out_of_range`
+  even if a doubtful New Year might bring it inside, and so is a countdown or an entry whose last
+  day in 2199 seems to be over, but may not be.
 - Only days are compared, and not times. A major term that's hours before a new moon on the same day
   is in the new month, and a solar term is current for the whole day on which it begins.
 - A lunar year has the number of the Gregorian year in which it begins.
@@ -40,3 +37,16 @@
 - A countdown that would end after lunar year 2199 is refused as `out_of_range`.
 - An anniversary in an ordinary month isn't kept again in its leap month, and nor is a festival. New
   Year's Eve is the year's last day, even if that's in a leap month.
+- An entry has one row, for its next observance, today included. Rows go soonest first, with ties in
+  the entries' order, and then the refused entries in theirs. Short room gets the first of those.
+- A festival, or a date without a year, comes every lunar year with number 0. With a year, a birthday
+  has a 100th day and a memorial a 49th and a 100th, where the date itself is day 1. Anniversaries
+  begin in the following lunar year, from number 1.
+- A date with a year is checked and converted in the zone of its time. Today is checked in each
+  entry's own zone, so at the ends of the supported years it can be good for only some entries.
+- A festival ignores the date, the date's zone and the custom, and other entries ignore the festival.
+  A Gregorian date ignores the leap flag. A date without a year ignores the year and the date's zone.
+- A row is marked as a countdown is. A lunar date that might not exist also marks its 49th and 100th
+  days, but no anniversary. A Gregorian date whose lunar date is uncertain marks every anniversary,
+  but never those days.
+- An unknown kind, form of date or custom, or a leap flag other than 0 or 1, is `bad_entry`.
