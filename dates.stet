@@ -38,6 +38,8 @@ pub type Problem =
   | doubtful_date
   // The number isn't one of Festival's constants.
   | no_such_festival
+  // An entry's kind, form of date or custom is unknown, or its leap flag isn't 0 or 1.
+  | bad_entry
 
 // The days of the Gregorian years 1900 to 2200, which take in the supported lunar ones.
 pub type NearDay = Int where -25_567 <= it <= 84_370

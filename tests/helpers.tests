@@ -1,4 +1,6 @@
 import ../dates { GregorianDate, LunarDate }
+import ../entries { DateForm, Entry, EntryKind, LeapCustom, SavedDate }
+import ../festivals { Festival }
 
 pub fn on(year: Int, month: Int, day: Int) -> GregorianDate { GregorianDate { year, month, day } }
 
@@ -8,4 +10,16 @@ pub fn ordinary(year: Int, month: Int, day: Int) -> LunarDate {
 
 pub fn leap(year: Int, month: Int, day: Int) -> LunarDate {
   LunarDate { year, month, is_leap: true, day }
+}
+
+pub fn yearless(month: Int, day: Int, is_leap: Int = 0) -> SavedDate {
+  SavedDate { form: Int(DateForm.lunar_without_year), month, is_leap, day }
+}
+
+pub fn birthday(date: SavedDate, custom: LeapCustom = :leap_month_if_any) -> Entry {
+  Entry { kind: Int(EntryKind.birthday), zone: 480, festival: 0, date, custom: Int(custom) }
+}
+
+pub fn festival(name: Festival, zone: Int = 480) -> Entry {
+  Entry { ..birthday(yearless(0, 0)), kind: Int(EntryKind.festival), zone, festival: Int(name) }
 }
