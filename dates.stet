@@ -12,6 +12,8 @@ import ./sky { Day, Sky, Zone }
 export const first_year = 1900
 export const last_year = 2199
 
+pub type Calendar = gregorian | lunar
+
 pub data GregorianDate { year: Int, month: Int, day: Int }
 
 pub data LunarDate {

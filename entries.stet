@@ -1,8 +1,9 @@
 // The entries that a family saves, and when each is next observed.
 
-import ./dates { GregorianDate, Problem }
+import ./dates { GregorianDate, LunarDate, Problem }
 import ./festivals { Festival }
 import ./occasions { Anniversary, Countdown, Occasion }
+import ./origins { Origin }
 
 // A festival, a birthday or a memorial. It comes from flash, so each field takes any number, and
 // those that the entry doesn't use are ignored.
@@ -27,11 +28,15 @@ pub data Entry {
 pub data SavedDate {
   // One of DateForm's constants.
   form: Int,
+  year: Int,
   month: Int,
 
-  // 1 in a leap month, and otherwise 0.
+  // For a lunar date, 1 in a leap month and otherwise 0.
   is_leap: Int,
   day: Int,
+
+  // For a date with a year, the zone of that time, in which it's checked and converted.
+  zone: Int,
 }
 
 // These three are saved by their numbers, so a new case goes at the end.
@@ -45,7 +50,7 @@ pub type LeapCustom =
   // Always in the ordinary month of its number.
   | ordinary_month
 
-pub type Observance = festival | anniversary
+pub type Observance = festival | anniversary | day_49 | day_100
 
 // An entry's next observance.
 pub data Coming { observance: Observance, number: Int = 0, countdown: Countdown }
@@ -59,9 +64,40 @@ pub fn Entry.next(self, today: GregorianDate) -> Coming fails Problem {
   }
 
   custom = LeapCustom.all.get(@custom) else fail :bad_entry
-  if DateForm.all.get(@date.form) != :lunar_without_year { fail :bad_entry }
-  occasion = custom.occasion(@date.month, @date.leap_flag(), @date.day)
-  Coming { observance: :anniversary, countdown: occasion.count_down(sky, today) }
+  origin = @date.origin() else {
+    occasion = custom.occasion(@date.month, @date.leap_flag(), @date.day)
+    return Coming { observance: :anniversary, countdown: occasion.count_down(sky, today) }
+  }
+
+  from = dates.day_of_gregorian(sky, today)
+  if kind is :memorial and from <= origin.nth_day(49) {
+    return Coming { observance: :day_49, countdown: origin.count_down(49, sky, from) }
+  }
+
+  if from <= origin.nth_day(100) {
+    return Coming { observance: :day_100, countdown: origin.count_down(100, sky, from) }
+  }
+
+  // By the 100th day, the date has passed in its own year, whatever the zone and the custom. So the
+  // next one is in a later year, and its number is at least 1.
+  LunarDate { year, month, is_leap, day } = origin.lunar_date()
+  next = custom.occasion(month, is_leap, day).count_down(sky, today)
+  is_uncertain = next.is_uncertain or origin.puts_anniversary_in_doubt(from)
+  Coming {
+    observance: :anniversary,
+    number: dates.lunar_date(sky, from + next.days_left).year - year,
+    countdown: Countdown { ..next, is_uncertain },
+  }
+}
+
+// Returns the day that a date names, or none if it has no year.
+fn SavedDate.origin(self) -> Origin? fails Problem {
+  SavedDate { year, month, day, .. } = self
+  match DateForm.all.get(@form) else fail :bad_entry {
+    :gregorian => Origin.of_gregorian(GregorianDate { year, month, day }, @zone)
+    :lunar => Origin.of_lunar(LunarDate { year, month, is_leap: @leap_flag(), day }, @zone)
+    :lunar_without_year => none
+  }
 }
 
 fn SavedDate.leap_flag(self) -> Bool fails Problem {

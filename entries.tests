@@ -1,9 +1,15 @@
-import ./tests/helpers { birthday, festival, on, yearless }
+import ./tests/helpers {
+  birthday, festival, leap, memorial, on, ordinary, saved_gregorian, saved_lunar, yearless,
+}
 
 const today = on(2027, 1, 6)
 
 fn due(observance: Observance, number: Int, date: GregorianDate, days_left: Int) -> Coming {
   Coming { observance, number, countdown: Countdown { date, days_left, is_uncertain: false } }
+}
+
+fn Coming.marked(self) -> Coming {
+  Coming { ..self, countdown: Countdown { ..@countdown, is_uncertain: true } }
 }
 
 test "a festival is kept in its entry's zone" {
@@ -35,4 +41,91 @@ test "an entry is refused for the same reasons as a countdown" {
   expect birthday(yearless(13, 1)).next(today) fails :no_such_date
   expect birthday(yearless(1, 1)).next(on(2027, 2, 30)) fails :no_such_date
   expect birthday(yearless(1, 1)).next(on(2200, 2, 10)) fails :out_of_range
+}
+
+test "a memorial has a 49th day, a 100th and then anniversaries" {
+  entry = memorial(saved_gregorian(on(2026, 12, 20)))
+  expect entry.next(on(2026, 12, 20)) == due(:day_49, 0, on(2027, 2, 6), 48)
+  expect entry.next(on(2027, 2, 6)) == due(:day_49, 0, on(2027, 2, 6), 0)
+  expect entry.next(on(2027, 2, 7)) == due(:day_100, 0, on(2027, 3, 29), 50)
+  expect entry.next(on(2027, 3, 30)) == due(:anniversary, 1, on(2027, 12, 9), 254)
+}
+
+test "a birth that's still to come is first observed on its 100th day" {
+  entry = birthday(saved_gregorian(on(2026, 12, 20)))
+  expect entry.next(on(2026, 1, 1)) == due(:day_100, 0, on(2027, 3, 29), 452)
+}
+
+test "a Gregorian date that was in a leap month follows its custom" {
+  date = saved_gregorian(on(1952, 7, 21))
+  expect birthday(date).next(on(2028, 1, 1)) == due(:anniversary, 76, on(2028, 7, 21), 202)
+  expect birthday(date).next(on(2028, 6, 23)) == due(:anniversary, 76, on(2028, 7, 21), 28)
+
+  entry = birthday(date, :ordinary_month)
+  expect entry.next(on(2028, 1, 1)) == due(:anniversary, 76, on(2028, 6, 22), 173)
+  expect entry.next(on(2028, 6, 23)) == due(:anniversary, 77, on(2029, 7, 10), 382)
+}
+
+test "a date is converted in the zone of its time, and kept in the entry's" {
+  for (zone, day, days_left) in [(480, 5, 30), (420, 6, 31)] {
+    entry = Entry { ..birthday(saved_gregorian(on(1965, 2, 1), zone)), zone: 420 }
+    expect entry.next(today) == due(:anniversary, 62, on(2027, 2, day), days_left)
+  }
+}
+
+test "a doubtful day marks a lunar date's counted days, and a Gregorian one's anniversaries" {
+  gregorian = memorial(saved_gregorian(on(2057, 9, 29)))
+  lunar = memorial(saved_lunar(ordinary(2057, 9, 1)))
+  day_49 = due(:day_49, 0, on(2057, 11, 16), 46)
+  expect gregorian.next(on(2057, 10, 1)) == day_49
+  expect lunar.next(on(2057, 10, 1)) == day_49.marked()
+
+  first = due(:anniversary, 1, on(2058, 10, 17), 258)
+  expect gregorian.next(on(2058, 2, 1)) == first.marked()
+  expect lunar.next(on(2058, 2, 1)) == first
+}
+
+test "the first anniversary is marked while the 100th day may remain" {
+  entry = birthday(saved_lunar(ordinary(2089, 8, 1)))
+  expect entry.next(on(2089, 12, 12)) == due(:day_100, 0, on(2089, 12, 12), 0).marked()
+  expect entry.next(on(2089, 12, 13)) == due(:anniversary, 1, on(2090, 8, 25), 255).marked()
+  expect entry.next(on(2089, 12, 14)) == due(:anniversary, 1, on(2090, 8, 25), 254)
+}
+
+test "a lunar date that might not exist marks its 49th and 100th days, and no anniversary" {
+  entry = memorial(saved_lunar(ordinary(2057, 8, 30)))
+  expect entry.next(on(2057, 11, 15)) == due(:day_49, 0, on(2057, 11, 15), 0).marked()
+  expect entry.next(on(2058, 1, 5)) == due(:day_100, 0, on(2058, 1, 5), 0).marked()
+  expect not entry.next(on(2058, 1, 6)).countdown.is_uncertain
+}
+
+test "a date with a year is checked in the zone of its time" {
+  expect birthday(saved_lunar(leap(1985, 2, 1), 420)).next(today).number == 42
+  expect birthday(saved_lunar(leap(1985, 2, 1), 480)).next(today) fails :no_such_date
+  expect birthday(saved_gregorian(on(1985, 2, 1), 841)).next(today) fails :bad_zone
+  expect birthday(saved_gregorian(on(1985, 2, 29))).next(today) fails :no_such_date
+  expect birthday(saved_gregorian(on(1900, 1, 30))).next(today) fails :out_of_range
+  expect birthday(SavedDate { ..saved_lunar(leap(2025, 6, 1)), is_leap: 2 })
+    .next(today) fails :bad_entry
+}
+
+test "a counted day after lunar year 2199 is refused" {
+  last_day = on(2200, 2, 14)
+  expect memorial(saved_gregorian(on(2199, 12, 28))).next(last_day) == due(:day_49, 0, last_day, 0)
+  expect memorial(saved_gregorian(on(2199, 12, 29))).next(last_day) fails :out_of_range
+  expect birthday(saved_gregorian(on(2199, 11, 7))).next(last_day) == due(:day_100, 0, last_day, 0)
+  expect birthday(saved_gregorian(on(2199, 11, 8))).next(last_day) fails :out_of_range
+}
+
+test "whatever an entry doesn't use is ignored" (junk: Entry) {
+  laba = festival(:laba)
+  expect Entry { ..laba, date: junk.date, custom: junk.custom }.next(today) == laba.next(today)
+
+  no_year = yearless(12, 8)
+  with_junk = birthday(SavedDate { ..no_year, year: junk.date.year, zone: junk.date.zone })
+  expect Entry { ..with_junk, festival: junk.festival }.next(today) == birthday(no_year).next(today)
+
+  gregorian = saved_gregorian(on(1952, 7, 21))
+  expect memorial(SavedDate { ..gregorian, is_leap: junk.date.is_leap }).next(today)
+    == memorial(gregorian).next(today)
 }

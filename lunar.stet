@@ -5,7 +5,7 @@
 must not panic
 must terminate
 
-import ./dates { GregorianDate, LunarDate, NearDay, Problem }
+import ./dates { Calendar, GregorianDate, LunarDate, NearDay, Problem }
 import ./doubts { Doubts }
 import ./festivals { Festival }
 import ./months
@@ -84,8 +84,6 @@ export fn next_festival(festival: Int, today: GregorianDate, zone: Int) -> Count
   occasion = festivals.occasion_of(Festival.all.get(festival) else fail :no_such_festival)
   occasion.count_down(sky, today)
 }
-
-type Calendar = gregorian | lunar
 
 fn describe(sky: Sky, day: NearDay, asked_in: Calendar) -> CalendarDay {
   require dates.is_supported(sky, day)

@@ -13,11 +13,26 @@ pub fn leap(year: Int, month: Int, day: Int) -> LunarDate {
 }
 
 pub fn yearless(month: Int, day: Int, is_leap: Int = 0) -> SavedDate {
-  SavedDate { form: Int(DateForm.lunar_without_year), month, is_leap, day }
+  SavedDate { form: Int(DateForm.lunar_without_year), year: 0, month, is_leap, day, zone: 480 }
+}
+
+pub fn saved_gregorian(date: GregorianDate, zone: Int = 480) -> SavedDate {
+  GregorianDate { year, month, day } = date
+  SavedDate { form: Int(DateForm.gregorian), year, month, is_leap: 0, day, zone }
+}
+
+pub fn saved_lunar(date: LunarDate, zone: Int = 480) -> SavedDate {
+  LunarDate { year, month, day, .. } = date
+  is_leap = if date.is_leap { 1 } else { 0 }
+  SavedDate { form: Int(DateForm.lunar), year, month, is_leap, day, zone }
 }
 
 pub fn birthday(date: SavedDate, custom: LeapCustom = :leap_month_if_any) -> Entry {
   Entry { kind: Int(EntryKind.birthday), zone: 480, festival: 0, date, custom: Int(custom) }
+}
+
+pub fn memorial(date: SavedDate) -> Entry {
+  Entry { ..birthday(date), kind: Int(EntryKind.memorial) }
 }
 
 pub fn festival(name: Festival, zone: Int = 480) -> Entry {
