@@ -52,6 +52,15 @@ pub type LeapCustom =
 
 pub type Observance = festival | anniversary | day_49 | day_100
 
+// The constants of each of these types are numbered from 0 to its last.
+export const last_entry_kind = EntryKind.memorial
+export const last_date_form = DateForm.lunar_without_year
+export const last_leap_custom = LeapCustom.ordinary_month
+export const last_observance = Observance.day_100
+
+expect EntryKind.all.last() == last_entry_kind and DateForm.all.last() == last_date_form
+expect LeapCustom.all.last() == last_leap_custom and Observance.all.last() == last_observance
+
 // An entry's next observance.
 pub data Coming { observance: Observance, number: Int = 0, countdown: Countdown }
 

@@ -1,12 +1,15 @@
 // The East Asian lunisolar calendar, for a wall clock's firmware.
 //
-// Every function takes the calendar's time zone, in minutes east of Greenwich.
+// Every function takes the calendar's time zone, in minutes east of Greenwich. In a list, each
+// entry has its own.
 
 must not panic
 must terminate
 
+import ./agenda { Listed, Row }
 import ./dates { Calendar, GregorianDate, LunarDate, NearDay, Problem }
 import ./doubts { Doubts }
+import ./entries { Entry }
 import ./festivals { Festival }
 import ./months
 import ./occasions { Anniversary, Countdown, Occasion }
@@ -83,6 +86,17 @@ export fn next_festival(festival: Int, today: GregorianDate, zone: Int) -> Count
   sky = dates.sky_over(zone)
   occasion = festivals.occasion_of(Festival.all.get(festival) else fail :no_such_festival)
   occasion.count_down(sky, today)
+}
+
+// Writes a row for each entry's next observance, which may be today. Rows go soonest first, with
+// ties in the entries' order, and refused entries follow in theirs. If room runs out, the first
+// rows of that order are written. The rows needn't be cleared, and mustn't overlap the other
+// arguments.
+export fn list_coming_days(entries: [Entry], today: GregorianDate, edit rows: [Row]) -> Listed {
+  claim never panics
+  claim terminates
+
+  agenda.list(entries, today, edit rows)
 }
 
 fn describe(sky: Sky, day: NearDay, asked_in: Calendar) -> CalendarDay {

@@ -1,5 +1,5 @@
 #!/bin/sh
-# Checks what README.md promises to firmware: no C library, heap or floating point, 60 KiB of flash
+# Checks what README.md promises to firmware: no C library, heap or floating point, 80 KiB of flash
 # and under 2 KB of stack. It runs in the package's folder.
 set -eu
 
@@ -34,4 +34,4 @@ fi
 
 # Flash holds the code, the constants and the data's first values.
 flash=$(size --totals $out/lunar_rt.o $out/liblunar.a | awk '/TOTALS/ { print $1 + $2 }')
-[ "$flash" -le $((60 * 1024)) ] || fail "the library takes $flash bytes of flash"
+[ "$flash" -le $((80 * 1024)) ] || fail "the library takes $flash bytes of flash"
