@@ -38,10 +38,40 @@ static const char *const problem_texts[] = {
     [lunar_Problem_no_such_date] = "no such date",
     [lunar_Problem_doubtful_date] = "probably no such date",
     [lunar_Problem_no_such_festival] = "no such festival",
+    [lunar_Problem_bad_entry] = "damaged entry",
 };
 
 // Grandmother was born on July 21, 1952, which was day 30 of leap month 5.
 static const lunar_Anniversary grandmother = {.month = 5, .is_leap = true, .day = 30};
+
+static const struct {
+  const char *name;
+  lunar_Entry entry;
+} family[] = {
+    {"Grandmother",
+     {.kind = lunar_EntryKind_birthday,
+      .zone = lunar_china,
+      .date = {.form = lunar_DateForm_gregorian, .year = 1952, .month = 7, .day = 21,
+               .zone = lunar_china},
+      .custom = lunar_LeapCustom_leap_month_if_any}},
+    {"Great-uncle",
+     {.kind = lunar_EntryKind_memorial,
+      .zone = lunar_china,
+      .date = {.form = lunar_DateForm_gregorian, .year = 2026, .month = 12, .day = 20,
+               .zone = lunar_china},
+      .custom = lunar_LeapCustom_ordinary_month}},
+    {"Aunt in Seoul",
+     {.kind = lunar_EntryKind_birthday,
+      .zone = lunar_korea,
+      .date = {.form = lunar_DateForm_lunar_without_year, .month = 12, .is_leap = 0, .day = 8},
+      .custom = lunar_LeapCustom_ordinary_month}},
+};
+
+enum {
+  family_size = sizeof family / sizeof *family,
+  entry_count = family_size + sizeof festival_names / sizeof *festival_names,
+  rows_shown = 5,
+};
 
 static const char *mark(bool is_uncertain) { return is_uncertain ? " (uncertain)" : ""; }
 
@@ -59,6 +89,17 @@ static void show_day(const lunar_CalendarDay *day) {
   printf("Solar term: %s%s\n\n", term_names[day->solar_term], mark(day->uncertain.solar_term));
 }
 
+static void print_countdown(lunar_Countdown countdown) {
+  print_date(countdown.date);
+  if (countdown.days_left <= 1) {
+    printf("  %s", countdown.days_left == 0 ? "today!" : "tomorrow");
+  } else {
+    printf("  in %" PRId64 " days", countdown.days_left);
+  }
+
+  fputs(mark(countdown.is_uncertain), stdout);
+}
+
 static void show_countdown(const char *name, lunar_CountdownOrProblem next) {
   printf("%-24s", name);
   if (next.kind != lunar_CountdownOrProblem_ok) {
@@ -66,14 +107,8 @@ static void show_countdown(const char *name, lunar_CountdownOrProblem next) {
     return;
   }
 
-  print_date(next.ok.date);
-  if (next.ok.days_left <= 1) {
-    printf("  %s", next.ok.days_left == 0 ? "today!" : "tomorrow");
-  } else {
-    printf("  in %" PRId64 " days", next.ok.days_left);
-  }
-
-  puts(mark(next.ok.is_uncertain));
+  print_countdown(next.ok);
+  putchar('\n');
 }
 
 // Shows the nearest festival, unless that's New Year, which always has its own line.
@@ -90,6 +125,41 @@ static void show_nearest_festival(const lunar_GregorianDate *today, int zone) {
 
   if (nearest == lunar_Festival_new_year) return;
   show_countdown(festival_names[nearest], lunar_next_festival(nearest, today, zone));
+}
+
+static void show_row(const lunar_Row *row, const lunar_Entry *entry) {
+  bool is_family = row->entry < family_size;
+  printf("%-24s", is_family ? family[row->entry].name : festival_names[entry->festival]);
+  if (row->is_refused) {
+    puts(problem_texts[row->problem]);
+    return;
+  }
+
+  print_countdown(row->countdown);
+  if (row->observance == lunar_Observance_day_49) printf("  49th day");
+  if (row->observance == lunar_Observance_day_100) printf("  100th day");
+  if (row->observance == lunar_Observance_anniversary) {
+    printf("  %s", entry->kind == lunar_EntryKind_birthday ? "birthday" : "memorial");
+    if (row->number > 0) printf(" %" PRId64, row->number);
+  }
+
+  putchar('\n');
+}
+
+// The family's days keep their own zones, and the festivals follow the clock's.
+static void show_coming_days(const lunar_GregorianDate *today, int zone) {
+  lunar_Entry entries[entry_count];
+  for (int i = 0; i < family_size; i++) entries[i] = family[i].entry;
+  for (int i = family_size; i < entry_count; i++) {
+    entries[i] =
+        (lunar_Entry){.kind = lunar_EntryKind_festival, .zone = zone, .festival = i - family_size};
+  }
+
+  lunar_Row rows[rows_shown];
+  lunar_Listed listed = lunar_list_coming_days((lunar_EntrySlice){entries, entry_count}, today,
+                                               (lunar_MutableRowSlice){rows, rows_shown});
+  puts("\nComing days");
+  for (int i = 0; i < listed.written; i++) show_row(&rows[i], &entries[rows[i].entry]);
 }
 
 static lunar_GregorianDate today_in_china(void) {
@@ -120,4 +190,5 @@ int main(int argc, char **argv) {
   show_nearest_festival(&today, zone);
   show_countdown("New Year", lunar_next_festival(lunar_Festival_new_year, &today, zone));
   show_countdown("Grandmother's birthday", lunar_next_anniversary(&grandmother, &today, zone));
+  show_coming_days(&today, zone);
 }
