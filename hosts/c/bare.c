@@ -31,13 +31,38 @@ __attribute__((noinline)) static bool ask_everything(void) {
   return is_ok;
 }
 
+// A long list, with a memorial for that month in each zone and each form.
+enum { zone_count = 1561, entry_count = 3 * zone_count };
+static lunar_Entry entries[entry_count];
+static lunar_Row rows[entry_count];
+
+__attribute__((noinline)) static bool list_everything(void) {
+  for (int i = 0; i < entry_count; i++) {
+    entries[i].kind = lunar_EntryKind_memorial;
+    entries[i].zone = i % zone_count - 720;
+    entries[i].date = (lunar_SavedDate){
+        .form = i / zone_count, .year = 2057, .month = 9, .day = 29, .zone = entries[i].zone};
+  }
+
+  // The first list has 49th days, and the second anniversaries.
+  bool is_ok = true;
+  for (int year = 2057; year <= 2058; year++) {
+    lunar_GregorianDate today = {.year = year, .month = 6, .day = 1};
+    lunar_Listed listed = lunar_list_coming_days((lunar_EntrySlice){entries, entry_count}, &today,
+                                                 (lunar_MutableRowSlice){rows, entry_count});
+    is_ok &= listed.written == entry_count && listed.refused == 0;
+  }
+
+  return is_ok;
+}
+
 // Paints the unused stack, and sees how much of the paint the calls leave.
 __attribute__((force_align_arg_pointer)) void _start(void) {
   volatile uint8_t *top;
   READ_STACK_POINTER(top);
   for (int depth = 1; depth <= painted_stack; depth++) top[-depth] = paint;
 
-  if (!ask_everything()) EXIT(1);
+  if (!ask_everything() || !list_everything()) EXIT(1);
   for (int depth = promised_stack; depth <= painted_stack; depth++) {
     if (top[-depth] != paint) EXIT(2);
   }

@@ -4,6 +4,7 @@
 
 #include <stdio.h>
 #include <stdlib.h>
+#include <string.h>
 
 #define CHECK(condition) \
   do { \
@@ -92,9 +93,77 @@ static void check_corrupt_numbers(void) {
   }
 }
 
+static lunar_Listed list(const lunar_Entry *entries, size_t count, lunar_Row *rows, size_t room) {
+  lunar_GregorianDate today = {.year = 2027, .month = 1, .day = 6};
+  return lunar_list_coming_days((lunar_EntrySlice){entries, count}, &today,
+                                (lunar_MutableRowSlice){rows, room});
+}
+
+static const lunar_Entry grandmother = {
+    .kind = lunar_EntryKind_birthday,
+    .zone = lunar_china,
+    .date = {.form = lunar_DateForm_lunar, .year = 1952, .month = 5, .is_leap = 1, .day = 30,
+             .zone = lunar_china}};
+
+static void check_empty_lists(void) {
+  lunar_Row row;
+  lunar_Entry erased;
+  memset(&erased, 0xff, sizeof erased);
+  CHECK(list(NULL, 0, NULL, 0).written == 0 && list(NULL, 0, &row, 1).written == 0);
+
+  lunar_Listed listed = list(&erased, 1, NULL, 0);
+  CHECK(listed.written == 0 && listed.refused == 1);
+}
+
+// Gives each byte of an entry every value, beside a good entry and in room that isn't cleared.
+static void check_damage_to(lunar_Entry entry) {
+  for (size_t at = 0; at < sizeof entry; at++) {
+    for (int byte = 0; byte < 256; byte++) {
+      lunar_Entry entries[] = {entry, grandmother};
+      ((uint8_t *)entries)[at] = byte;
+      lunar_Row rows[3], spare;
+      memset(rows, byte, sizeof rows);
+      memset(&spare, byte, sizeof spare);
+
+      lunar_Listed listed = list(entries, 2, rows, 3);
+      CHECK(listed.written == 2 && listed.refused == rows[1].is_refused && !rows[0].is_refused);
+      CHECK(memcmp(&rows[2], &spare, sizeof spare) == 0);
+
+      lunar_Row good = rows[rows[0].entry == 1 ? 0 : 1];
+      CHECK(good.entry == 1 && good.number == 75 && good.countdown.days_left == 178);
+    }
+  }
+}
+
+static void check_damaged_entries(void) {
+  lunar_Entry entry = grandmother;
+  for (entry.kind = 0; entry.kind <= lunar_last_entry_kind; entry.kind++) {
+    for (entry.date.form = 0; entry.date.form <= lunar_last_date_form; entry.date.form++) {
+      check_damage_to(entry);
+    }
+  }
+}
+
+// The last entries are the soonest, so they have to push out the rest.
+static void check_long_list(void) {
+  enum { count = 1000000, room = 5 };
+  static lunar_Entry entries[count];
+  lunar_Entry laba = {
+      .kind = lunar_EntryKind_festival, .zone = lunar_china, .festival = lunar_Festival_laba};
+  for (int i = 0; i < count; i++) entries[i] = i < count - room ? grandmother : laba;
+
+  lunar_Row rows[room];
+  lunar_Listed listed = list(entries, count, rows, room);
+  CHECK(listed.written == room && listed.refused == 0);
+  for (int i = 0; i < room; i++) CHECK(rows[i].entry == count - room + i);
+}
+
 // The argument is how many minutes apart the zones that it tries are.
 int main(int argc, char **argv) {
   CHECK(argc == 2 && atoi(argv[1]) > 0);
   check_corrupt_numbers();
+  check_empty_lists();
+  check_damaged_entries();
+  check_long_list();
   for (int zone = -720; zone <= 840; zone += atoi(argv[1])) check_every_date(zone);
 }
