@@ -1,21 +1,15 @@
 // Compares every answer, and every mark of uncertainty, with the model's.
 
-import time
 import ../almanac
 import ../dates { GregorianDate, LunarDate, Problem }
 import ../festivals { Festival }
 import ../lunar
 import ../occasions { Anniversary, Countdown }
 import ../sky { Sky, Zone }
-import ./helpers { on }
+import ./helpers { gregorian, zone_with_midnight_at }
 import ./model
 
 type Year = Int where 1900 <= it <= 2199
-
-fn gregorian(day: Int) -> GregorianDate {
-  date = time.Date.from_day_number(day)
-  on(date.year, date.month, date.day)
-}
 
 fn compare_year(year: Year, zone: Zone) {
   outcomes = model.outcomes(year, zone)
@@ -125,9 +119,6 @@ fn compare_countdown(
     }
   }
 }
-
-// Returns the zone in which a minute is the first of its day.
-fn zone_with_midnight_at(minute: Int) -> Zone { (720 - minute).floor_mod(1440) - 720 }
 
 test "any year in any zone agrees with the model" (year: Year, zone: Zone) {
   compare_year(year, zone)

@@ -1,8 +1,18 @@
+import time
 import ../dates { GregorianDate, LunarDate }
 import ../entries { DateForm, Entry, EntryKind, LeapCustom, SavedDate }
 import ../festivals { Festival }
+import ../sky { Zone }
 
 pub fn on(year: Int, month: Int, day: Int) -> GregorianDate { GregorianDate { year, month, day } }
+
+pub fn gregorian(day: Int) -> GregorianDate {
+  date = time.Date.from_day_number(day)
+  on(date.year, date.month, date.day)
+}
+
+// Returns the zone in which a minute is the first of its day.
+pub fn zone_with_midnight_at(minute: Int) -> Zone { (720 - minute).floor_mod(1440) - 720 }
 
 pub fn ordinary(year: Int, month: Int, day: Int) -> LunarDate {
   LunarDate { year, month, is_leap: false, day }

@@ -1,0 +1,143 @@
+// Compares birthdays and memorials with the rules in NOTES.md, applied to the model's calendar.
+
+import ../almanac
+import ../dates { LunarDate }
+import ../entries { Coming, Entry, LeapCustom, Observance }
+import ../occasions { Anniversary, Countdown }
+import ../sky { Sky, Zone }
+import ./helpers {
+  birthday, gregorian, memorial, saved_gregorian, saved_lunar, zone_with_midnight_at,
+}
+import ./model
+
+// The months of each outcome, for a year and those on each side of it.
+fn calendars_around(year: Int, zone: Zone) -> List<List<model.Month>> {
+  model.outcomes(year, zone).map(events => events.months())
+}
+
+data Observed { observance: Observance, number: Int, day: Int }
+
+// A birth or a death, and what the family saves of it.
+data Case { day: Int, date: LunarDate, is_lunar: Bool, is_memorial: Bool, custom: LeapCustom }
+
+fn Case.entry(self, old_zone: Zone, zone: Zone) -> Entry {
+  date = if @is_lunar {
+    saved_lunar(@date, old_zone)
+  } else {
+    saved_gregorian(gregorian(@day), old_zone)
+  }
+
+  entry = if @is_memorial { memorial(date) } else { birthday(date) }
+  Entry { ..entry, zone, custom: Int(@custom) }
+}
+
+// Returns the 49th and 100th days in one outcome. A date that doesn't exist there has neither.
+fn Case.counted_days(self, months: [model.Month]) -> List<Observed> {
+  first = if @is_lunar { model.day_of(months, @date) else return [] } else { @day }
+  var days = List<Observed>()
+  if @is_memorial {
+    days.push(Observed { observance: :day_49, number: 0, day: first + 48 })
+  }
+
+  days + [Observed { observance: :day_100, number: 0, day: first + 99 }]
+}
+
+fn Case.anniversaries(self, months: [model.Month], around: Int) -> List<Observed> {
+  is_leap = @date.is_leap and @custom != :ordinary_month
+  anniversary = Anniversary { month: @date.month, is_leap, day: @date.day }
+  [around - 1, around, around + 1].filter(year => year > @date.year).map(year => {
+    day = model.day_kept(months, year, anniversary)
+    Observed { observance: :anniversary, number: year - @date.year, day }
+  })
+}
+
+// Tries the first and last day of each month of a year. It asks around the 49th and 100th days and
+// the first anniversary, or else around a later one.
+fn compare_year(year: Int, old_zone: Zone, kept_year: Int, zone: Zone) {
+  then = calendars_around(year, old_zone)
+  now = calendars_around(kept_year, zone)
+  for month in then[0].filter(each_month => each_month.year == year) {
+    for day in [month.start, month.start + month.length - 1] {
+      for is_lunar in [false, true] {
+        for is_memorial in [false, true] {
+          for custom in LeapCustom.all {
+            case = Case { day, date: model.date_on(then[0], day), is_lunar, is_memorial, custom }
+            case.compare(case.entry(old_zone, zone), then, now, kept_year)
+          }
+        }
+      }
+    }
+  }
+}
+
+type Calendars = [List<model.Month>]
+
+fn Case.compare(self, entry: Entry, then: Calendars, now: Calendars, kept_year: Int) {
+  counted = then.map(months => @counted_days(months))
+  kept = now.map(months => @anniversaries(months, kept_year))
+  outcomes = counted.flat_map(days => kept.map(anniversaries => days + anniversaries))
+  may_be_another_date = not @is_lunar and then.any(months => model.date_on(months, @day) != @date)
+
+  var todays = List<Int>()
+  if kept_year == @date.year + 1 { todays.extend([@day - 1, @day]) }
+  for observed in outcomes.join([]) {
+    if max(observed.number, 1) != kept_year - @date.year { continue }
+    todays.push_unique(observed.day)
+    todays.push_unique(observed.day + 1)
+  }
+
+  for today in todays {
+    next = outcomes.map(all => all.find_where(one => one.day >= today).map(index => all[index]))
+    best = next[0] else panic("next year's is still to come")
+    if model.date_on(now[0], today).year < 1900 or model.date_on(now[0], best.day).year > 2199 {
+      expect entry.next(gregorian(today)) fails :out_of_range
+      continue
+    }
+
+    is_uncertain = next.any(other => other?.day != best.day)
+      or best.observance is :anniversary and may_be_another_date
+    expect entry.next(gregorian(today)) == Coming {
+      observance: best.observance,
+      number: best.number,
+      countdown: Countdown { date: gregorian(best.day), days_left: best.day - today, is_uncertain },
+    }
+  }
+}
+
+type EarlierYear = Int where 1900 <= it <= 2198
+
+test "entries of any year and zones agree with the model" (
+  a: EarlierYear,
+  b: EarlierYear,
+  old_zone: Zone,
+  zone: Zone,
+) {
+  set_time_limit(120s)
+  compare_year(a, old_zone, a + 1, zone)
+  compare_year(min(a, b), old_zone, max(a, b) + 1, zone)
+}
+
+// Each year takes a different month, and puts midnight on its new moon.
+test "entries that begin or are kept in a doubtful month agree with the model" {
+  set_time_limit(120s)
+  year = each(1900..2199)
+  first = Sky { zone: 0 }.lunation_on(almanac.solar_term(24 * year + 4).floor_div(1440))
+  zone = zone_with_midnight_at(almanac.new_moon(first + year % 13) + year % 2)
+  compare_year(year, zone, year + 1, zone)
+  if year > 1900 { compare_year(1900, 480, year, zone) }
+}
+
+// A major term that's within a day of a new moon can move a date by a whole month.
+test "entries whose month numbers hang on midnight agree with the model" {
+  set_time_limit(120s)
+  year = each(1900..2199)
+  for term in 24 * year + 4..24 * year + 28 by 2 {
+    minute = almanac.solar_term(term)
+    moon = almanac.new_moon(Sky { zone: 0 }.lunation_on(minute.floor_div(1440) + 2))
+    if (minute - moon).abs() > 1440 { continue }
+
+    for side in 0..=1 {
+      compare_year(year, zone_with_midnight_at(minute + side), year + 1, 480)
+    }
+  }
+}
