@@ -90,7 +90,9 @@ pub fn Entry.next(self, today: GregorianDate) -> Coming fails Problem {
   // By the 100th day, the date has passed in its own year, whatever the zone and the custom. So the
   // next one is in a later year, and its number is at least 1.
   LunarDate { year, month, is_leap, day } = origin.lunar_date()
-  next = custom.occasion(month, is_leap, day).count_down(sky, today)
+  occasion = custom.occasion(month, is_leap, day)
+  next = occasion.count_down(sky, today)
+  proof occasion.ends_on_a_near_day(sky, today, from)
   is_uncertain = next.is_uncertain or origin.puts_anniversary_in_doubt(from)
   Coming {
     observance: :anniversary,

@@ -60,6 +60,9 @@ fn Origin.is_uncertain(self) -> Bool {
 // Returns true if a day that's counted from its lunar date, and seems over, may be today or later.
 fn Origin.may_remain(self, count: DayCount, today: NearDay) -> Bool {
   date = @lunar_date()
+
+  // The closure looks this date up in other skies.
+  prove dates.first_year <= date.year <= dates.last_year and 1 <= date.month <= 12
   @doubts().allow(other => dates.find(other, date) is some(day) and day + count - 1 >= today)
 }
 

@@ -136,3 +136,16 @@ pub proof fn Occasion.mark(self, sky: Sky, today: NearDay, year: Int) {
 
   prove every other: Sky { @day_of(other, year - 1) == @day_in(other, year - 1) }
 }
+
+pub proof fn Occasion.ends_on_a_near_day(self, sky: Sky, from: GregorianDate, today: NearDay) {
+  require dates.day_of_gregorian(sky, from) == today
+  claim if @count_down(sky, from) returns countdown {
+    today <= today + countdown.days_left <= 84_370
+  }
+
+  prove from == dates.gregorian_date(today)
+
+  year = @next_year(sky, today)
+  @counts_to_next_year(sky, today, year)
+  @next_year_is_next(sky, today, year)
+}
