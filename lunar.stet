@@ -95,6 +95,13 @@ export fn next_festival(festival: Int, today: GregorianDate, zone: Int) -> Count
 export fn list_coming_days(entries: [Entry], today: GregorianDate, edit rows: [Row]) -> Listed {
   claim never panics
   claim terminates
+  claim result.written == min(entries.size, rows.size)
+  claim result.refused == entries.count(entry => agenda.is_refused(entry, today))
+  claim agenda.are_first_rows(rows[..result.written], entries, today)
+  claim rows[result.written..] == (old rows)[result.written..]
+  claim agenda.hides_nothing(rows[..result.written], entries, today) by {
+    agenda.first_rows_hide_nothing(rows[..result.written], entries, today)
+  }
 
   agenda.list(entries, today, edit rows)
 }
