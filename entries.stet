@@ -102,7 +102,7 @@ pub fn Entry.next(self, today: GregorianDate) -> Coming fails Problem {
 }
 
 // Returns the day that a date names, or none if it has no year.
-fn SavedDate.origin(self) -> Origin? fails Problem {
+pub fn SavedDate.origin(self) -> Origin? fails Problem {
   SavedDate { year, month, day, .. } = self
   match DateForm.all.get(@form) else fail :bad_entry {
     :gregorian => Origin.of_gregorian(GregorianDate { year, month, day }, @zone)

@@ -1,17 +1,19 @@
 // The calendar's rules, stated of the functions that the firmware calls.
 
-part proofs/proved
+part proved_entries, proofs/proved, proofs/entries
 
 import time
 import ./almanac { Lunation, Minute, Term }
 import ./dates { GregorianDate, LunarDate, NearDay, Problem, gregorian_date }
 import ./doubts { Doubts }
+import ./entries { Coming, DateForm, Entry, EntryKind, LeapCustom, Observance, SavedDate }
 import ./festivals { Festival }
 import ./lunar {
   CalendarDay, Uncertain, from_gregorian, from_lunar, next_anniversary, next_festival,
 }
 import ./months { Month }
 import ./occasions { Anniversary, Countdown, Occasion }
+import ./origins { Origin }
 import ./outcomes { Outcome, best_estimate, outcome_of }
 import ./sky { Sky, Zone }
 import ./terms { SolarTerm }

@@ -41,7 +41,13 @@ proof fn Outcome.stays_near(self, occasion: Occasion, day: NearDay) {
   @month_stays_near(@month_on(day) + 1)
 }
 
-proof fn Outcome.same_anniversary(self, sky: Sky, date: Date, year: occasions.Year, day: NearDay) {
+pub proof fn Outcome.same_anniversary(
+  self,
+  sky: Sky,
+  date: Date,
+  year: occasions.Year,
+  day: NearDay,
+) {
   spec occasion = Occasion.on_date(date)
 
   require @agrees_with(sky, occasion.cycle_in(year))

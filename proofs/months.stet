@@ -148,3 +148,18 @@ pub proof fn month_is_in_its_year(sky: Sky, lunation: Month, year: Year) {
 pub proof fn new_year_is_in_winter(sky: Sky, year: Year) {
   claim sky.term_day(24 * year) < new_year(sky, year) <= sky.term_day(24 * year + 6)
 }
+
+// Two skies can differ by a month over the solstice, and by another over the leap month.
+pub proof fn namesakes_are_close(sky: Sky, lunation: Month, other: Sky, namesake: Month) {
+  require name_of(sky, lunation).year == name_of(other, namesake).year
+  require name_of(sky, lunation).month == name_of(other, namesake).month
+  claim other.new_moon_day(namesake) <= sky.new_moon_day(lunation) + 63
+
+  year = cycle_holding(sky, lunation)
+  name_tells_cycle(sky, lunation)
+  name_tells_cycle(other, namesake)
+  counted_from_the_eleventh(sky, year, lunation)
+  counted_from_the_eleventh(other, year, namesake)
+  prove solstice_month(other, year - 1) <= solstice_month(sky, year - 1) + 1
+  prove namesake <= lunation + 2
+}

@@ -149,3 +149,44 @@ pub proof fn Occasion.ends_on_a_near_day(self, sky: Sky, from: GregorianDate, to
   @counts_to_next_year(sky, today, year)
   @next_year_is_next(sky, today, year)
 }
+
+pub proof fn Occasion.next_year_is_first(self, sky: Sky, today: NearDay, year: Year) {
+  require dates.is_supported(sky, today)
+
+  spec next = @next_year(sky, today)
+  claim (today <= @day_of(sky, year)) == (next <= year)
+  claim if next <= year { @day_of(sky, next) <= @day_of(sky, year) }
+
+  @next_year_is_next(sky, today, next)
+  @stays_near(sky, year)
+  @stays_near(sky, next - 1)
+  if next < 2200 { @stays_near(sky, next) }
+}
+
+// Whatever the two skies, a day's month is kept after its 100th day only in later years.
+pub proof fn only_later_years_follow_day_100(
+  then: Sky,
+  first: NearDay,
+  date: Date,
+  sky: Sky,
+  year: Year,
+) {
+  spec origin = dates.lunar_date(then, first)
+
+  require dates.is_supported(then, first) and date.month == origin.month
+
+  claim (Occasion.on_date(date).day_of(sky, year) > first + 99) == (year > origin.year)
+
+  lunation = then.lunation_on(first)
+  if year == origin.year {
+    unfold Occasion.on_date(date).day_of(sky, year)
+    prove months.find(sky, year, date.month, false)
+      == some(months.find_ordinary(sky, year, date.month))
+    kept = months.find(sky, year, date.month, date.is_leap)
+      else months.find_ordinary(sky, year, date.month)
+    months.namesakes_are_close(then, lunation, sky, kept)
+  } else {
+    months.stays_near(then, lunation)
+    Occasion.on_date(date).stays_near(sky, year)
+  }
+}

@@ -1,0 +1,164 @@
+// Steps for the proofs in proved_entries.stet.
+
+part of proved
+
+proof fn same_support(day: NearDay, zone: Zone) {
+  claim best_estimate(zone).date_on(day) == dates.lunar_date(Sky { zone }, day)
+  claim is_supported(day, zone) == dates.is_supported(Sky { zone }, day)
+
+  outcomes.best_estimate_moves_nothing(zone)
+  best_estimate(zone).same_day(Sky { zone }, day)
+}
+
+proof fn finds_day(sky: Sky, day: NearDay) {
+  claim if dates.is_supported(sky, day) {
+    dates.day_of_gregorian(sky, gregorian_date(day)) == day
+  } else {
+    dates.day_of_gregorian(sky, gregorian_date(day)) fails :out_of_range
+  }
+}
+
+spec fn is_origin_of(origin: Origin, entry: Entry, first: NearDay) -> Bool {
+  origin.sky.zone == entry.date.zone
+    and origin.sky.moved == 0
+    and origin.day == first
+    and (origin.known_in is :lunar) == (entry.date.form == Int(DateForm.lunar))
+}
+
+proof fn has_origin(entry: Entry, first: NearDay) {
+  require begins_on(entry, first)
+
+  spec date = first_date(entry, first)
+  claim date == dates.lunar_date(Sky { zone: entry.date.zone }, first)
+  claim is_possible(anniversary_of(entry, date))
+  claim entry.date.origin() returns some(origin) and is_origin_of(origin, entry, first)
+
+  sky = Sky { zone: entry.date.zone }
+  same_support(first, entry.date.zone)
+  finds_day(sky, first)
+  dates.day_is_found_by_its_date(sky, first)
+}
+
+spec fn occasion_kept(entry: Entry, first: NearDay) -> Occasion {
+  opaque
+
+  require begins_on(entry, first)
+  claim result is :on_date(date)
+    and Anniversary { month: date.month, is_leap: date.is_leap, day: date.day }
+      == anniversary_of(entry, first_date(entry, first))
+
+  proof has_origin(entry, first)
+
+  occasion_of(anniversary_of(entry, first_date(entry, first)))
+}
+
+spec fn next_count(entry: Entry, first: NearDay, today: NearDay) -> Int {
+  if entry.kind == Int(EntryKind.memorial) and today <= first + 48 { 49 } else { 100 }
+}
+
+proof fn counts_to_counted_day(entry: Entry, first: NearDay, today: NearDay) {
+  require begins_on(entry, first) and today <= first + 99
+
+  spec sky = Sky { zone: entry.zone }
+  spec count = next_count(entry, first, today)
+  spec day = first + count - 1
+  claim if dates.is_supported(sky, today) and day <= 84_370 and dates.is_supported(sky, day) {
+    entry.next(gregorian_date(today)) returns coming
+      and coming.observance == (if count == 49 { Observance.day_49 } else { Observance.day_100 })
+      and coming.number == 0
+      and coming.countdown.days_left == day - today
+      and coming.countdown.date == gregorian_date(day)
+  } else {
+    entry.next(gregorian_date(today)) fails :out_of_range
+  }
+
+  has_origin(entry, first)
+  finds_day(sky, today)
+}
+
+proof fn counts_to_anniversary(entry: Entry, first: NearDay, today: NearDay) {
+  require begins_on(entry, first) and today > first + 99
+  require dates.is_supported(Sky { zone: entry.zone }, today)
+
+  spec sky = Sky { zone: entry.zone }
+  spec occasion = occasion_kept(entry, first)
+  spec year = occasion.next_year(sky, today)
+  claim if year >= 2200 { entry.next(gregorian_date(today)) fails :out_of_range }
+  claim if year < 2200 { entry.next(gregorian_date(today)) succeeds }
+  claim if entry.next(gregorian_date(today)) returns coming {
+    year < 2200
+      and today <= occasion.day_of(sky, year) <= 84_370
+      and coming.observance is :anniversary
+      and coming.number == year - first_date(entry, first).year
+      and coming.countdown.days_left == occasion.day_of(sky, year) - today
+      and coming.countdown.date == gregorian_date(occasion.day_of(sky, year))
+  }
+
+  has_origin(entry, first)
+  finds_day(sky, today)
+  this_year = dates.lunar_date(sky, today).year
+  unfold occasion.day_of(sky, this_year)
+  occasion.next_year_is_next(sky, today, year)
+  if year < 2200 {
+    unfold occasion.day_of(sky, year)
+    is_kept_in_year(entry, first, year, occasion.day_of(sky, year))
+    same_support(occasion.day_of(sky, year), entry.zone)
+  } else {
+    stops_after_2199(entry, first, today)
+  }
+}
+
+proof fn stops_after_2199(entry: Entry, first: NearDay, today: NearDay) {
+  spec sky = Sky { zone: entry.zone }
+
+  require begins_on(entry, first) and today > first + 99
+  require dates.lunar_date(sky, today).year == 2199
+  require occasion_kept(entry, first).day_of(sky, 2199) < today
+
+  claim entry.next(gregorian_date(today)) fails :out_of_range
+
+  unfold occasion_kept(entry, first).day_of(sky, 2199)
+  has_origin(entry, first)
+  finds_day(sky, today)
+}
+
+proof fn checks_today(entry: Entry, first: NearDay, today: GregorianDate) {
+  require begins_on(entry, first)
+  claim if dates.day_of_gregorian(Sky { zone: entry.zone }, today) fails reason {
+    entry.next(today) fails problem and problem == reason
+  }
+
+  has_origin(entry, first)
+}
+
+proof fn is_kept_in_year(entry: Entry, first: NearDay, year: occasions.Year, day: NearDay) {
+  require begins_on(entry, first)
+
+  spec best = best_estimate(entry.zone)
+  spec anniversary = anniversary_of(entry, first_date(entry, first))
+  claim (best.is_anniversary(anniversary, day) and best.date_on(day).year == year)
+    == (day == occasion_kept(entry, first).day_of(Sky { zone: entry.zone }, year))
+
+  has_origin(entry, first)
+  outcomes.best_estimate_moves_nothing(entry.zone)
+  if occasion_kept(entry, first) is :on_date(date) {
+    best.same_anniversary(Sky { zone: entry.zone }, date, year, day)
+    unfold best.keeps(Occasion.on_date(date), day)
+  }
+}
+
+proof fn anniversaries_follow_day_100(
+  entry: Entry,
+  first: NearDay,
+  sky: Sky,
+  year: occasions.Year,
+) {
+  require begins_on(entry, first)
+  claim (occasion_kept(entry, first).day_of(sky, year) > first + 99)
+    == (year > first_date(entry, first).year)
+
+  has_origin(entry, first)
+  if occasion_kept(entry, first) is :on_date(date) {
+    occasions.only_later_years_follow_day_100(Sky { zone: entry.date.zone }, first, date, sky, year)
+  }
+}

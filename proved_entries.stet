@@ -1,0 +1,203 @@
+// The rules of an entry's next observance. The claims on `list_coming_days` and `Row.of` say that
+// this is what its row holds.
+
+part of proved
+
+pub proof fn a_festival_entry_is_its_countdown(entry: Entry, today: GregorianDate) {
+  require entry.kind == Int(EntryKind.festival)
+  claim if next_festival(entry.festival, today, entry.zone) returns countdown {
+    entry.next(today) == Coming { observance: :festival, number: 0, countdown }
+  } else {
+    entry.next(today) fails problem
+      and next_festival(entry.festival, today, entry.zone) fails reason
+      and problem == reason
+  }
+}
+
+// True if an entry is a birthday or a memorial, with a known form, custom and leap flag.
+spec fn is_family_entry(entry: Entry) -> Bool {
+  (entry.kind == Int(EntryKind.birthday) or entry.kind == Int(EntryKind.memorial))
+    and 0 <= entry.custom < LeapCustom.all.size
+    and 0 <= entry.date.form < DateForm.all.size
+    and (entry.date.form == Int(DateForm.gregorian) or 0 <= entry.date.is_leap <= 1)
+}
+
+spec fn as_gregorian(date: SavedDate) -> GregorianDate {
+  GregorianDate { year: date.year, month: date.month, day: date.day }
+}
+
+spec fn as_lunar(date: SavedDate) -> LunarDate {
+  LunarDate { year: date.year, month: date.month, is_leap: date.is_leap == 1, day: date.day }
+}
+
+spec fn anniversary_of(entry: Entry, date: LunarDate) -> Anniversary {
+  is_leap = date.is_leap and entry.custom != Int(LeapCustom.ordinary_month)
+  Anniversary { month: date.month, is_leap, day: date.day }
+}
+
+pub proof fn an_entry_without_a_year_is_its_countdown(entry: Entry, today: GregorianDate) {
+  require is_family_entry(entry) and entry.date.form == Int(DateForm.lunar_without_year)
+
+  spec anniversary = anniversary_of(entry, as_lunar(entry.date))
+  claim if next_anniversary(anniversary, today, entry.zone) returns countdown {
+    entry.next(today) == Coming { observance: :anniversary, number: 0, countdown }
+  } else {
+    entry.next(today) fails problem
+      and next_anniversary(anniversary, today, entry.zone) fails reason
+      and problem == reason
+  }
+}
+
+spec fn is_supported(day: NearDay, zone: Int) -> Bool {
+  -720 <= zone <= 840 and 1900 <= best_estimate(zone).date_on(day).year <= 2199
+}
+
+// True if nothing is wrong with an entry, and its birth or death was on this day.
+spec fn begins_on(entry: Entry, first: NearDay) -> Bool {
+  is_family_entry(entry)
+    and -720 <= entry.zone <= 840
+    and is_supported(first, entry.date.zone)
+    and (entry.date.form == Int(DateForm.gregorian)
+        and as_gregorian(entry.date) == gregorian_date(first)
+      or entry.date.form == Int(DateForm.lunar)
+        and as_lunar(entry.date) == first_date(entry, first))
+}
+
+spec fn first_date(entry: Entry, first: NearDay) -> LunarDate {
+  require -720 <= entry.date.zone <= 840
+
+  best_estimate(entry.date.zone).date_on(first)
+}
+
+// True if an entry that begins on `first` has this observance, with this number, on a day.
+spec fn observes(
+  entry: Entry,
+  first: NearDay,
+  observance: Observance,
+  number: Int,
+  day: NearDay,
+) -> Bool {
+  require begins_on(entry, first)
+
+  date = first_date(entry, first)
+  calendar = best_estimate(entry.zone)
+  match observance {
+    :festival => false
+    :day_49 => entry.kind == Int(EntryKind.memorial) and day == first + 48 and number == 0
+    :day_100 => day == first + 99 and number == 0
+    :anniversary => calendar.is_anniversary(anniversary_of(entry, date), day)
+      and number == calendar.date_on(day).year - date.year
+      and number >= 1
+  }
+}
+
+pub proof fn a_row_is_one_of_the_observances(entry: Entry, first: NearDay, today: NearDay) {
+  require begins_on(entry, first)
+  claim if entry.next(gregorian_date(today)) returns coming {
+    NearDay.of(today + coming.countdown.days_left) is some(day)
+      and today <= day
+      and is_supported(day, entry.zone)
+      and coming.countdown.date == gregorian_date(day)
+      and observes(entry, first, coming.observance, coming.number, day)
+  }
+
+  sky = Sky { zone: entry.zone }
+  if today <= first + 99 {
+    counts_to_counted_day(entry, first, today)
+    if NearDay.of(first + next_count(entry, first, today) - 1) is some(day) {
+      same_support(day, entry.zone)
+    }
+  } else if dates.is_supported(sky, today) {
+    counts_to_anniversary(entry, first, today)
+    occasion = occasion_kept(entry, first)
+    year = occasion.next_year(sky, today)
+    if year < 2200 {
+      anniversaries_follow_day_100(entry, first, sky, year)
+      is_kept_in_year(entry, first, year, occasion.day_of(sky, year))
+    }
+  } else {
+    finds_day(sky, today)
+    checks_today(entry, first, gregorian_date(today))
+  }
+}
+
+pub proof fn no_observance_is_skipped(
+  entry: Entry,
+  first: NearDay,
+  observance: Observance,
+  number: Int,
+  today: NearDay,
+  later: NearDay,
+) {
+  require begins_on(entry, first) and observes(entry, first, observance, number, later)
+  require today <= later and is_supported(today, entry.zone) and is_supported(later, entry.zone)
+  claim entry.next(gregorian_date(today)) returns coming
+    and coming.countdown.days_left <= later - today
+
+  sky = Sky { zone: entry.zone }
+  has_origin(entry, first)
+  same_support(today, entry.zone)
+  same_support(later, entry.zone)
+  year = dates.lunar_date(sky, later).year
+  is_kept_in_year(entry, first, year, later)
+  anniversaries_follow_day_100(entry, first, sky, year)
+  if today <= first + 99 {
+    counts_to_counted_day(entry, first, today)
+    day = first + next_count(entry, first, today) - 1
+    prove day <= later
+    years_are_in_order(today, day, entry.zone)
+    years_are_in_order(day, later, entry.zone)
+  } else {
+    counts_to_anniversary(entry, first, today)
+    occasion_kept(entry, first).next_year_is_first(sky, today, year)
+  }
+}
+
+pub proof fn anniversaries_are_numbered_in_turn(
+  entry: Entry,
+  first: NearDay,
+  today: NearDay,
+  tomorrow: NearDay,
+) {
+  require begins_on(entry, first) and tomorrow == today + 1
+  claim if entry.next(gregorian_date(today)) returns last
+      and last.countdown.days_left == 0
+      and last.observance is not :day_49
+      and entry.next(gregorian_date(tomorrow)) returns next {
+    next.observance is :anniversary and next.number == last.number + 1
+  }
+
+  sky = Sky { zone: entry.zone }
+  finds_day(sky, today)
+  finds_day(sky, tomorrow)
+  checks_today(entry, first, gregorian_date(today))
+  checks_today(entry, first, gregorian_date(tomorrow))
+  if not (dates.is_supported(sky, today) and dates.is_supported(sky, tomorrow)) { return }
+
+  if today <= first + 99 {
+    counts_to_counted_day(entry, first, today)
+  } else {
+    counts_to_anniversary(entry, first, today)
+  }
+
+  if tomorrow <= first + 99 { return }
+  counts_to_anniversary(entry, first, tomorrow)
+  occasion = occasion_kept(entry, first)
+  year = if today == first + 99 {
+    first_date(entry, first).year
+  } else {
+    occasion.next_year(sky, today)
+  }
+
+  if year < 2200 {
+    anniversaries_follow_day_100(entry, first, sky, year)
+    occasion.next_year_is_first(sky, tomorrow, year)
+    occasion.stays_near(sky, year)
+  }
+
+  if year < 2199 {
+    anniversaries_follow_day_100(entry, first, sky, year + 1)
+    occasion.next_year_is_first(sky, tomorrow, year + 1)
+    occasion.stays_near(sky, year + 1)
+  }
+}
