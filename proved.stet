@@ -293,25 +293,8 @@ pub proof fn a_date_is_marked_exactly_if_it_may_be_wrong(day: NearDay, zone: Zon
     }
   }
 
-  sky = Sky { zone }
-  date = dates.lunar_date(sky, day)
-  year = months.cycle_holding(sky, sky.lunation_on(day))
   date_mark(day, zone)
-  prove every other: Sky {
-    outcome_of(other).date_on(day) == dates.lunar_date(other, day)
-  } by {
-    outcome_of(other).same_day(other, day)
-  }
-
-  prove every outcome: Outcome {
-    if outcome.zone == zone and outcome.date_on(day) != date {
-      dates.lunar_date(outcome.sky_in(year), day) != date
-    }
-  } by {
-    other = outcome.sky_in(year)
-    months.name_tells_cycle(sky, sky.lunation_on(day))
-    if dates.lunar_date(other, day) == date { outcome.same_date(other, year, day) }
-  }
+  same_doubt_of_date(day, zone)
 }
 
 pub proof fn a_length_is_marked_exactly_if_it_may_be_wrong(day: NearDay, zone: Zone) {

@@ -201,3 +201,98 @@ pub proof fn anniversaries_are_numbered_in_turn(
     occasion.stays_near(sky, year + 1)
   }
 }
+
+// True if the first day has another lunar date in some outcome. Its own is then on another day, or
+// doesn't exist.
+spec fn has_doubtful_start(entry: Entry, first: NearDay) -> Bool {
+  require begins_on(entry, first)
+
+  any outcome: Outcome {
+    outcome.zone == entry.date.zone and outcome.date_on(first) != first_date(entry, first)
+  }
+}
+
+// True if a lunar date's 100th day is today or later in some outcome.
+spec fn day_100_may_remain(date: LunarDate, zone: Int, today: NearDay) -> Bool {
+  any outcome: Outcome, day: NearDay {
+    outcome.zone == zone and outcome.date_on(day) == date and day + 99 >= today
+  }
+}
+
+pub proof fn a_counted_day_is_marked_exactly_if_it_may_be_wrong(
+  entry: Entry,
+  first: NearDay,
+  today: NearDay,
+) {
+  require begins_on(entry, first)
+  claim if entry.next(gregorian_date(today)) returns coming
+      and coming.observance is not :anniversary {
+    coming.countdown.is_uncertain
+      == (entry.date.form == Int(DateForm.lunar) and has_doubtful_start(entry, first))
+  }
+
+  has_origin(entry, first)
+  same_doubt_of_date(first, entry.date.zone)
+}
+
+pub proof fn an_anniversary_is_marked_exactly_if_it_may_be_wrong(
+  entry: Entry,
+  first: NearDay,
+  today: NearDay,
+) {
+  require begins_on(entry, first)
+
+  spec date = first_date(entry, first)
+  spec start_matters = if entry.date.form == Int(DateForm.gregorian) {
+    has_doubtful_start(entry, first)
+  } else {
+    day_100_may_remain(date, entry.date.zone, today)
+  }
+
+  claim if entry.next(gregorian_date(today)) returns coming and coming.observance is :anniversary {
+    plain = next_anniversary(anniversary_of(entry, date), gregorian_date(today), entry.zone)
+    coming.countdown.days_left == plain.days_left
+      and coming.countdown.is_uncertain == (plain.is_uncertain or start_matters)
+  }
+
+  has_origin(entry, first)
+  finds_day(Sky { zone: entry.zone }, today)
+  same_doubt_of_date(first, entry.date.zone)
+  same_doubt_of_day_100(first, entry.date.zone, today)
+}
+
+// True if an entry or today has a fault that this names.
+spec fn has_fault(entry: Entry, today: GregorianDate, problem: Problem) -> Bool {
+  SavedDate { form, zone, .. } = entry.date
+  problem == :bad_entry and not is_family_entry(entry)
+    or (from_gregorian(today, entry.zone) fails reason and reason == problem)
+    or (form == Int(DateForm.gregorian)
+      and from_gregorian(as_gregorian(entry.date), zone) fails reason
+      and reason == problem)
+    or (form == Int(DateForm.lunar)
+      and from_lunar(as_lunar(entry.date), zone) fails reason
+      and reason == problem)
+}
+
+// The first two claims in this file cover the entries that this leaves out.
+// `no_observance_is_skipped` says when a sound entry can't be out of range.
+pub proof fn an_entry_is_refused_for_the_right_reason(entry: Entry, today: GregorianDate) {
+  require entry.kind != Int(EntryKind.festival)
+  require not (is_family_entry(entry) and entry.date.form == Int(DateForm.lunar_without_year))
+
+  spec is_sound = from_gregorian(today, entry.zone) succeeds
+    and any first: NearDay { begins_on(entry, first) }
+  claim if entry.next(today) succeeds { is_sound }
+  claim if entry.next(today) fails problem {
+    has_fault(entry, today, problem) or problem == :out_of_range and is_sound
+  }
+
+  if is_family_entry(entry)
+      and -720 <= entry.zone <= 840
+      and entry.date.origin() returns some(origin) {
+    same_support(origin.day, origin.sky.zone)
+    prove begins_on(entry, origin.day)
+    has_origin(entry, origin.day)
+    checks_today(entry, origin.day, today)
+  }
+}

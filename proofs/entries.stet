@@ -162,3 +162,65 @@ proof fn anniversaries_follow_day_100(
     occasions.only_later_years_follow_day_100(Sky { zone: entry.date.zone }, first, date, sky, year)
   }
 }
+
+proof fn same_doubt_of_date(day: NearDay, zone: Zone) {
+  spec sky = Sky { zone }
+  spec date = dates.lunar_date(sky, day)
+  spec year = months.cycle_holding(sky, sky.lunation_on(day))
+  claim (any outcome: Outcome { outcome.zone == zone and outcome.date_on(day) != date })
+    == any other: Sky {
+      Doubts.about(sky, year).cover(other) and dates.lunar_date(other, day) != date
+    }
+
+  prove every other: Sky {
+    outcome_of(other).date_on(day) == dates.lunar_date(other, day)
+  } by {
+    outcome_of(other).same_day(other, day)
+  }
+
+  prove every outcome: Outcome {
+    if outcome.zone == zone and outcome.date_on(day) != date {
+      dates.lunar_date(outcome.sky_in(year), day) != date
+    }
+  } by {
+    other = outcome.sky_in(year)
+    months.name_tells_cycle(sky, sky.lunation_on(day))
+    if dates.lunar_date(other, day) == date { outcome.same_date(other, year, day) }
+  }
+}
+
+spec fn has_day_100_left(sky: Sky, date: LunarDate, today: NearDay) -> Bool {
+  1900 <= date.year <= 2199
+    and 1 <= date.month <= 12
+    and dates.find(sky, date) is some(day)
+    and day + 99 >= today
+}
+
+proof fn same_doubt_of_day_100(first: NearDay, zone: Zone, today: NearDay) {
+  spec sky = Sky { zone }
+  spec date = dates.lunar_date(sky, first)
+  spec year = months.cycle_holding(sky, sky.lunation_on(first))
+
+  require dates.is_supported(sky, first)
+
+  claim day_100_may_remain(date, zone, today) == any other: Sky {
+    Doubts.about(sky, year).cover(other) and has_day_100_left(other, date, today)
+  }
+
+  months.name_tells_cycle(sky, sky.lunation_on(first))
+  prove every other: Sky {
+    if other.zone == zone and has_day_100_left(other, date, today) {
+      day_100_may_remain(date, zone, today)
+    }
+  } by {
+    if dates.find(other, date) is some(day) { outcome_of(other).same_day(other, day) }
+  }
+
+  prove every outcome: Outcome, day: NearDay {
+    if outcome.zone == zone and outcome.date_on(day) == date and day + 99 >= today {
+      has_day_100_left(outcome.sky_in(year), date, today)
+    }
+  } by {
+    outcome.same_namesake(outcome.sky_in(year), date.year, date.month, date.is_leap)
+  }
+}
