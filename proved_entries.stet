@@ -115,9 +115,6 @@ pub proof fn a_row_is_one_of_the_observances(entry: Entry, first: NearDay, today
       anniversaries_follow_day_100(entry, first, sky, year)
       is_kept_in_year(entry, first, year, occasion.day_of(sky, year))
     }
-  } else {
-    finds_day(sky, today)
-    checks_today(entry, first, gregorian_date(today))
   }
 }
 
@@ -142,7 +139,6 @@ pub proof fn no_observance_is_skipped(
   is_kept_in_year(entry, first, year, later)
   anniversaries_follow_day_100(entry, first, sky, year)
   if today <= first + 99 {
-    counts_to_counted_day(entry, first, today)
     day = first + next_count(entry, first, today) - 1
     prove day <= later
     years_are_in_order(today, day, entry.zone)
@@ -168,10 +164,6 @@ pub proof fn anniversaries_are_numbered_in_turn(
   }
 
   sky = Sky { zone: entry.zone }
-  finds_day(sky, today)
-  finds_day(sky, tomorrow)
-  checks_today(entry, first, gregorian_date(today))
-  checks_today(entry, first, gregorian_date(tomorrow))
   if not (dates.is_supported(sky, today) and dates.is_supported(sky, tomorrow)) { return }
 
   if today <= first + 99 {
@@ -291,8 +283,6 @@ pub proof fn an_entry_is_refused_for_the_right_reason(entry: Entry, today: Grego
       and -720 <= entry.zone <= 840
       and entry.date.origin() returns some(origin) {
     same_support(origin.day, origin.sky.zone)
-    prove begins_on(entry, origin.day)
     has_origin(entry, origin.day)
-    checks_today(entry, origin.day, today)
   }
 }

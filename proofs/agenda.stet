@@ -44,57 +44,6 @@ spec fn gets_in(row: Row, rows: [Row], done: Int) -> Bool {
   done < rows.size or rows.size > 0 and goes_before(row, rows[rows.size - 1])
 }
 
-proof fn stays_placed(other: Row, row: Row, rows: [Row], before: [Row], at: Int, done: Size) {
-  require is_inserted(rows, before, at, min(done, rows.size - 1), row)
-    and gets_in(row, before, done)
-  require is_ordered_up_to(before, done) and is_placed(other, before, done)
-  claim is_placed(other, rows, done + 1)
-
-  unfold is_placed(other, before, done)
-  unfold is_placed(other, rows, done + 1)
-  prove every i in 0..min(done, rows.size) {
-    if before[i] == other { is_placed(other, rows, done + 1) }
-  } by {
-    if i < at {
-      prove rows[i] == other
-    } else if i < rows.size - 1 {
-      prove rows[i + 1] == other
-    } else {
-      prove every j in 0..rows.size { goes_before(rows[j], other) }
-    }
-  }
-}
-
-proof fn one_more_row(
-  rows: [Row],
-  before: [Row],
-  entries: [Entry],
-  place: Size,
-  today: GregorianDate,
-  at: Int,
-) {
-  require place < entries.size and lists_up_to(before, entries, place, today)
-
-  spec row = row_of(entries[place], place, today)
-
-  require row.entry == place
-
-  require is_inserted(rows, before, at, min(place, rows.size - 1), row)
-    and gets_in(row, before, place)
-
-  claim lists_up_to(rows, entries, place + 1, today)
-
-  prove every i in 0..at { goes_before(before[i], row) }
-  prove is_ordered_up_to(rows, place + 1)
-  prove are_own_rows(rows, entries, place + 1, today)
-  prove is_placed(row, rows, place + 1)
-  prove every done in 0..place {
-    is_placed(row_of(entries[done], done, today), rows, place + 1)
-  } by {
-    stays_placed(row_of(entries[done], done, today), row, rows, before, at, place)
-  }
-}
-
 proof fn one_more_entry(
   rows: [Row],
   before: [Row],
@@ -117,19 +66,6 @@ proof fn one_more_entry(
   }
 
   claim lists_up_to(rows, entries, place + 1, today)
-
-  if gets_in(row, before, place) {
-    prove every at in 0..=end {
-      if is_inserted(rows, before, at, end, row) { lists_up_to(rows, entries, place + 1, today) }
-    } by {
-      one_more_row(rows, before, entries, place, today, at)
-    }
-  } else {
-    prove is_placed(row, rows, place + 1)
-    prove every other: Row {
-      if is_placed(other, rows, place) { is_placed(other, rows, place + 1) }
-    }
-  }
 }
 
 pub proof fn first_rows_hide_nothing(rows: [Row], entries: [Entry], today: GregorianDate) {

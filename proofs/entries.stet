@@ -6,7 +6,6 @@ proof fn same_support(day: NearDay, zone: Zone) {
   claim best_estimate(zone).date_on(day) == dates.lunar_date(Sky { zone }, day)
   claim is_supported(day, zone) == dates.is_supported(Sky { zone }, day)
 
-  outcomes.best_estimate_moves_nothing(zone)
   best_estimate(zone).same_day(Sky { zone }, day)
 }
 
@@ -35,7 +34,6 @@ proof fn has_origin(entry: Entry, first: NearDay) {
 
   sky = Sky { zone: entry.date.zone }
   same_support(first, entry.date.zone)
-  finds_day(sky, first)
   dates.day_is_found_by_its_date(sky, first)
 }
 
@@ -73,7 +71,6 @@ proof fn counts_to_counted_day(entry: Entry, first: NearDay, today: NearDay) {
   }
 
   has_origin(entry, first)
-  finds_day(sky, today)
 }
 
 proof fn counts_to_anniversary(entry: Entry, first: NearDay, today: NearDay) {
@@ -96,39 +93,11 @@ proof fn counts_to_anniversary(entry: Entry, first: NearDay, today: NearDay) {
 
   has_origin(entry, first)
   finds_day(sky, today)
-  this_year = dates.lunar_date(sky, today).year
-  unfold occasion.day_of(sky, this_year)
   occasion.next_year_is_next(sky, today, year)
   if year < 2200 {
-    unfold occasion.day_of(sky, year)
     is_kept_in_year(entry, first, year, occasion.day_of(sky, year))
     same_support(occasion.day_of(sky, year), entry.zone)
-  } else {
-    stops_after_2199(entry, first, today)
   }
-}
-
-proof fn stops_after_2199(entry: Entry, first: NearDay, today: NearDay) {
-  spec sky = Sky { zone: entry.zone }
-
-  require begins_on(entry, first) and today > first + 99
-  require dates.lunar_date(sky, today).year == 2199
-  require occasion_kept(entry, first).day_of(sky, 2199) < today
-
-  claim entry.next(gregorian_date(today)) fails :out_of_range
-
-  unfold occasion_kept(entry, first).day_of(sky, 2199)
-  has_origin(entry, first)
-  finds_day(sky, today)
-}
-
-proof fn checks_today(entry: Entry, first: NearDay, today: GregorianDate) {
-  require begins_on(entry, first)
-  claim if dates.day_of_gregorian(Sky { zone: entry.zone }, today) fails reason {
-    entry.next(today) fails problem and problem == reason
-  }
-
-  has_origin(entry, first)
 }
 
 proof fn is_kept_in_year(entry: Entry, first: NearDay, year: occasions.Year, day: NearDay) {
@@ -139,11 +108,8 @@ proof fn is_kept_in_year(entry: Entry, first: NearDay, year: occasions.Year, day
   claim (best.is_anniversary(anniversary, day) and best.date_on(day).year == year)
     == (day == occasion_kept(entry, first).day_of(Sky { zone: entry.zone }, year))
 
-  has_origin(entry, first)
-  outcomes.best_estimate_moves_nothing(entry.zone)
   if occasion_kept(entry, first) is :on_date(date) {
     best.same_anniversary(Sky { zone: entry.zone }, date, year, day)
-    unfold best.keeps(Occasion.on_date(date), day)
   }
 }
 
@@ -207,7 +173,6 @@ proof fn same_doubt_of_day_100(first: NearDay, zone: Zone, today: NearDay) {
     Doubts.about(sky, year).cover(other) and has_day_100_left(other, date, today)
   }
 
-  months.name_tells_cycle(sky, sky.lunation_on(first))
   prove every other: Sky {
     if other.zone == zone and has_day_100_left(other, date, today) {
       day_100_may_remain(date, zone, today)

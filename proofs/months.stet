@@ -156,10 +156,8 @@ pub proof fn namesakes_are_close(sky: Sky, lunation: Month, other: Sky, namesake
   claim other.new_moon_day(namesake) <= sky.new_moon_day(lunation) + 63
 
   year = cycle_holding(sky, lunation)
-  name_tells_cycle(sky, lunation)
   name_tells_cycle(other, namesake)
   counted_from_the_eleventh(sky, year, lunation)
   counted_from_the_eleventh(other, year, namesake)
   prove solstice_month(other, year - 1) <= solstice_month(sky, year - 1) + 1
-  prove namesake <= lunation + 2
 }

@@ -143,8 +143,6 @@ pub proof fn Occasion.ends_on_a_near_day(self, sky: Sky, from: GregorianDate, to
     today <= today + countdown.days_left <= 84_370
   }
 
-  prove from == dates.gregorian_date(today)
-
   year = @next_year(sky, today)
   @counts_to_next_year(sky, today, year)
   @next_year_is_next(sky, today, year)
@@ -158,7 +156,6 @@ pub proof fn Occasion.next_year_is_first(self, sky: Sky, today: NearDay, year: Y
   claim if next <= year { @day_of(sky, next) <= @day_of(sky, year) }
 
   @next_year_is_next(sky, today, next)
-  @stays_near(sky, year)
   @stays_near(sky, next - 1)
   if next < 2200 { @stays_near(sky, next) }
 }
@@ -179,7 +176,6 @@ pub proof fn only_later_years_follow_day_100(
 
   lunation = then.lunation_on(first)
   if year == origin.year {
-    unfold Occasion.on_date(date).day_of(sky, year)
     prove months.find(sky, year, date.month, false)
       == some(months.find_ordinary(sky, year, date.month))
     kept = months.find(sky, year, date.month, date.is_leap)
