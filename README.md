@@ -1,8 +1,9 @@
 # Lunar calendar for wall clocks
 A library for C firmware that works out the traditional East Asian date from the sun and the moon,
-in any time zone, for the lunar years 1900 to 2199. It converts dates both ways, and counts down to
-festivals and lunar birthdays. It keeps no state, and needs no heap, floating point or C library:
-just 60 KiB of flash and under 2 KB of stack. Stet only builds for 64-bit processors.
+in any time zone, for the lunar years 1900 to 2199. It converts dates both ways, counts down to
+festivals and lunar birthdays, and lists a family's coming days. It keeps no state, and needs no
+heap, floating point or C library: just 80 KiB of flash at most, and under 2 KB of stack. Stet only
+builds for 64-bit processors.
 
 ## Build it, and run the sample clock
 ```sh
@@ -19,6 +20,13 @@ Solar term: Minor Cold
 Laba Festival           2027-01-15  in 9 days
 New Year                2027-02-06  in 31 days
 Grandmother's birthday  2027-07-03  in 178 days
+
+Coming days
+Aunt in Seoul           2027-01-15  in 9 days  birthday
+Laba Festival           2027-01-15  in 9 days
+New Year's Eve          2027-02-05  in 30 days
+Great-uncle             2027-02-06  in 31 days  49th day
+New Year                2027-02-06  in 31 days
 ```
 
 ## Call it
@@ -47,12 +55,13 @@ int main(void) {
 | `lunar_from_gregorian(&date, zone)`, `lunar_from_lunar(&date, zone)` | Both dates, the month's length, the solar term, and which of those are uncertain |
 | `lunar_next_anniversary(&anniversary, &today, zone)` | The day on which it's next kept, the days left, and whether that's uncertain |
 | `lunar_next_festival(lunar_Festival_new_year, &today, zone)` | The same, for one of eleven festivals |
+| `lunar_list_coming_days(entries, &today, rows)` | How many rows it wrote, and how many of all the entries were refused |
 
 The zone is the calendar's, in minutes east of Greenwich, without summer time. `lunar_china`,
 `lunar_japan`, `lunar_korea` and `lunar_vietnam` are today's, and an old birth date may need the
-offset of its time. A number that's out of range is refused. But `is_leap` isn't checked, and any
-byte but 0 or 1 there can put a birthday in the wrong month, so check what you read back from flash.
-The header describes each field and each refusal.
+offset of its time. A number that's out of range is refused. But only the list checks `is_leap`.
+In the other calls, any byte but 0 or 1 there can put a birthday in the wrong month, so check what
+you read back from flash. The header describes each field and each refusal.
 
 **Birthdays.** One in a leap month is kept in that leap month if the year has it, and otherwise in
 the ordinary month of the same number. One on day 30 is kept on day 29 of a short month.
@@ -68,10 +77,47 @@ may be wrong either for the month that has the day or for the month that the ans
 **Astronomy.** New moons, the sun (VSOP87) and nutation follow Meeus's *Astronomical Algorithms*.
 The code in astronomy/ runs when the library is built, and leaves a table of each event's minute.
 
+## List the coming days
+```c
+lunar_Entry entries[] = {
+    {.kind = lunar_EntryKind_festival, .zone = lunar_korea, .festival = lunar_Festival_new_year},
+    {.kind = lunar_EntryKind_memorial,
+     .zone = lunar_china,
+     .date = {.form = lunar_DateForm_gregorian, .year = 2026, .month = 12, .day = 20,
+              .zone = lunar_china},
+     .custom = lunar_LeapCustom_leap_month_if_any},
+};
+lunar_GregorianDate today = {.year = 2027, .month = 1, .day = 6};
+lunar_Row rows[5];
+lunar_Listed listed = lunar_list_coming_days((lunar_EntrySlice){entries, 2}, &today,
+                                             (lunar_MutableRowSlice){rows, 5});
+
+// This prints entry 1, whose 49th day is in 31 days, and then entry 0, in 32.
+for (int i = 0; i < listed.written && !rows[i].is_refused; i++) {
+  printf("Entry %d in %d days\n", (int)rows[i].entry, (int)rows[i].countdown.days_left);
+}
+```
+Each entry gets one row, for its next observance, today included. Rows go soonest first, with ties in
+the entries' order, and refused entries follow with their reasons. If room runs out, you get the
+first rows. An entry may hold any bytes, and the rows needn't be cleared. But they mustn't overlap
+the entries or `today`, which stops the call. The time is at worst the number of entries times the
+number of rows written, and the stack doesn't grow with either.
+
+A festival, or a date without a year, comes every lunar year with number 0. With a year, a birthday
+has a 100th day, and a memorial a 49th and a 100th, where the date itself is day 1. Anniversaries
+follow from the next lunar year, numbered from 1. Such a date is checked and converted in
+`date.zone`, the zone of its time, and kept in the entry's `zone`. Set both, since 0 is Greenwich.
+For a date in a leap month, the custom `leap_month_if_any` is the rule under Birthdays, and
+`ordinary_month` never waits for a leap month.
+
+A row is marked as a countdown is, including while an observance that seems over may remain. A lunar
+date that may be on another day, or not exist, marks its 49th and 100th days. A Gregorian date whose
+lunar date is uncertain marks all its anniversaries instead.
+
 ## What's proved
-These hold in every zone and supported year, for the minutes in that table. They're stated in
-proved.stet, and the last in lunar.stet. Gregorian dates are numbered by Stet's `time` module, whose
-claims are taken as given.
+These hold in every zone and supported year, for the minutes in the table of events. They're stated
+in proved.stet, proved_entries.stet, lunar.stet and agenda.stet. Gregorian dates are numbered by
+Stet's `time` module, whose claims are taken as given.
 - Converting a date and back gives the same answer, from either calendar, apart from the solar
   term's mark.
 - A date is accepted exactly if it exists and is in the supported lunar years, and otherwise it's
@@ -93,7 +139,17 @@ claims are taken as given.
   `doubtful_date` exactly if it only exists with some such errors. outcomes.stet states the calendar
   with an error for every event, apart from the library's code.
 - The margin is the one given above, and each step comes on January 1 in Greenwich.
-- No call panics or loops forever, given a `bool` that's 0 or 1.
+- The list has the first rows of the order above, as many as there's room for, and counts every
+  refusal. A row depends only on its own entry, its place and today. No good entry loses its row to
+  one that's refused or due later, and spare room is left alone.
+- A festival's row, or that of a date without a year, is its countdown, with number 0.
+- With a year, a row is the entry's first observance from today on, with the right name and number.
+  Anniversary 1 follows the 100th day, and each later one is numbered one higher than the last.
+- Such a row is marked exactly as described under List the coming days.
+- A damaged entry is refused, as is every entry if today is bad, with a reason that applies. A sound
+  one is only refused if it has no observance left in the supported years.
+- No call panics or loops forever, whatever an entry holds, given that each `bool` that's read is 0
+  or 1.
 
 ## What's only tested
 - **The table, and that the margins are wide enough.** Every event is within its margin of a second
@@ -103,10 +159,12 @@ claims are taken as given.
   and the published calendar were written down from memory, and haven't been checked against print.
 - **That the claims read the spec rightly.** Answers and their marks are compared with a slow model
   that's written from the spec, with midnight on the events where it matters most. The festivals'
-  dates and the terms' names are compared with the published ones of 2024.
+  dates and the terms' names are compared with the published ones of 2024. Birthdays and memorials
+  are compared with the model too, around each day on which their rows can change.
 - **The four countries' zones.**
 - **The built library,** from C. test/hosts.sh converts every date in 105 zones and checks the
-  sample clock, and slow/every-zone.sh tries all 1,561 zones.
+  sample clock, and slow/every-zone.sh tries all 1,561 zones. Both also give each byte of an entry
+  every value, in room that isn't cleared, and list a million entries.
 - **What it needs of the firmware.** test/bare.sh links and runs it with no C library, looks for
   floating-point registers in its code, and checks its size. It measures the stack over calls on a
-  doubtful month in every zone. It only runs on x86-64 Linux.
+  doubtful month in every zone, and over a list of 4,683 rows. It only runs on x86-64 Linux.
