@@ -1,11 +1,13 @@
 # Notes
 
 ## Open questions about the spec
-- **Is an unknown custom refused when the date isn't in a leap month?** It is, since every birthday
-  and memorial has a custom, and a wrong one shows that the entry is damaged. The alternative is to
-  count it as unused there, and ignore it.
-- **In which zone does lunar year 2199 end, for a 49th or 100th day?** In the entry's own, as for
-  its anniversaries. The alternative is the zone of the date's time, where it can end a day apart.
+- **Is a missing day 30 of the year's last month kept on New Year's Day?** It is, if the family chose
+  the day after, since the ticket gives it "the number that it would have had". So rules 6 and 10
+  count it as the old year's, though its day is in the new one. The alternative is to leave it on
+  day 29 in that month alone.
+- **What if that New Year's Day is at an end of the supported years?** The day decides, as it does
+  for a 49th or 100th day. So 2199's anniversary is then `out_of_range`, and a date without a year
+  has 1899's on the first day of 1900. The alternative is to go by the anniversary's year.
 
 ## Rules that must always hold
 1. Converting a date and back gives me the same day, whichever calendar I start from.
@@ -23,6 +25,9 @@
    hides or changes a good one.
 10. No observance is skipped, and each anniversary comes once per lunar year, numbered one higher
     than the last where the year is known.
+11. A good entry that's already in flash gives the same row as before, with its bytes unchanged.
+12. Choosing the day after for a missing day 30 never moves an anniversary by more than a day, and
+    never moves a 49th or 100th day.
 
 ## Other rules
 - Old dates follow the spec's rules and modern astronomy, whatever the almanacs of the time said.
@@ -34,7 +39,8 @@
 - A lunar year has the number of the Gregorian year in which it begins.
 - A lunar date that doesn't exist by the best estimate, but might, is refused as `doubtful_date`.
 - A countdown is also marked uncertain while the occasion that seems just over may still be to come.
-- A countdown that would end after lunar year 2199 is refused as `out_of_range`.
+- A countdown that would end after lunar year 2199 is refused as `out_of_range`. For an entry, that
+  year ends in the entry's own zone.
 - An anniversary in an ordinary month isn't kept again in its leap month, and nor is a festival. New
   Year's Eve is the year's last day, even if that's in a leap month.
 - An entry has one row, for its next observance, today included. Rows go soonest first, with ties in
@@ -42,6 +48,8 @@
 - A festival, or a date without a year, comes every lunar year with number 0. With a year, a birthday
   has a 100th day and a memorial a 49th and a 100th, where the date itself is day 1. Anniversaries
   begin in the following lunar year, from number 1.
+- A birthday's or a memorial's custom also says whether day 30 of a short month is kept on day 29 or
+  on the day after. The month is picked first, and the anniversary's number is the same either way.
 - A date with a year is checked and converted in the zone of its time. Today is checked in each
   entry's own zone, so at the ends of the supported years it can be good for only some entries.
 - A festival ignores the date, the date's zone and the custom, and other entries ignore the festival.
@@ -49,4 +57,5 @@
 - A row is marked as a countdown is. A lunar date that might not exist also marks its 49th and 100th
   days, but no anniversary. A Gregorian date whose lunar date is uncertain marks every anniversary,
   but never those days.
-- An unknown kind, form of date or custom, or a leap flag other than 0 or 1, is `bad_entry`.
+- An unknown kind, form of date or custom, or a leap flag other than 0 or 1, is `bad_entry`. An
+  unknown custom is refused whatever the date.
