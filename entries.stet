@@ -91,12 +91,12 @@ pub fn Entry.next(self, today: GregorianDate) -> Coming fails Problem {
   // next one is in a later year, and its number is at least 1.
   LunarDate { year, month, is_leap, day } = origin.lunar_date()
   occasion = custom.occasion(month, is_leap, day)
-  next = occasion.count_down(sky, today)
-  proof occasion.ends_on_a_near_day(sky, today, from)
+  year_due = occasion.year_due(sky, from)
+  next = occasion.count_down_to(year_due, sky, from)
   is_uncertain = next.is_uncertain or origin.puts_anniversary_in_doubt(from)
   Coming {
     observance: :anniversary,
-    number: dates.lunar_date(sky, from + next.days_left).year - year,
+    number: year_due - year,
     countdown: Countdown { ..next, is_uncertain },
   }
 }

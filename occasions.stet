@@ -74,8 +74,22 @@ pub fn Occasion.count_down(self, sky: Sky, from: GregorianDate) -> Countdown fai
   claim terminates
 
   today = dates.day_of_gregorian(sky, from)
-  this_year = dates.lunar_date(sky, today).year
-  year = if @day_in(sky, this_year) >= today { this_year } else { this_year + 1 }
+  @count_down_to(@year_due(sky, today), sky, today)
+}
+
+// Returns the year whose occasion is the next, today included.
+pub fn Occasion.year_due(self, sky: Sky, today: NearDay) -> months.Year {
+  proved require dates.is_supported(sky, today)
+
+  year = dates.lunar_date(sky, today).year
+  if @day_in(sky, year) >= today { year } else { year + 1 }
+}
+
+// Counts down to the occasion of the year that's due.
+pub fn Occasion.count_down_to(self, year: months.Year, sky: Sky, today: NearDay) -> Countdown
+    fails Problem {
+  require year >= dates.first_year
+
   if year > dates.last_year { fail :out_of_range }
 
   day = @day_in(sky, year)

@@ -137,17 +137,6 @@ pub proof fn Occasion.mark(self, sky: Sky, today: NearDay, year: Int) {
   prove every other: Sky { @day_of(other, year - 1) == @day_in(other, year - 1) }
 }
 
-pub proof fn Occasion.ends_on_a_near_day(self, sky: Sky, from: GregorianDate, today: NearDay) {
-  require dates.day_of_gregorian(sky, from) == today
-  claim if @count_down(sky, from) returns countdown {
-    today <= today + countdown.days_left <= 84_370
-  }
-
-  year = @next_year(sky, today)
-  @counts_to_next_year(sky, today, year)
-  @next_year_is_next(sky, today, year)
-}
-
 pub proof fn Occasion.next_year_is_first(self, sky: Sky, today: NearDay, year: Year) {
   require dates.is_supported(sky, today)
 
