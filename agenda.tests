@@ -60,6 +60,16 @@ test "rows go soonest first, with ties in the entries' order" {
   expect_rows(entries, on(2027, 1, 6), rows, refused: 0)
 }
 
+test "a day 30 that's kept on the day after follows one that's kept on day 29" {
+  date = saved_gregorian(on(1952, 7, 21))
+  entries = [birthday(date, :leap_month_if_any_day_after), birthday(date)]
+  rows = [
+    due(1, :anniversary, 75, on(2027, 7, 3), 178),
+    due(0, :anniversary, 75, on(2027, 7, 4), 179),
+  ]
+  expect_rows(entries, on(2027, 1, 6), rows, refused: 0)
+}
+
 test "no entries give no rows" { expect_rows([], on(2027, 1, 6), [], refused: 0) }
 
 const mostly_bad = [

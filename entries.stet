@@ -2,7 +2,7 @@
 
 import ./dates { GregorianDate, LunarDate, Problem }
 import ./festivals { Festival }
-import ./occasions { Anniversary, Countdown, Occasion }
+import ./occasions { Anniversary, Countdown, MissingDay, Occasion }
 import ./origins { Origin }
 
 // A festival, a birthday or a memorial. It comes from flash, so each field takes any number, and
@@ -20,7 +20,8 @@ pub data Entry {
   // The date of the birth or the death.
   date: SavedDate,
 
-  // One of LeapCustom's constants.
+  // One of LeapCustom's constants. To keep a missing day 30 on the day after day 29, use one that
+  // ends in `_day_after`.
   custom: Int,
 }
 
@@ -43,19 +44,24 @@ pub data SavedDate {
 pub type EntryKind = festival | birthday | memorial
 pub type DateForm = gregorian | lunar | lunar_without_year
 
-// Where the anniversaries of a date in a leap month are kept.
+// Where the anniversaries of a date in a leap month are kept, and when any date's are kept if it's
+// on day 30 and the month has only 29 days. The first two keep those on day 29.
 pub type LeapCustom =
   // In that leap month if the year has it, and otherwise in the ordinary month of its number.
   | leap_month_if_any
   // Always in the ordinary month of its number.
   | ordinary_month
+  // As leap_month_if_any, but a missing day 30 is kept on the day after day 29.
+  | leap_month_if_any_day_after
+  // As ordinary_month, but a missing day 30 is kept on the day after day 29.
+  | ordinary_month_day_after
 
 pub type Observance = festival | anniversary | day_49 | day_100
 
 // The constants of each of these types are numbered from 0 to its last.
 export const last_entry_kind = EntryKind.memorial
 export const last_date_form = DateForm.lunar_without_year
-export const last_leap_custom = LeapCustom.ordinary_month
+export const last_leap_custom = LeapCustom.ordinary_month_day_after
 export const last_observance = Observance.day_100
 
 expect EntryKind.all.last() == last_entry_kind and DateForm.all.last() == last_date_form
@@ -117,5 +123,11 @@ fn SavedDate.leap_flag(self) -> Bool fails Problem {
 }
 
 fn LeapCustom.occasion(self, month: Int, is_leap: Bool, day: Int) -> Occasion fails Problem {
-  Occasion.of(Anniversary { month, is_leap: is_leap and self is :leap_month_if_any, day })
+  waits_for_leap = self is :leap_month_if_any | :leap_month_if_any_day_after
+  if_missing: MissingDay = match self {
+    :leap_month_if_any | :ordinary_month => :day_29
+    :leap_month_if_any_day_after | :ordinary_month_day_after => :day_after
+  }
+
+  Occasion.of(Anniversary { month, is_leap: is_leap and waits_for_leap, day }, if_missing)
 }

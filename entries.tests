@@ -30,8 +30,14 @@ test "a damaged entry is refused" {
   expect Entry { ..good, kind: wrong }.next(today) fails :bad_entry
   expect birthday(SavedDate { ..good.date, form: wrong }).next(today) fails :bad_entry
   for flag in [wrong, 2] {
-    expect Entry { ..good, custom: flag }.next(today) fails :bad_entry
     expect birthday(yearless(12, 8, is_leap: flag)).next(today) fails :bad_entry
+  }
+}
+
+test "an unknown custom is refused whatever the date" {
+  custom = each(-1, 4, 5, 256, 258, Int.min_value(), Int.max_value())
+  for date in [yearless(12, 8), yearless(5, 30, is_leap: 1), saved_gregorian(on(1952, 7, 21))] {
+    expect Entry { ..birthday(date), custom }.next(today) fails :bad_entry
   }
 }
 
@@ -128,4 +134,68 @@ test "whatever an entry doesn't use is ignored" (junk: Entry) {
   gregorian = saved_gregorian(on(1952, 7, 21))
   expect memorial(SavedDate { ..gregorian, is_leap: junk.date.is_leap }).next(today)
     == memorial(gregorian).next(today)
+}
+
+fn day_after(entry: Entry) -> Entry {
+  Entry { ..entry, custom: Int(LeapCustom.leap_month_if_any_day_after) }
+}
+
+test "a missing day 30 can be kept on the day after, in the month that the custom picks" {
+  date = each(
+    saved_gregorian(on(1952, 7, 21)),
+    saved_lunar(leap(1952, 5, 30)),
+    yearless(5, 30, is_leap: 1),
+  )
+  (this, next) = if date.year == 0 { (0, 0) } else { (75, 76) }
+  entry = day_after(birthday(date))
+  expect entry.next(on(2027, 7, 4)) == due(:anniversary, this, on(2027, 7, 4), 0)
+  expect entry.next(on(2027, 7, 5)) == due(:anniversary, next, on(2028, 7, 22), 383)
+  expect birthday(date, :ordinary_month_day_after).next(on(2028, 1, 1))
+    == due(:anniversary, next, on(2028, 6, 22), 173)
+}
+
+test "the day after can be the first of a leap month" {
+  expect day_after(birthday(yearless(6, 30))).next(on(2036, 3, 1))
+    == due(:anniversary, 0, on(2036, 7, 23), 144)
+}
+
+test "the day after moves no 49th or 100th day" {
+  entry = day_after(memorial(saved_lunar(ordinary(2026, 9, 30))))
+  expect entry.next(on(2026, 12, 1)) == due(:day_49, 0, on(2026, 12, 26), 25)
+  expect entry.next(today) == due(:day_100, 0, on(2027, 2, 15), 40)
+  expect entry.next(on(2027, 2, 16)) == due(:anniversary, 1, on(2027, 10, 29), 255)
+}
+
+test "the day after changes no other day and no festival, and admits no missing date" {
+  expect day_after(birthday(yearless(5, 29))).next(today)
+    == due(:anniversary, 0, on(2027, 7, 3), 178)
+  expect day_after(festival(:new_years_eve)).next(today) == due(:festival, 0, on(2027, 2, 5), 30)
+  expect day_after(birthday(saved_lunar(ordinary(2027, 5, 30)))).next(today) fails :no_such_date
+}
+
+test "the day after is certain when only its month's length isn't" {
+  entry = birthday(yearless(8, 30))
+  row = due(:anniversary, 0, on(2057, 9, 28), 27)
+  expect entry.next(on(2057, 9, 1)) == row.marked()
+  expect day_after(entry).next(on(2057, 9, 1)) == row
+}
+
+test "an anniversary that's kept on New Year's Day has the old year's number" {
+  // Month 12 of 2026 has 29 days, and that of 2027 too.
+  entry = day_after(birthday(saved_lunar(ordinary(2023, 12, 30))))
+  expect entry.next(on(2027, 2, 5)) == due(:anniversary, 3, on(2027, 2, 6), 1)
+  expect entry.next(on(2027, 2, 6)) == due(:anniversary, 3, on(2027, 2, 6), 0)
+  expect entry.next(on(2027, 2, 7)) == due(:anniversary, 4, on(2028, 1, 26), 353)
+}
+
+test "at the ends of the supported years, the day after counts if it's a supported day" {
+  // In this zone, the last months of 1899 and 2199 both have 29 days.
+  entry = Entry { ..birthday(yearless(12, 30)), zone: -300 }
+  first_day = on(1900, 1, 30)
+  expect day_after(entry).next(first_day) == due(:anniversary, 0, first_day, 0)
+  expect day_after(entry).next(on(1900, 1, 29)) fails :out_of_range
+
+  last_day = on(2200, 2, 13)
+  expect entry.next(last_day) == due(:anniversary, 0, last_day, 0)
+  expect day_after(entry).next(last_day) fails :out_of_range
 }

@@ -74,7 +74,7 @@ export fn next_anniversary(anniversary: Anniversary, today: GregorianDate, zone:
   claim terminates
 
   sky = dates.sky_over(zone)
-  Occasion.of(anniversary).count_down(sky, today)
+  Occasion.of(anniversary, :day_29).count_down(sky, today)
 }
 
 // Counts the days until a festival, which may be today. The festival is one of Festival's

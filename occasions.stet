@@ -31,17 +31,25 @@ pub type Occasion =
   | last_day_of_year
 
 // An anniversary whose numbers are in range.
-pub data Date { month: months.Number, is_leap: Bool = false, day: DayOfMonth }
+pub data Date {
+  month: months.Number,
+  is_leap: Bool = false,
+  day: DayOfMonth,
+  if_missing: MissingDay = :day_29,
+}
+
+// When day 30 is kept, in a month that has only 29 days.
+pub type MissingDay = day_29 | day_after
 
 pub type DayOfMonth = Int where 1 <= it <= 30
 
 // These begin at the spring equinox, since an earlier term can be too near New Year.
 pub type TermOfYear = Int where 6 <= it <= 24
 
-pub fn Occasion.of(anniversary: Anniversary) -> Occasion fails Problem {
+pub fn Occasion.of(anniversary: Anniversary, if_missing: MissingDay) -> Occasion fails Problem {
   Anniversary { month, is_leap, day } = anniversary
   if not (1 <= month <= 12 and 1 <= day <= 30) { fail :no_such_date }
-  :on_date(Date { month, is_leap, day })
+  :on_date(Date { month, is_leap, day, if_missing })
 }
 
 // The supported years, and the one before them.
@@ -49,13 +57,19 @@ pub type Year = Int where 1899 <= it <= 2199
 
 pub fn Occasion.day_in(self, sky: Sky, year: Year) -> Day {
   match self {
-    :on_date(Date { month, is_leap, day }) => {
+    :on_date(Date { month, is_leap, day, if_missing }) => {
       lunation = months.find(sky, year, month, is_leap) else months.find_ordinary(sky, year, month)
-      sky.new_moon_day(lunation) + min(day, sky.month_length(lunation)) - 1
+      nth = if if_missing is :day_after { day } else { min(day, sky.month_length(lunation)) }
+      sky.new_moon_day(lunation) + nth - 1
     }
     :on_term(term) => sky.term_day(24 * year + term)
     :last_day_of_year => sky.new_moon_day(months.find_ordinary(sky, year + 1, 1)) - 1
   }
+}
+
+// Returns true if a year's occasion may be kept on the first day of the next.
+fn Occasion.may_leave_its_year(self) -> Bool {
+  self is :on_date(Date { month: 12, day: 30, if_missing: :day_after, .. })
 }
 
 // Returns the doubts that its day in a year depends on.
@@ -82,21 +96,24 @@ pub fn Occasion.year_due(self, sky: Sky, today: NearDay) -> months.Year {
   proved require dates.is_supported(sky, today)
 
   year = dates.lunar_date(sky, today).year
+  if @may_leave_its_year() and @day_in(sky, year - 1) >= today { return year - 1 }
   if @day_in(sky, year) >= today { year } else { year + 1 }
 }
 
 // Counts down to the occasion of the year that's due.
 pub fn Occasion.count_down_to(self, year: months.Year, sky: Sky, today: NearDay) -> Countdown
     fails Problem {
-  require year >= dates.first_year
-
   if year > dates.last_year { fail :out_of_range }
 
   day = @day_in(sky, year)
+  if @may_leave_its_year() and not dates.is_supported(sky, day) { fail :out_of_range }
+
   may_move = @doubts_in(sky, year).allow(other => @day_in(other, year) != day)
 
-  // The one that seems to be over may really be today, or even a month away.
-  last_may_remain = @doubts_in(sky, year - 1).allow(other => @day_in(other, year - 1) >= today)
+  // The one that seems to be over may really be today, or even a month away. That of 1898 is long
+  // over on any supported day.
+  last_may_remain = year >= dates.first_year
+    and @doubts_in(sky, year - 1).allow(other => @day_in(other, year - 1) >= today)
 
   Countdown {
     date: dates.gregorian_date(day),

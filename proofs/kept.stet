@@ -6,7 +6,7 @@ pub spec fn Outcome.keeps(self, occasion: Occasion, day: NearDay) -> Bool {
   opaque
 
   match occasion {
-    :on_date(Date { month, is_leap, day: number }) =>
+    :on_date(Date { month, is_leap, day: number, .. }) =>
       @is_anniversary(Anniversary { month, is_leap, day: number }, day)
     :on_term(term) => @term_day(@term_on(day)) == day and @term_on(day) % 24 == term % 24
     :last_day_of_year => @is_eve(day)

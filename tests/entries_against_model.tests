@@ -43,10 +43,15 @@ fn Case.counted_days(self, months: [model.Month]) -> List<Observed> {
 }
 
 fn Case.anniversaries(self, months: [model.Month], around: Int) -> List<Observed> {
-  is_leap = @date.is_leap and @custom != :ordinary_month
+  is_leap = @date.is_leap and not @custom.name.starts_with("ordinary_month")
   anniversary = Anniversary { month: @date.month, is_leap, day: @date.day }
   [around - 1, around, around + 1].filter(year => year > @date.year).map(year => {
-    day = model.day_kept(months, year, anniversary)
+    day = if @custom.name.ends_with("day_after") {
+      model.day_kept_or_after(months, year, anniversary)
+    } else {
+      model.day_kept(months, year, anniversary)
+    }
+
     Observed { observance: :anniversary, number: year - @date.year, day }
   })
 }

@@ -94,6 +94,12 @@ pub fn day_kept(months: [Month], year: Int, anniversary: Anniversary) -> Int {
   month.start + min(anniversary.day, month.length) - 1
 }
 
+// The same, for a family that keeps a missing day 30 on the day after day 29.
+pub fn day_kept_or_after(months: [Month], year: Int, anniversary: Anniversary) -> Int {
+  day = day_kept(months, year, anniversary)
+  if anniversary.day == 30 and date_on(months, day).day == 29 { day + 1 } else { day }
+}
+
 pub fn last_day(months: [Month], year: Int) -> Int {
   month = months.last_where(each_month => each_month.year == year) else panic("it isn't modeled")
   month.start + month.length - 1
