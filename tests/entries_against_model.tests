@@ -6,7 +6,7 @@ import ../entries { Coming, Entry, LeapCustom, Observance }
 import ../occasions { Anniversary, Countdown }
 import ../sky { Sky, Zone }
 import ./helpers {
-  birthday, gregorian, memorial, saved_gregorian, saved_lunar, zone_with_midnight_at,
+  birthday, gregorian, memorial, saved_gregorian, saved_lunar, yearless, zone_with_midnight_at,
 }
 import ./model
 
@@ -143,6 +143,46 @@ test "entries whose month numbers hang on midnight agree with the model" {
 
     for side in 0..=1 {
       compare_year(year, zone_with_midnight_at(minute + side), year + 1, 480)
+    }
+  }
+}
+
+// Tries day 30 of every month with no year, around each day on which some outcome keeps it.
+fn compare_days_after(year: Int, zone: Zone) {
+  calendars = calendars_around(year, zone)
+  for month in 1..=12 {
+    for is_leap in 0..=1 {
+      entry = Entry { ..birthday(yearless(month, 30, is_leap), :leap_month_if_any_day_after), zone }
+      anniversary = Anniversary { month, is_leap: is_leap == 1, day: 30 }
+      kept = calendars.map(months => {
+        [year - 1, year, year + 1].map(y => model.day_kept_or_after(months, y, anniversary))
+      })
+
+      for today in kept.flat_map(days => [days[0], days[0] + 1, days[1], days[1] + 1]) {
+        next = kept.map(days => days.filter(day => day >= today)[0])
+        if [today, next[0]].any(day => not 1900 <= model.date_on(calendars[0], day).year <= 2199) {
+          expect entry.next(gregorian(today)) fails :out_of_range
+          continue
+        }
+
+        expect entry.next(gregorian(today)).countdown == Countdown {
+          date: gregorian(next[0]),
+          days_left: next[0] - today,
+          is_uncertain: next.any(day => day != next[0]),
+        }
+      }
+    }
+  }
+}
+
+// Only there can the day after be in another year, or outside the supported ones.
+test "a day 30 that's kept on the day after agrees with the model around a doubtful New Year" {
+  set_time_limit(120s)
+  year = each(1900..=2200)
+  first = Sky { zone: 0 }.lunation_on(almanac.solar_term(24 * year + 4).floor_div(1440))
+  for lunation in first - 1..=first {
+    for side in 0..=1 {
+      compare_days_after(min(year, 2199), zone_with_midnight_at(almanac.new_moon(lunation) + side))
     }
   }
 }
