@@ -56,13 +56,28 @@ __attribute__((noinline)) static bool list_everything(void) {
   return is_ok;
 }
 
+// On New Year's Day, the old year's day 30 may still be due.
+__attribute__((noinline)) static bool list_days_after(void) {
+  for (int i = 0; i < zone_count; i++) {
+    entries[i].date.form = lunar_DateForm_lunar_without_year;
+    entries[i].date.month = 12;
+    entries[i].date.day = 30;
+    entries[i].custom = lunar_LeapCustom_leap_month_if_any_day_after;
+  }
+
+  lunar_GregorianDate today = {.year = 2027, .month = 2, .day = 6};
+  lunar_Listed listed = lunar_list_coming_days((lunar_EntrySlice){entries, zone_count}, &today,
+                                               (lunar_MutableRowSlice){rows, zone_count});
+  return listed.refused == 0 && rows[0].countdown.days_left == 0;
+}
+
 // Paints the unused stack, and sees how much of the paint the calls leave.
 __attribute__((force_align_arg_pointer)) void _start(void) {
   volatile uint8_t *top;
   READ_STACK_POINTER(top);
   for (int depth = 1; depth <= painted_stack; depth++) top[-depth] = paint;
 
-  if (!ask_everything() || !list_everything()) EXIT(1);
+  if (!ask_everything() || !list_everything() || !list_days_after()) EXIT(1);
   for (int depth = promised_stack; depth <= painted_stack; depth++) {
     if (top[-depth] != paint) EXIT(2);
   }

@@ -139,7 +139,38 @@ static void check_damaged_entries(void) {
   lunar_Entry entry = grandmother;
   for (entry.kind = 0; entry.kind <= lunar_last_entry_kind; entry.kind++) {
     for (entry.date.form = 0; entry.date.form <= lunar_last_date_form; entry.date.form++) {
-      check_damage_to(entry);
+      for (entry.custom = 0; entry.custom <= lunar_last_leap_custom; entry.custom++) {
+        check_damage_to(entry);
+      }
+    }
+  }
+}
+
+// Grandmother's entry as it lies in flash, with junk in the fields that it doesn't use. Clocks have
+// saved these words, so each custom has to keep its number and its row.
+static void check_saved_customs(void) {
+  static const struct {
+    int64_t custom, days_left[2];
+  } saved[] = {
+      {lunar_LeapCustom_leap_month_if_any, {183, 202}},
+      {lunar_LeapCustom_ordinary_month, {183, 173}},
+      {lunar_LeapCustom_leap_month_if_any_day_after, {184, 203}},
+      {lunar_LeapCustom_ordinary_month_day_after, {184, 173}},
+  };
+  for (size_t number = 0; number < sizeof saved / sizeof *saved; number++) {
+    const int64_t flash[] = {1, 480, -1, 0, 1952, 7, -1, 21, 480, number};
+    lunar_Entry entry;
+    CHECK(sizeof entry == sizeof flash);
+    memcpy(&entry, flash, sizeof entry);
+    CHECK(entry.custom == saved[number].custom);
+
+    for (int i = 0; i < 2; i++) {
+      lunar_GregorianDate today = {.year = 2027 + i, .month = 1, .day = 1};
+      lunar_Row row;
+      lunar_list_coming_days((lunar_EntrySlice){&entry, 1}, &today,
+                             (lunar_MutableRowSlice){&row, 1});
+      CHECK(!row.is_refused && row.number == 75 + i);
+      CHECK(row.countdown.days_left == saved[number].days_left[i]);
     }
   }
 }
@@ -164,6 +195,7 @@ int main(int argc, char **argv) {
   check_corrupt_numbers();
   check_empty_lists();
   check_damaged_entries();
+  check_saved_customs();
   check_long_list();
   for (int zone = -720; zone <= 840; zone += atoi(argv[1])) check_every_date(zone);
 }
