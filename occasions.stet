@@ -56,6 +56,9 @@ pub fn Occasion.of(anniversary: Anniversary, if_missing: MissingDay) -> Occasion
 pub type Year = Int where 1899 <= it <= 2199
 
 pub fn Occasion.day_in(self, sky: Sky, year: Year) -> Day {
+  claim never panics
+  claim terminates
+
   match self {
     :on_date(Date { month, is_leap, day, if_missing }) => {
       lunation = months.find(sky, year, month, is_leap) else months.find_ordinary(sky, year, month)
@@ -106,7 +109,10 @@ pub fn Occasion.count_down_to(self, year: months.Year, sky: Sky, today: NearDay)
   if year > dates.last_year { fail :out_of_range }
 
   day = @day_in(sky, year)
-  if @may_leave_its_year() and not dates.is_supported(sky, day) { fail :out_of_range }
+  if @may_leave_its_year() {
+    near_day = NearDay.of(day) else fail :out_of_range
+    if not dates.is_supported(sky, near_day) { fail :out_of_range }
+  }
 
   may_move = @doubts_in(sky, year).allow(other => @day_in(other, year) != day)
 

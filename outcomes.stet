@@ -10,7 +10,7 @@ import ./dates { LunarDate, NearDay }
 import ./doubts { Doubts }
 import ./festivals { Festival }
 import ./months { CycleYear, Month, Name }
-import ./occasions { Anniversary, Date, Occasion }
+import ./occasions { Anniversary, Date, MissingDay, Occasion }
 import ./terms { SolarTerm }
 import ./sky {
   Day, Events, Sky, Zone, day_if, error_if, has_new_moon, has_term, is_too_near_midnight,
@@ -109,7 +109,10 @@ pub spec fn Outcome.name_of(self, lunation: Month) -> Name {
   Name { year, month: count - 12, is_leap }
 }
 
-pub spec fn Outcome.date_on(self, day: NearDay) -> LunarDate {
+// A NearDay, or the day before one.
+pub type NearDayOrEve = Int where -25_568 <= it <= 84_370
+
+pub spec fn Outcome.date_on(self, day: NearDayOrEve) -> LunarDate {
   lunation = @month_on(day)
   Name { year, month, is_leap } = @name_of(lunation)
   LunarDate { year, month, is_leap, day: day - @new_moon_day(lunation) + 1 }
@@ -143,12 +146,33 @@ pub spec fn Outcome.has_date_in(self, date: LunarDate, term: SolarTerm) -> Bool 
 }
 
 // The days on which an anniversary is kept, as README.md describes them.
-pub spec fn Outcome.is_anniversary(self, anniversary: Anniversary, day: NearDay) -> Bool {
+pub spec fn Outcome.is_anniversary(self, anniversary: Anniversary, day: NearDayOrEve) -> Bool {
   date = @date_on(day)
   leap_month = LunarDate { year: date.year, month: anniversary.month, is_leap: true, day: 1 }
   date.month == anniversary.month
     and date.is_leap == (anniversary.is_leap and @has_date(leap_month))
     and date.day == min(anniversary.day, @month_length(@month_on(day)))
+}
+
+// An anniversary, and what its family does when day 30 is missing.
+pub spec data Keeping { anniversary: Anniversary, if_missing: MissingDay }
+
+// True if day 30 would be kept on this day 29, but the family chose the day after.
+spec fn Outcome.puts_off(self, keeping: Keeping, day: NearDayOrEve) -> Bool {
+  keeping.if_missing is :day_after
+    and keeping.anniversary.day == 30
+    and @is_anniversary(keeping.anniversary, day)
+    and @date_on(day).day == 29
+}
+
+pub spec fn Outcome.is_kept(self, keeping: Keeping, day: NearDay) -> Bool {
+  @puts_off(keeping, day - 1)
+    or @is_anniversary(keeping.anniversary, day) and not @puts_off(keeping, day)
+}
+
+// One that's put off belongs to the year in which it would have been kept.
+pub spec fn Outcome.year_of(self, keeping: Keeping, day: NearDay) -> Int {
+  if @puts_off(keeping, day - 1) { @date_on(day - 1).year } else { @date_on(day).year }
 }
 
 pub spec fn Outcome.is_festival(self, festival: Festival, day: NearDay) -> Bool {

@@ -12,9 +12,9 @@ import ./lunar {
   CalendarDay, Uncertain, from_gregorian, from_lunar, next_anniversary, next_festival,
 }
 import ./months { Month }
-import ./occasions { Anniversary, Countdown, Occasion }
+import ./occasions { Anniversary, Countdown, MissingDay, Occasion }
 import ./origins { Origin }
-import ./outcomes { Outcome, best_estimate, outcome_of }
+import ./outcomes { Keeping, Outcome, best_estimate, outcome_of }
 import ./sky { Sky, Zone }
 import ./terms { SolarTerm }
 

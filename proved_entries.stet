@@ -30,13 +30,23 @@ spec fn as_lunar(date: SavedDate) -> LunarDate {
   LunarDate { year: date.year, month: date.month, is_leap: date.is_leap == 1, day: date.day }
 }
 
+// These two go by the numbers that are in flash, so that a custom can't change its meaning.
+spec fn waits_for_leap_month(entry: Entry) -> Bool { entry.custom == 0 or entry.custom == 2 }
+spec fn chose_day_after(entry: Entry) -> Bool { entry.custom == 2 or entry.custom == 3 }
+
 spec fn anniversary_of(entry: Entry, date: LunarDate) -> Anniversary {
-  is_leap = date.is_leap and entry.custom != Int(LeapCustom.ordinary_month)
+  is_leap = date.is_leap and waits_for_leap_month(entry)
   Anniversary { month: date.month, is_leap, day: date.day }
+}
+
+spec fn keeping_of(entry: Entry, date: LunarDate) -> Keeping {
+  if_missing: MissingDay = if chose_day_after(entry) { :day_after } else { :day_29 }
+  Keeping { anniversary: anniversary_of(entry, date), if_missing }
 }
 
 pub proof fn an_entry_without_a_year_is_its_countdown(entry: Entry, today: GregorianDate) {
   require is_family_entry(entry) and entry.date.form == Int(DateForm.lunar_without_year)
+  require not chose_day_after(entry)
 
   spec anniversary = anniversary_of(entry, as_lunar(entry.date))
   claim if next_anniversary(anniversary, today, entry.zone) returns countdown {
@@ -85,8 +95,8 @@ spec fn observes(
     :festival => false
     :day_49 => entry.kind == Int(EntryKind.memorial) and day == first + 48 and number == 0
     :day_100 => day == first + 99 and number == 0
-    :anniversary => calendar.is_anniversary(anniversary_of(entry, date), day)
-      and number == calendar.date_on(day).year - date.year
+    :anniversary => calendar.is_kept(keeping_of(entry, date), day)
+      and number == calendar.year_of(keeping_of(entry, date), day) - date.year
       and number >= 1
   }
 }
@@ -111,7 +121,8 @@ pub proof fn a_row_is_one_of_the_observances(entry: Entry, first: NearDay, today
     counts_to_anniversary(entry, first, today)
     occasion = occasion_kept(entry, first)
     year = occasion.next_year(sky, today)
-    if year < 2200 {
+    if occasion.is_in_range(sky, year) {
+      same_support(occasion.day_of(sky, year), entry.zone)
       anniversaries_follow_day_100(entry, first, sky, year)
       is_kept_in_year(entry, first, year, occasion.day_of(sky, year))
     }
@@ -135,9 +146,17 @@ pub proof fn no_observance_is_skipped(
   has_origin(entry, first)
   same_support(today, entry.zone)
   same_support(later, entry.zone)
-  year = dates.lunar_date(sky, later).year
-  is_kept_in_year(entry, first, year, later)
-  anniversaries_follow_day_100(entry, first, sky, year)
+  year = best_estimate(entry.zone).year_of(keeping_of(entry, first_date(entry, first)), later)
+  if observance is :anniversary {
+    if later > -25_567 {
+      same_support(later - 1, entry.zone)
+      years_are_in_order(later - 1, later, entry.zone)
+    }
+
+    is_kept_in_year(entry, first, year, later)
+    anniversaries_follow_day_100(entry, first, sky, year)
+  }
+
   if today <= first + 99 {
     day = first + next_count(entry, first, today) - 1
     prove day <= later
@@ -145,7 +164,7 @@ pub proof fn no_observance_is_skipped(
     years_are_in_order(day, later, entry.zone)
   } else {
     counts_to_anniversary(entry, first, today)
-    occasion_kept(entry, first).next_year_is_first(sky, today, year)
+    reaches_a_supported_day(occasion_kept(entry, first), entry.zone, today, year)
   }
 }
 
@@ -227,6 +246,20 @@ pub proof fn a_counted_day_is_marked_exactly_if_it_may_be_wrong(
   same_doubt_of_date(first, entry.date.zone)
 }
 
+// True if a countdown from today ends on a day when an anniversary is kept, with none before it.
+spec fn is_next_kept(keeping: Keeping, today: NearDay, days_left: Int, outcome: Outcome) -> Bool {
+  end = today + days_left
+  today <= end and NearDay.of(end) is not none and every day: NearDay {
+    if today <= day <= end { outcome.is_kept(keeping, day) == (day == end) }
+  }
+}
+
+spec fn may_be_another_day(keeping: Keeping, today: NearDay, days_left: Int, zone: Int) -> Bool {
+  any outcome: Outcome {
+    outcome.zone == zone and not is_next_kept(keeping, today, days_left, outcome)
+  }
+}
+
 pub proof fn an_anniversary_is_marked_exactly_if_it_may_be_wrong(
   entry: Entry,
   first: NearDay,
@@ -242,6 +275,14 @@ pub proof fn an_anniversary_is_marked_exactly_if_it_may_be_wrong(
   }
 
   claim if entry.next(gregorian_date(today)) returns coming and coming.observance is :anniversary {
+    coming.countdown.is_uncertain
+      == (may_be_another_day(keeping_of(entry, date), today, coming.countdown.days_left, entry.zone)
+        or start_matters)
+  }
+
+  claim if entry.next(gregorian_date(today)) returns coming
+      and coming.observance is :anniversary
+      and not chose_day_after(entry) {
     plain = next_anniversary(anniversary_of(entry, date), gregorian_date(today), entry.zone)
     coming.countdown.days_left == plain.days_left
       and coming.countdown.is_uncertain == (plain.is_uncertain or start_matters)
@@ -251,6 +292,7 @@ pub proof fn an_anniversary_is_marked_exactly_if_it_may_be_wrong(
   finds_day(Sky { zone: entry.zone }, today)
   same_doubt_of_date(first, entry.date.zone)
   same_doubt_of_day_100(first, entry.date.zone, today)
+  counts_to_next_kept(keeping_of(entry, date), today, entry.zone)
 }
 
 // True if an entry or today has a fault that this names.

@@ -37,17 +37,71 @@ proof fn has_origin(entry: Entry, first: NearDay) {
   dates.day_is_found_by_its_date(sky, first)
 }
 
+spec fn occasion_for(keeping: Keeping) -> Occasion {
+  require is_possible(keeping.anniversary)
+
+  Anniversary { month, is_leap, day } = keeping.anniversary
+  :on_date(occasions.Date { month, is_leap, day, if_missing: keeping.if_missing })
+}
+
+proof fn counts_to_next_kept(keeping: Keeping, today: NearDay, zone: Zone) {
+  require is_possible(keeping.anniversary)
+
+  spec occasion = occasion_for(keeping)
+  claim if occasion.count_down(Sky { zone }, gregorian_date(today)) returns countdown {
+    is_next_kept(keeping, today, countdown.days_left, best_estimate(zone))
+      and countdown.date == gregorian_date(today + countdown.days_left)
+      and countdown.is_uncertain == may_be_another_day(keeping, today, countdown.days_left, zone)
+  }
+
+  if occasion.count_down(Sky { zone }, gregorian_date(today)) returns countdown {
+    counts_to_the_next(occasion, today, zone)
+    countdown_mark(occasion, today, zone)
+    prove every outcome: Outcome {
+      is_next_kept(keeping, today, countdown.days_left, outcome)
+        == outcome.next_keeps(occasion, today, today + countdown.days_left)
+    } by {
+      same_next_kept(keeping, today, countdown.days_left, outcome)
+    }
+  }
+}
+
+proof fn same_next_kept(keeping: Keeping, today: NearDay, days_left: Int, outcome: Outcome) {
+  require is_possible(keeping.anniversary)
+  claim is_next_kept(keeping, today, days_left, outcome)
+    == outcome.next_keeps(occasion_for(keeping), today, today + days_left)
+}
+
+proof fn reaches_a_supported_day(
+  occasion: Occasion,
+  zone: Zone,
+  today: NearDay,
+  year: occasions.Year,
+) {
+  spec sky = Sky { zone }
+
+  require dates.is_supported(sky, today) and occasion.is_in_range(sky, year)
+  require today <= occasion.day_of(sky, year)
+
+  spec next = occasion.next_year(sky, today)
+  claim occasion.is_in_range(sky, next) and occasion.day_of(sky, next) <= occasion.day_of(sky, year)
+
+  occasion.next_year_is_first(sky, today, year)
+  occasion.next_year_is_next(sky, today, next)
+  years_are_in_order(today, occasion.day_of(sky, next), zone)
+  years_are_in_order(occasion.day_of(sky, next), occasion.day_of(sky, year), zone)
+}
+
 spec fn occasion_kept(entry: Entry, first: NearDay) -> Occasion {
   opaque
 
   require begins_on(entry, first)
   claim result is :on_date(date)
-    and Anniversary { month: date.month, is_leap: date.is_leap, day: date.day }
-      == anniversary_of(entry, first_date(entry, first))
+    and outcomes.keeping_of(date) == keeping_of(entry, first_date(entry, first))
 
   proof has_origin(entry, first)
 
-  occasion_of(anniversary_of(entry, first_date(entry, first)))
+  occasion_for(keeping_of(entry, first_date(entry, first)))
 }
 
 spec fn next_count(entry: Entry, first: NearDay, today: NearDay) -> Int {
@@ -80,8 +134,11 @@ proof fn counts_to_anniversary(entry: Entry, first: NearDay, today: NearDay) {
   spec sky = Sky { zone: entry.zone }
   spec occasion = occasion_kept(entry, first)
   spec year = occasion.next_year(sky, today)
-  claim if year >= 2200 { entry.next(gregorian_date(today)) fails :out_of_range }
-  claim if year < 2200 { entry.next(gregorian_date(today)) succeeds }
+  claim if not occasion.is_in_range(sky, year) {
+    entry.next(gregorian_date(today)) fails :out_of_range
+  }
+
+  claim if occasion.is_in_range(sky, year) { entry.next(gregorian_date(today)) succeeds }
   claim if entry.next(gregorian_date(today)) returns coming {
     year < 2200
       and today <= occasion.day_of(sky, year) <= 84_370
@@ -94,18 +151,16 @@ proof fn counts_to_anniversary(entry: Entry, first: NearDay, today: NearDay) {
   has_origin(entry, first)
   finds_day(sky, today)
   occasion.next_year_is_next(sky, today, year)
-  if year < 2200 {
-    is_kept_in_year(entry, first, year, occasion.day_of(sky, year))
-    same_support(occasion.day_of(sky, year), entry.zone)
-  }
+  occasion.next_year_is_due(sky, today)
+  occasion.counts_to_next_year(sky, today, year)
 }
 
 proof fn is_kept_in_year(entry: Entry, first: NearDay, year: occasions.Year, day: NearDay) {
   require begins_on(entry, first)
 
   spec best = best_estimate(entry.zone)
-  spec anniversary = anniversary_of(entry, first_date(entry, first))
-  claim (best.is_anniversary(anniversary, day) and best.date_on(day).year == year)
+  spec keeping = keeping_of(entry, first_date(entry, first))
+  claim (best.is_kept(keeping, day) and best.year_of(keeping, day) == year)
     == (day == occasion_kept(entry, first).day_of(Sky { zone: entry.zone }, year))
 
   if occasion_kept(entry, first) is :on_date(date) {

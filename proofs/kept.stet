@@ -2,12 +2,16 @@
 
 part of outcomes
 
+pub spec fn keeping_of(date: Date) -> Keeping {
+  Date { month, is_leap, day, if_missing } = date
+  Keeping { anniversary: Anniversary { month, is_leap, day }, if_missing }
+}
+
 pub spec fn Outcome.keeps(self, occasion: Occasion, day: NearDay) -> Bool {
   opaque
 
   match occasion {
-    :on_date(Date { month, is_leap, day: number, .. }) =>
-      @is_anniversary(Anniversary { month, is_leap, day: number }, day)
+    :on_date(date) => @is_kept(keeping_of(date), day)
     :on_term(term) => @term_day(@term_on(day)) == day and @term_on(day) % 24 == term % 24
     :last_day_of_year => @is_eve(day)
   }
@@ -16,7 +20,7 @@ pub spec fn Outcome.keeps(self, occasion: Occasion, day: NearDay) -> Bool {
 // The year whose occasion is kept on a day.
 spec fn Outcome.year_kept(self, occasion: Occasion, day: NearDay) -> Int {
   match occasion {
-    :on_date(_) => @date_on(day).year
+    :on_date(date) => @year_of(keeping_of(date), day)
     :on_term(term) => (@term_on(day) - term) / 24
     :last_day_of_year => @name_of(@month_on(day) + 1).year - 1
   }
@@ -37,8 +41,46 @@ proof fn Outcome.stays_near(self, occasion: Occasion, day: NearDay) {
   require @keeps(occasion, day)
   claim occasion.is_near(@year_kept(occasion, day), day)
 
+  @month_stays_near(@month_on(day - 1))
   @month_stays_near(@month_on(day))
   @month_stays_near(@month_on(day) + 1)
+}
+
+proof fn Outcome.same_plain_anniversary(
+  self,
+  sky: Sky,
+  date: Date,
+  year: occasions.Year,
+  day: NearDayOrEve,
+) {
+  spec occasion = Occasion.on_date(date)
+  spec plain = date.on_day_29().day_of(sky, year)
+
+  require @agrees_with(sky, occasion.cycle_in(year))
+
+  claim (@is_anniversary(keeping_of(date).anniversary, day) and @date_on(day).year == year)
+    == (day == plain)
+  claim if day == plain {
+    occasion.day_of(sky, year) == if @puts_off(keeping_of(date), day) { day + 1 } else { day }
+  }
+
+  Date { month, is_leap, .. } = date
+  unfold Occasion.on_date(date).day_of(sky, year)
+  unfold date.on_day_29().day_of(sky, year)
+  leap_month = LunarDate { year, month, is_leap: true, day: 1 }
+  @same_namesake(sky, year, month, false)
+  @same_namesake(sky, year, month, true)
+  prove months.find(sky, year, month, false) == some(months.find_ordinary(sky, year, month))
+  prove @has_date(leap_month) == (months.find(sky, year, month, true) is not none)
+
+  lunation = months.find(sky, year, month, is_leap) else months.find_ordinary(sky, year, month)
+  if day == plain { @day_is_in_one_month(day, lunation) }
+}
+
+proof fn Outcome.day_after_is_free(self, keeping: Keeping, day: NearDay) {
+  claim if @puts_off(keeping, day - 1) { not @is_anniversary(keeping.anniversary, day) }
+
+  if @puts_off(keeping, day - 1) { @day_is_in_one_month(day, @month_on(day - 1) + 1) }
 }
 
 pub proof fn Outcome.same_anniversary(
@@ -52,19 +94,13 @@ pub proof fn Outcome.same_anniversary(
 
   require @agrees_with(sky, occasion.cycle_in(year))
 
-  claim (@keeps(occasion, day) and @date_on(day).year == year)
+  claim (@is_kept(keeping_of(date), day) and @year_of(keeping_of(date), day) == year)
     == (day == occasion.day_of(sky, year))
 
-  Date { month, is_leap, .. } = date
-  unfold Occasion.on_date(date).day_of(sky, year)
-  leap_month = LunarDate { year, month, is_leap: true, day: 1 }
-  @same_namesake(sky, year, month, false)
-  @same_namesake(sky, year, month, true)
-  prove months.find(sky, year, month, false) == some(months.find_ordinary(sky, year, month))
-  prove @has_date(leap_month) == (months.find(sky, year, month, true) is not none)
-
-  lunation = months.find(sky, year, month, is_leap) else months.find_ordinary(sky, year, month)
-  if day == Occasion.on_date(date).day_of(sky, year) { @day_is_in_one_month(day, lunation) }
+  date.moves_a_day_at_most(sky, year)
+  @same_plain_anniversary(sky, date, year, day - 1)
+  @same_plain_anniversary(sky, date, year, day)
+  @day_after_is_free(keeping_of(date), day)
 }
 
 proof fn Outcome.same_day_kept(
@@ -107,33 +143,34 @@ pub proof fn Outcome.same_countdown(
   this: Sky,
   last: Sky,
   occasion: Occasion,
-  year: Int,
+  year: occasions.Year,
   today: NearDay,
   end: NearDay,
 ) {
-  require 1900 <= year <= 2199 and today <= end
+  require today <= end
   require @agrees_with(this, occasion.cycle_in(year))
-    and @agrees_with(last, occasion.cycle_in(year - 1))
-  require occasion.is_near(year, end) and occasion.day_of(Sky { zone: @zone }, year - 1) < today
+    and @agrees_with(last, occasion.cycle_in(occasions.year_before(year)))
+  require occasion.is_near(year, end) and occasion.last_is_over(Sky { zone: @zone }, year, today)
   claim @next_keeps(occasion, today, end)
-    == (occasion.day_of(this, year) == end and occasion.day_of(last, year - 1) < today)
+    == (occasion.day_of(this, year) == end and occasion.last_is_over(last, year, today))
 
-  occasion.stays_near(Sky { zone: @zone }, year - 1)
-  occasion.stays_near(last, year - 1)
+  before = occasions.year_before(year)
+  occasion.stays_near(Sky { zone: @zone }, before)
+  occasion.stays_near(last, before)
   this_day = occasion.day_of(this, year)
-  last_day = occasion.day_of(last, year - 1)
+  last_day = occasion.day_of(last, before)
   prove every day: NearDay {
     if today <= day <= end {
-      @keeps(occasion, day) == (day == this_day or day == last_day)
+      @keeps(occasion, day) == (day == this_day or before < year and day == last_day)
     }
   } by {
     // Only this year's occasion and last year's are near enough to fall on such a day.
     @same_day_kept(this, occasion, year, day)
-    @same_day_kept(last, occasion, year - 1, day)
+    @same_day_kept(last, occasion, before, day)
     if @keeps(occasion, day) { @stays_near(occasion, day) }
   }
 
-  prove if today <= last_day { @keeps(occasion, last_day) }
+  prove if before < year and today <= last_day { @keeps(occasion, last_day) }
 }
 
 // Once the occasion of 2199 is over, no supported day has it.
@@ -145,6 +182,8 @@ pub proof fn Outcome.none_is_left(self, sky: Sky, occasion: Occasion, day: NearD
   @same_day_kept(sky, occasion, 2199, day)
   occasion.stays_near(sky, 2199)
   months.month_is_in_its_year(sky, sky.lunation_on(day), 2200)
+  @same_day(sky, day - 1)
+  months.month_is_in_its_year(sky, sky.lunation_on(day - 1), 2200)
   months.new_year_is_in_winter(sky, 2200)
   if @keeps(occasion, day) { @stays_near(occasion, day) }
 }

@@ -16,6 +16,29 @@ pub spec fn Occasion.cycle_in(self, year: Year) -> months.CycleYear {
   }
 }
 
+pub spec fn Date.on_day_29(self) -> Occasion { :on_date(Date { ..self, if_missing: :day_29 }) }
+
+pub proof fn Date.moves_a_day_at_most(self, sky: Sky, year: Year) {
+  claim 0 <= Occasion.on_date(self).day_of(sky, year) - @on_day_29().day_of(sky, year) <= 1
+
+  unfold Occasion.on_date(self).day_of(sky, year)
+  unfold @on_day_29().day_of(sky, year)
+}
+
+// 1898 can't be looked up, so 1899 stands in for it.
+pub spec fn year_before(year: Year) -> Year { max(year - 1, 1899) }
+
+pub spec fn Occasion.last_is_over(self, sky: Sky, year: Year, today: NearDay) -> Bool {
+  year == 1899 or @day_of(sky, year - 1) < today
+}
+
+// True if a year's occasion is on a supported day.
+pub spec fn Occasion.is_in_range(self, sky: Sky, year: Int) -> Bool {
+  1899 <= year <= 2199
+    and NearDay.of(@day_of(sky, year)) is some(day)
+    and dates.is_supported(sky, day)
+}
+
 // True if a day is within 120 of when a year usually has the occasion. No day is near two years'.
 pub spec fn Occasion.is_near(self, year: Int, day: Int) -> Bool {
   days_into_year = match self {
@@ -48,7 +71,8 @@ pub proof fn Occasion.stays_near(self, sky: Sky, year: Year) {
 }
 
 pub proof fn Occasion.is_in_its_year(self, sky: Sky, year: Year) {
-  claim months.new_year(sky, year) <= @day_of(sky, year) < months.new_year(sky, year + 1)
+  claim months.new_year(sky, year) <= @day_of(sky, year) <= months.new_year(sky, year + 1)
+  claim @may_leave_its_year() or @day_of(sky, year) < months.new_year(sky, year + 1)
 
   unfold @day_of(sky, year)
   match self {
@@ -57,6 +81,8 @@ pub proof fn Occasion.is_in_its_year(self, sky: Sky, year: Year) {
       lunation = months.find(sky, year, month, is_leap) else months.find_ordinary(sky, year, month)
       months.month_is_in_its_year(sky, lunation, year)
       months.month_is_in_its_year(sky, lunation, year + 1)
+      months.numbered_in_order(sky, lunation)
+      months.month_is_in_its_year(sky, lunation + 1, year + 1)
     }
     :on_term(_) => {
       months.new_year_is_in_winter(sky, year)
@@ -76,15 +102,25 @@ pub spec fn Occasion.next_year(self, sky: Sky, today: NearDay) -> Int {
   require dates.is_supported(sky, today)
 
   spec this_year = dates.lunar_date(sky, today).year
-  claim result == if @day_of(sky, this_year) >= today { this_year } else { this_year + 1 }
+  claim result
+    == if @may_leave_its_year() and @day_of(sky, this_year - 1) >= today {
+      this_year - 1
+    } else if @day_of(sky, this_year) >= today {
+      this_year
+    } else {
+      this_year + 1
+    }
 
   year = dates.lunar_date(sky, today).year
+  if @may_leave_its_year() and @day_of(sky, year - 1) >= today { return year - 1 }
   if @day_of(sky, year) >= today { year } else { year + 1 }
 }
 
 pub proof fn Occasion.next_year_is_next(self, sky: Sky, today: NearDay, next: Int) {
   require dates.is_supported(sky, today) and next == @next_year(sky, today)
-  claim 1900 <= next <= 2200 and @day_of(sky, next - 1) < today
+  claim 1899 <= next <= 2200
+  claim if next == 1899 { @may_leave_its_year() } else { @day_of(sky, next - 1) < today }
+  claim if next < 2200 and not @may_leave_its_year() { @is_in_range(sky, next) }
   claim if next < 2200 { today <= @day_of(sky, next) <= 84_370 }
 
   year = dates.lunar_date(sky, today).year
@@ -93,48 +129,77 @@ pub proof fn Occasion.next_year_is_next(self, sky: Sky, today: NearDay, next: In
   if next < 2200 {
     @is_in_its_year(sky, next)
     @stays_near(sky, next)
+    lunation = sky.lunation_on(@day_of(sky, next))
+    months.month_is_in_its_year(sky, lunation, next)
+    months.month_is_in_its_year(sky, lunation, next + 1)
   }
+
+  if next > 1899 {
+    @is_in_its_year(sky, next - 1)
+    @stays_near(sky, next - 1)
+  }
+}
+
+pub proof fn Occasion.next_year_is_due(self, sky: Sky, today: NearDay) {
+  require dates.is_supported(sky, today)
+  claim @year_due(sky, today) == @next_year(sky, today)
+
+  year = dates.lunar_date(sky, today).year
+  prove @day_of(sky, year) == @day_in(sky, year)
+  prove @day_of(sky, year - 1) == @day_in(sky, year - 1)
 }
 
 pub proof fn Occasion.counts_to_next_year(self, sky: Sky, today: NearDay, year: Int) {
   require dates.is_supported(sky, today) and year == @next_year(sky, today)
 
   spec from = dates.gregorian_date(today)
-  claim (@count_down(sky, from) succeeds) == (year < 2200)
+  claim (@count_down(sky, from) succeeds) == @is_in_range(sky, year)
   claim if @count_down(sky, from) returns countdown {
     today + countdown.days_left == @day_of(sky, year)
       and countdown.date == dates.gregorian_date(@day_of(sky, year))
   }
 
   prove dates.day_of_gregorian(sky, dates.gregorian_date(today)) == today
-  this_year = dates.lunar_date(sky, today).year
-  prove @day_of(sky, this_year) == @day_in(sky, this_year)
-  if this_year < 2199 {
-    prove @day_of(sky, this_year + 1) == @day_in(sky, this_year + 1)
+  @next_year_is_due(sky, today)
+  @next_year_is_next(sky, today, year)
+  if year < 2200 { prove @day_of(sky, year) == @day_in(sky, year) }
+}
+
+// True if a sky that's tried has a year's occasion on another day, or the one before still to come.
+pub spec fn Occasion.is_in_doubt(self, sky: Sky, today: NearDay, year: Year) -> Bool {
+  this = Doubts.about(sky, @cycle_in(year))
+  last = Doubts.about(sky, @cycle_in(year_before(year)))
+  (any other: Sky {
+    this.cover(other) and other.moved != 0 and @day_of(other, year) != @day_of(sky, year)
+  })
+    or year > 1899 and any other: Sky {
+      last.cover(other) and other.moved != 0 and @day_of(other, year - 1) >= today
+    }
+}
+
+proof fn Occasion.mark_in(self, sky: Sky, today: NearDay, year: Year) {
+  claim if @count_down_to(year, sky, today) returns countdown {
+    countdown.is_uncertain == @is_in_doubt(sky, today, year)
+  }
+
+  prove @day_of(sky, year) == @day_in(sky, year)
+  prove every other: Sky { @day_of(other, year) == @day_in(other, year) }
+
+  if year > 1899 {
+    prove every other: Sky { @day_of(other, year - 1) == @day_in(other, year - 1) }
   }
 }
 
-pub proof fn Occasion.mark(self, sky: Sky, today: NearDay, year: Int) {
-  require dates.is_supported(sky, today) and year == @next_year(sky, today) and 1900 <= year <= 2199
-
-  spec this = Doubts.about(sky, @cycle_in(year))
-  spec last = Doubts.about(sky, @cycle_in(year - 1))
+pub proof fn Occasion.mark(self, sky: Sky, today: NearDay, year: Year) {
+  require dates.is_supported(sky, today) and year == @next_year(sky, today)
   claim if @count_down(sky, dates.gregorian_date(today)) returns countdown {
-    countdown.is_uncertain
-      == ((any other: Sky {
-        this.cover(other) and other.moved != 0 and @day_of(other, year) != @day_of(sky, year)
-      })
-        or any other: Sky {
-          last.cover(other) and other.moved != 0 and @day_of(other, year - 1) >= today
-        })
+    countdown.is_uncertain == @is_in_doubt(sky, today, year)
   }
 
   prove dates.day_of_gregorian(sky, dates.gregorian_date(today)) == today
-  this_year = dates.lunar_date(sky, today).year
-  prove @day_of(sky, this_year) == @day_in(sky, this_year)
-  prove every other: Sky { @day_of(other, year) == @day_in(other, year) }
 
-  prove every other: Sky { @day_of(other, year - 1) == @day_in(other, year - 1) }
+  @next_year_is_due(sky, today)
+  @mark_in(sky, today, year)
 }
 
 pub proof fn Occasion.next_year_is_first(self, sky: Sky, today: NearDay, year: Year) {
@@ -145,7 +210,8 @@ pub proof fn Occasion.next_year_is_first(self, sky: Sky, today: NearDay, year: Y
   claim if next <= year { @day_of(sky, next) <= @day_of(sky, year) }
 
   @next_year_is_next(sky, today, next)
-  @stays_near(sky, next - 1)
+  @stays_near(sky, year)
+  if next > 1899 { @stays_near(sky, next - 1) }
   if next < 2200 { @stays_near(sky, next) }
 }
 

@@ -231,12 +231,13 @@ proof fn countdown_mark(occasion: Occasion, today: NearDay, zone: Zone) {
     occasion.next_year_is_next(sky, today, year)
     if year < 2200 {
       end = occasion.day_of(sky, year)
+      cycle_before = occasion.cycle_in(occasions.year_before(year))
       occasion.mark(sky, today, year)
       occasion.stays_near(sky, year)
       prove every other: Sky {
         if other.zone == zone {
           outcome_of(other).next_keeps(occasion, today, end)
-            == (occasion.day_of(other, year) == end and occasion.day_of(other, year - 1) < today)
+            == (occasion.day_of(other, year) == end and occasion.last_is_over(other, year, today))
         }
       } by {
         outcome_of(other).same_countdown(other, other, occasion, year, today, end)
@@ -246,11 +247,11 @@ proof fn countdown_mark(occasion: Occasion, today: NearDay, zone: Zone) {
         if outcome.zone == zone {
           outcome.next_keeps(occasion, today, end)
             == (occasion.day_of(outcome.sky_in(occasion.cycle_in(year)), year) == end
-              and occasion.day_of(outcome.sky_in(occasion.cycle_in(year - 1)), year - 1) < today)
+              and occasion.last_is_over(outcome.sky_in(cycle_before), year, today))
         }
       } by {
         this = outcome.sky_in(occasion.cycle_in(year))
-        last = outcome.sky_in(occasion.cycle_in(year - 1))
+        last = outcome.sky_in(cycle_before)
         outcome.same_countdown(this, last, occasion, year, today, end)
       }
     }
