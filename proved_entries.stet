@@ -22,6 +22,10 @@ spec fn is_family_entry(entry: Entry) -> Bool {
     and (entry.date.form == Int(DateForm.gregorian) or 0 <= entry.date.is_leap <= 1)
 }
 
+spec fn has_no_year(entry: Entry) -> Bool {
+  is_family_entry(entry) and entry.date.form == Int(DateForm.lunar_without_year)
+}
+
 spec fn as_gregorian(date: SavedDate) -> GregorianDate {
   GregorianDate { year: date.year, month: date.month, day: date.day }
 }
@@ -45,8 +49,7 @@ spec fn keeping_of(entry: Entry, date: LunarDate) -> Keeping {
 }
 
 pub proof fn an_entry_without_a_year_is_its_countdown(entry: Entry, today: GregorianDate) {
-  require is_family_entry(entry) and entry.date.form == Int(DateForm.lunar_without_year)
-  require not chose_day_after(entry)
+  require has_no_year(entry) and not chose_day_after(entry)
 
   spec anniversary = anniversary_of(entry, as_lunar(entry.date))
   claim if next_anniversary(anniversary, today, entry.zone) returns countdown {
@@ -308,11 +311,11 @@ spec fn has_fault(entry: Entry, today: GregorianDate, problem: Problem) -> Bool 
       and reason == problem)
 }
 
-// The first two claims in this file cover the entries that this leaves out.
+// Festivals and dates without a year have claims of their own.
 // `no_observance_is_skipped` says when a sound entry can't be out of range.
 pub proof fn an_entry_is_refused_for_the_right_reason(entry: Entry, today: GregorianDate) {
   require entry.kind != Int(EntryKind.festival)
-  require not (is_family_entry(entry) and entry.date.form == Int(DateForm.lunar_without_year))
+  require not has_no_year(entry)
 
   spec is_sound = from_gregorian(today, entry.zone) succeeds
     and any first: NearDay { begins_on(entry, first) }
@@ -326,5 +329,72 @@ pub proof fn an_entry_is_refused_for_the_right_reason(entry: Entry, today: Grego
       and entry.date.origin() returns some(origin) {
     same_support(origin.day, origin.sky.zone)
     has_origin(entry, origin.day)
+  }
+}
+
+// No other call has the day after, so the next three claims give the rules of a date without a year
+// in full. They hold for every custom.
+
+pub proof fn an_entry_without_a_year_ends_on_its_next_day(entry: Entry, today: NearDay) {
+  require has_no_year(entry) and -720 <= entry.zone <= 840
+
+  spec keeping = keeping_of(entry, as_lunar(entry.date))
+  claim if entry.next(gregorian_date(today)) returns coming {
+    Countdown { date, days_left, is_uncertain } = coming.countdown
+    coming.observance is :anniversary
+      and coming.number == 0
+      and is_next_kept(keeping, today, days_left, best_estimate(entry.zone))
+      and is_supported(today + days_left, entry.zone)
+      and date == gregorian_date(today + days_left)
+      and is_uncertain == may_be_another_day(keeping, today, days_left, entry.zone)
+  }
+
+  counts_without_a_year(entry, gregorian_date(today))
+  if entry.next(gregorian_date(today)) returns coming {
+    sky = Sky { zone: entry.zone }
+    occasion = occasion_for(keeping)
+    finds_day(sky, today)
+    counts_to_next_kept(keeping, today, entry.zone)
+    occasion.counts_to_next_year(sky, today, occasion.next_year(sky, today))
+    same_support(today + coming.countdown.days_left, entry.zone)
+  }
+}
+
+pub proof fn an_entry_without_a_year_is_not_refused_while_it_has_a_day_left(
+  entry: Entry,
+  today: NearDay,
+  later: NearDay,
+) {
+  spec keeping = keeping_of(entry, as_lunar(entry.date))
+
+  require has_no_year(entry) and is_possible(keeping.anniversary)
+  require today <= later and is_supported(today, entry.zone) and is_supported(later, entry.zone)
+  require best_estimate(entry.zone).is_kept(keeping, later)
+
+  claim entry.next(gregorian_date(today)) succeeds
+
+  sky = Sky { zone: entry.zone }
+  occasion = occasion_for(keeping)
+  year = best_estimate(entry.zone).year_of(keeping, later)
+  same_support(today, entry.zone)
+  kept_on_a_supported_day(keeping, later, entry.zone)
+  reaches_a_supported_day(occasion, entry.zone, today, year)
+  occasion.counts_to_next_year(sky, today, occasion.next_year(sky, today))
+  counts_without_a_year(entry, gregorian_date(today))
+}
+
+pub proof fn an_entry_without_a_year_is_refused_for_the_right_reason(
+  entry: Entry,
+  today: GregorianDate,
+) {
+  require has_no_year(entry)
+
+  spec is_real = is_possible(anniversary_of(entry, as_lunar(entry.date)))
+  spec is_sound = is_real and from_gregorian(today, entry.zone) succeeds
+  claim if entry.next(today) succeeds { is_sound }
+  claim if entry.next(today) fails problem {
+    problem == :no_such_date and not is_real
+      or has_fault(entry, today, problem)
+      or problem == :out_of_range and is_sound
   }
 }

@@ -244,3 +244,33 @@ proof fn same_doubt_of_day_100(first: NearDay, zone: Zone, today: NearDay) {
     outcome.same_namesake(outcome.sky_in(year), date.year, date.month, date.is_leap)
   }
 }
+
+proof fn counts_without_a_year(entry: Entry, today: GregorianDate) {
+  require has_no_year(entry) and -720 <= entry.zone <= 840
+
+  spec keeping = keeping_of(entry, as_lunar(entry.date))
+  claim if is_possible(keeping.anniversary)
+      and occasion_for(keeping).count_down(Sky { zone: entry.zone }, today) returns countdown {
+    entry.next(today) == Coming { observance: :anniversary, number: 0, countdown }
+  } else {
+    entry.next(today) fails
+  }
+}
+
+proof fn kept_on_a_supported_day(keeping: Keeping, day: NearDay, zone: Zone) {
+  require is_possible(keeping.anniversary) and is_supported(day, zone)
+  require best_estimate(zone).is_kept(keeping, day)
+
+  spec sky = Sky { zone }
+  spec occasion = occasion_for(keeping)
+  spec year = best_estimate(zone).year_of(keeping, day)
+  claim occasion.is_in_range(sky, year) and occasion.day_of(sky, year) == day
+
+  same_support(day, zone)
+  months.month_is_in_its_year(sky, sky.lunation_on(day), 1900)
+  prove day > -25_567
+  same_support(day - 1, zone)
+  years_are_in_order(day - 1, day, zone)
+  months.stays_near(sky, sky.lunation_on(day - 1))
+  if occasion is :on_date(date) { best_estimate(zone).same_anniversary(sky, date, year, day) }
+}
