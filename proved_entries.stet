@@ -398,3 +398,59 @@ pub proof fn an_entry_without_a_year_is_refused_for_the_right_reason(
       or problem == :out_of_range and is_sound
   }
 }
+
+// The rest compare an entry's rows with the day after and without, apart from any calendar.
+
+spec fn with_day_after(entry: Entry) -> Entry {
+  require 0 <= entry.custom <= 1
+
+  Entry { ..entry, custom: entry.custom + 2 }
+}
+
+pub proof fn the_day_after_only_moves_anniversaries(entry: Entry, today: GregorianDate) {
+  require 0 <= entry.custom <= 1
+  claim if entry.next(today) returns plain and plain.observance is not :anniversary {
+    with_day_after(entry).next(today) returns chosen and chosen == plain
+  }
+
+  claim if with_day_after(entry).next(today) returns chosen
+      and chosen.observance is not :anniversary {
+    entry.next(today) returns plain and plain == chosen
+  }
+}
+
+pub proof fn the_day_after_moves_an_anniversary_by_a_day_at_most(
+  entry: Entry,
+  yesterday: NearDay,
+  today: NearDay,
+) {
+  require 0 <= entry.custom <= 1 and yesterday == today - 1
+
+  // On the day after itself, the plain entry has already gone on to the next year.
+  claim if entry.next(gregorian_date(today)) returns plain
+      and with_day_after(entry).next(gregorian_date(today)) returns chosen {
+    chosen.number == plain.number
+        and 0 <= chosen.countdown.days_left - plain.countdown.days_left <= 1
+      or chosen.countdown.days_left == 0
+        and if entry.next(gregorian_date(yesterday)) returns last {
+          last.countdown.days_left == 0 and last.number == chosen.number
+        }
+  }
+
+  the_day_after_only_moves_anniversaries(entry, gregorian_date(today))
+  if entry.next(gregorian_date(today)) returns plain
+      and plain.observance is :anniversary
+      and with_day_after(entry).next(gregorian_date(today)) succeeds {
+    row_is_of_next_year(entry, today)
+    row_is_of_next_year(with_day_after(entry), today)
+    sky = Sky { zone: entry.zone }
+    occasion = occasion_for(keeping_of(with_day_after(entry), date_kept(entry)))
+    year = occasion.next_year(sky, today)
+    if occasion is :on_date(date) {
+      prove date.on_day_29() == occasion_for(keeping_of(entry, date_kept(entry)))
+      date.same_year_is_due(sky, today)
+      date.moves_a_day_at_most(sky, year)
+      if date.on_day_29().day_of(sky, year) == yesterday { row_on_its_day(entry, year, yesterday) }
+    }
+  }
+}

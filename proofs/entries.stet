@@ -274,3 +274,83 @@ proof fn kept_on_a_supported_day(keeping: Keeping, day: NearDay, zone: Zone) {
   months.stays_near(sky, sky.lunation_on(day - 1))
   if occasion is :on_date(date) { best_estimate(zone).same_anniversary(sky, date, year, day) }
 }
+
+spec fn date_kept(entry: Entry) -> LunarDate {
+  if entry.date.origin() returns some(origin) { origin.lunar_date() } else { as_lunar(entry.date) }
+}
+
+spec fn number_in(entry: Entry, year: Int) -> Int {
+  if has_no_year(entry) { 0 } else { year - date_kept(entry).year }
+}
+
+proof fn finds_origin(entry: Entry) {
+  require is_family_entry(entry) and -720 <= entry.zone <= 840
+  claim if entry.date.origin() returns some(origin) {
+    begins_on(entry, origin.day) and date_kept(entry) == first_date(entry, origin.day)
+  }
+
+  if entry.date.origin() returns some(origin) { same_support(origin.day, origin.sky.zone) }
+}
+
+proof fn row_is_of_next_year(entry: Entry, today: NearDay) {
+  require entry.next(gregorian_date(today)) returns coming and coming.observance is :anniversary
+
+  spec keeping = keeping_of(entry, date_kept(entry))
+  claim is_family_entry(entry)
+    and is_possible(keeping.anniversary)
+    and -720 <= entry.zone <= 840
+    and dates.is_supported(Sky { zone: entry.zone }, today)
+    and if entry.next(gregorian_date(today)) returns row {
+      sky = Sky { zone: entry.zone }
+      year = occasion_for(keeping).next_year(sky, today)
+      1899 <= year <= 2199
+        and today + row.countdown.days_left == occasion_for(keeping).day_of(sky, year)
+        and row.number == number_in(entry, year)
+        and (has_no_year(entry) or row.number >= 1)
+    }
+
+  sky = Sky { zone: entry.zone }
+  finds_day(sky, today)
+  finds_origin(entry)
+  if entry.date.origin() returns some(origin) {
+    has_origin(entry, origin.day)
+    counts_to_anniversary(entry, origin.day, today)
+    prove occasion_kept(entry, origin.day) == occasion_for(keeping)
+    anniversaries_follow_day_100(
+      entry,
+      origin.day,
+      sky,
+      occasion_for(keeping).next_year(sky, today),
+    )
+  } else {
+    counts_without_a_year(entry, gregorian_date(today))
+    occasion = occasion_for(keeping)
+    occasion.counts_to_next_year(sky, today, occasion.next_year(sky, today))
+  }
+}
+
+proof fn row_on_its_day(entry: Entry, year: occasions.Year, day: NearDay) {
+  spec keeping = keeping_of(entry, date_kept(entry))
+
+  require is_family_entry(entry) and is_possible(keeping.anniversary) and -720 <= entry.zone <= 840
+  require occasion_for(keeping).day_of(Sky { zone: entry.zone }, year) == day
+  require has_no_year(entry) or number_in(entry, year) >= 1
+
+  claim if entry.next(gregorian_date(day)) returns row {
+    row.countdown.days_left == 0 and row.number == number_in(entry, year)
+  }
+
+  if entry.next(gregorian_date(day)) succeeds {
+    sky = Sky { zone: entry.zone }
+    occasion = occasion_for(keeping)
+    finds_day(sky, day)
+    finds_origin(entry)
+    if entry.date.origin() returns some(origin) {
+      prove occasion_kept(entry, origin.day) == occasion
+      anniversaries_follow_day_100(entry, origin.day, sky, year)
+    }
+
+    row_is_of_next_year(entry, day)
+    occasion.is_next_on_its_day(sky, day, year)
+  }
+}

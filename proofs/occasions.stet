@@ -215,6 +215,43 @@ pub proof fn Occasion.next_year_is_first(self, sky: Sky, today: NearDay, year: Y
   if next < 2200 { @stays_near(sky, next) }
 }
 
+pub proof fn Occasion.is_next_on_its_day(self, sky: Sky, day: NearDay, year: Year) {
+  require dates.is_supported(sky, day) and day == @day_of(sky, year)
+  claim @next_year(sky, day) == year
+
+  next = @next_year(sky, day)
+  @next_year_is_first(sky, day, year)
+  @next_year_is_next(sky, day, next)
+  @stays_near(sky, year)
+  @stays_near(sky, next)
+}
+
+// The same year is due with the day after as without, except on the day after itself.
+pub proof fn Date.same_year_is_due(self, sky: Sky, today: NearDay) {
+  require dates.is_supported(sky, today)
+
+  spec occasion = Occasion.on_date(self)
+  spec plain = @on_day_29()
+  spec year = occasion.next_year(sky, today)
+  claim year == plain.next_year(sky, today)
+    or 1899 <= year <= 2199
+      and occasion.day_of(sky, year) == today
+      and plain.day_of(sky, year) == today - 1
+
+  plain_year = plain.next_year(sky, today)
+  if year < 2200 {
+    @moves_a_day_at_most(sky, year)
+    occasion.next_year_is_first(sky, today, year)
+    plain.next_year_is_first(sky, today, year)
+  }
+
+  if plain_year < 2200 {
+    @moves_a_day_at_most(sky, plain_year)
+    occasion.next_year_is_first(sky, today, plain_year)
+    plain.next_year_is_first(sky, today, plain_year)
+  }
+}
+
 // Whatever the two skies, a day's month is kept after its 100th day only in later years.
 pub proof fn only_later_years_follow_day_100(
   then: Sky,
