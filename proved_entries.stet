@@ -447,7 +447,6 @@ pub proof fn the_day_after_moves_an_anniversary_by_a_day_at_most(
     occasion = occasion_for(keeping_of(with_day_after(entry), date_kept(entry)))
     year = occasion.next_year(sky, today)
     if occasion is :on_date(date) {
-      prove date.on_day_29() == occasion_for(keeping_of(entry, date_kept(entry)))
       date.same_year_is_due(sky, today)
       date.moves_a_day_at_most(sky, year)
       if date.on_day_29().day_of(sky, year) == yesterday { row_on_its_day(entry, year, yesterday) }

@@ -60,16 +60,8 @@ proof fn counts_to_next_kept(keeping: Keeping, today: NearDay, zone: Zone) {
     prove every outcome: Outcome {
       is_next_kept(keeping, today, countdown.days_left, outcome)
         == outcome.next_keeps(occasion, today, today + countdown.days_left)
-    } by {
-      same_next_kept(keeping, today, countdown.days_left, outcome)
     }
   }
-}
-
-proof fn same_next_kept(keeping: Keeping, today: NearDay, days_left: Int, outcome: Outcome) {
-  require is_possible(keeping.anniversary)
-  claim is_next_kept(keeping, today, days_left, outcome)
-    == outcome.next_keeps(occasion_for(keeping), today, today + days_left)
 }
 
 proof fn reaches_a_supported_day(
@@ -86,7 +78,6 @@ proof fn reaches_a_supported_day(
   spec next = occasion.next_year(sky, today)
   claim occasion.is_in_range(sky, next) and occasion.day_of(sky, next) <= occasion.day_of(sky, year)
 
-  occasion.next_year_is_first(sky, today, year)
   occasion.next_year_is_next(sky, today, next)
   years_are_in_order(today, occasion.day_of(sky, next), zone)
   years_are_in_order(occasion.day_of(sky, next), occasion.day_of(sky, year), zone)
@@ -268,7 +259,6 @@ proof fn kept_on_a_supported_day(keeping: Keeping, day: NearDay, zone: Zone) {
 
   same_support(day, zone)
   months.month_is_in_its_year(sky, sky.lunation_on(day), 1900)
-  prove day > -25_567
   same_support(day - 1, zone)
   years_are_in_order(day - 1, day, zone)
   months.stays_near(sky, sky.lunation_on(day - 1))
@@ -313,9 +303,7 @@ proof fn row_is_of_next_year(entry: Entry, today: NearDay) {
   finds_day(sky, today)
   finds_origin(entry)
   if entry.date.origin() returns some(origin) {
-    has_origin(entry, origin.day)
     counts_to_anniversary(entry, origin.day, today)
-    prove occasion_kept(entry, origin.day) == occasion_for(keeping)
     anniversaries_follow_day_100(
       entry,
       origin.day,
@@ -323,7 +311,6 @@ proof fn row_is_of_next_year(entry: Entry, today: NearDay) {
       occasion_for(keeping).next_year(sky, today),
     )
   } else {
-    counts_without_a_year(entry, gregorian_date(today))
     occasion = occasion_for(keeping)
     occasion.counts_to_next_year(sky, today, occasion.next_year(sky, today))
   }
@@ -343,10 +330,8 @@ proof fn row_on_its_day(entry: Entry, year: occasions.Year, day: NearDay) {
   if entry.next(gregorian_date(day)) succeeds {
     sky = Sky { zone: entry.zone }
     occasion = occasion_for(keeping)
-    finds_day(sky, day)
     finds_origin(entry)
     if entry.date.origin() returns some(origin) {
-      prove occasion_kept(entry, origin.day) == occasion
       anniversaries_follow_day_100(entry, origin.day, sky, year)
     }
 

@@ -65,8 +65,6 @@ proof fn Outcome.same_plain_anniversary(
   }
 
   Date { month, is_leap, .. } = date
-  unfold Occasion.on_date(date).day_of(sky, year)
-  unfold date.on_day_29().day_of(sky, year)
   leap_month = LunarDate { year, month, is_leap: true, day: 1 }
   @same_namesake(sky, year, month, false)
   @same_namesake(sky, year, month, true)
@@ -75,12 +73,6 @@ proof fn Outcome.same_plain_anniversary(
 
   lunation = months.find(sky, year, month, is_leap) else months.find_ordinary(sky, year, month)
   if day == plain { @day_is_in_one_month(day, lunation) }
-}
-
-proof fn Outcome.day_after_is_free(self, keeping: Keeping, day: NearDay) {
-  claim if @puts_off(keeping, day - 1) { not @is_anniversary(keeping.anniversary, day) }
-
-  if @puts_off(keeping, day - 1) { @day_is_in_one_month(day, @month_on(day - 1) + 1) }
 }
 
 pub proof fn Outcome.same_anniversary(
@@ -100,7 +92,6 @@ pub proof fn Outcome.same_anniversary(
   date.moves_a_day_at_most(sky, year)
   @same_plain_anniversary(sky, date, year, day - 1)
   @same_plain_anniversary(sky, date, year, day)
-  @day_after_is_free(keeping_of(date), day)
 }
 
 proof fn Outcome.same_day_kept(

@@ -20,9 +20,6 @@ pub spec fn Date.on_day_29(self) -> Occasion { :on_date(Date { ..self, if_missin
 
 pub proof fn Date.moves_a_day_at_most(self, sky: Sky, year: Year) {
   claim 0 <= Occasion.on_date(self).day_of(sky, year) - @on_day_29().day_of(sky, year) <= 1
-
-  unfold Occasion.on_date(self).day_of(sky, year)
-  unfold @on_day_29().day_of(sky, year)
 }
 
 // 1898 can't be looked up, so 1899 stands in for it.
@@ -184,10 +181,6 @@ proof fn Occasion.mark_in(self, sky: Sky, today: NearDay, year: Year) {
 
   prove @day_of(sky, year) == @day_in(sky, year)
   prove every other: Sky { @day_of(other, year) == @day_in(other, year) }
-
-  if year > 1899 {
-    prove every other: Sky { @day_of(other, year - 1) == @day_in(other, year - 1) }
-  }
 }
 
 pub proof fn Occasion.mark(self, sky: Sky, today: NearDay, year: Year) {
@@ -195,8 +188,6 @@ pub proof fn Occasion.mark(self, sky: Sky, today: NearDay, year: Year) {
   claim if @count_down(sky, dates.gregorian_date(today)) returns countdown {
     countdown.is_uncertain == @is_in_doubt(sky, today, year)
   }
-
-  prove dates.day_of_gregorian(sky, dates.gregorian_date(today)) == today
 
   @next_year_is_due(sky, today)
   @mark_in(sky, today, year)
@@ -211,8 +202,6 @@ pub proof fn Occasion.next_year_is_first(self, sky: Sky, today: NearDay, year: Y
 
   @next_year_is_next(sky, today, next)
   @stays_near(sky, year)
-  if next > 1899 { @stays_near(sky, next - 1) }
-  if next < 2200 { @stays_near(sky, next) }
 }
 
 pub proof fn Occasion.is_next_on_its_day(self, sky: Sky, day: NearDay, year: Year) {
@@ -223,7 +212,6 @@ pub proof fn Occasion.is_next_on_its_day(self, sky: Sky, day: NearDay, year: Yea
   @next_year_is_first(sky, day, year)
   @next_year_is_next(sky, day, next)
   @stays_near(sky, year)
-  @stays_near(sky, next)
 }
 
 // The same year is due with the day after as without, except on the day after itself.
@@ -238,17 +226,9 @@ pub proof fn Date.same_year_is_due(self, sky: Sky, today: NearDay) {
       and occasion.day_of(sky, year) == today
       and plain.day_of(sky, year) == today - 1
 
-  plain_year = plain.next_year(sky, today)
   if year < 2200 {
     @moves_a_day_at_most(sky, year)
-    occasion.next_year_is_first(sky, today, year)
     plain.next_year_is_first(sky, today, year)
-  }
-
-  if plain_year < 2200 {
-    @moves_a_day_at_most(sky, plain_year)
-    occasion.next_year_is_first(sky, today, plain_year)
-    plain.next_year_is_first(sky, today, plain_year)
   }
 }
 
