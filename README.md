@@ -64,7 +64,8 @@ In the other calls, any byte but 0 or 1 there can put a birthday in the wrong mo
 you read back from flash. The header describes each field and each refusal.
 
 **Birthdays.** One in a leap month is kept in that leap month if the year has it, and otherwise in
-the ordinary month of the same number. One on day 30 is kept on day 29 of a short month.
+the ordinary month of the same number. One on day 30 is kept on day 29 of a short month, though an
+entry in the list can choose the day after.
 
 **Uncertainty.** An event is too near midnight to call if it's within a minute of it. From 2025 the
 margin is two minutes, and it grows by one every 25 years, since the earth's spin can't be foreseen.
@@ -110,6 +111,21 @@ follow from the next lunar year, numbered from 1. Such a date is checked and con
 For a date in a leap month, the custom `leap_month_if_any` is the rule under Birthdays, and
 `ordinary_month` never waits for a leap month.
 
+**A missing day 30.** Those two customs keep it on day 29. To keep it on the day after day 29, set
+the entry's `custom` to the one that ends in `_day_after`. Entries that are already in flash need no
+change.
+
+| `.custom = lunar_LeapCustom_…` | Saved as | A date in a leap month | A missing day 30 |
+|-|-|-|-|
+| `leap_month_if_any` | 0 | The leap month, if the year has it | Day 29 |
+| `ordinary_month` | 1 | The ordinary month | Day 29 |
+| `leap_month_if_any_day_after` | 2 | The leap month, if the year has it | The day after |
+| `ordinary_month_day_after` | 3 | The ordinary month | The day after |
+
+Any other number is `bad_entry`, except in a festival, which ignores it. The month is picked first,
+and the anniversary keeps its number, even if the day after is New Year's Day. If that day begins
+lunar year 2200, the entry is `out_of_range`.
+
 A row is marked as a countdown is, including while an observance that seems over may remain. A lunar
 date that may be on another day, or not exist, marks its 49th and 100th days. A Gregorian date whose
 lunar date is uncertain marks all its anniversaries instead.
@@ -126,8 +142,8 @@ Stet's `time` module, whose claims are taken as given.
   numbered in order, and the solar term is the last to have begun.
 - The winter solstice is in ordinary month 11. A month is a leap month exactly if it's the first
   without a major term, of thirteen from one eleventh month to the next.
-- An anniversary is kept on exactly one day of each lunar year. Its countdown ends on such a day,
-  and never passes over one.
+- `lunar_next_anniversary` keeps an anniversary on exactly one day of each lunar year. Its countdown
+  ends on such a day, and never passes over one.
 - A festival's countdown ends on the first day, from today on, that has the festival's date or
   begins its term. From a supported day, it's only refused in lunar year 2199, once the festival is
   over.
@@ -142,10 +158,15 @@ Stet's `time` module, whose claims are taken as given.
 - The list has the first rows of the order above, as many as there's room for, and counts every
   refusal. A row depends only on its own entry, its place and today. No good entry loses its row to
   one that's refused or due later, and spare room is left alone.
-- A festival's row, or that of a date without a year, is its countdown, with number 0.
+- A festival's row is its countdown, with number 0. So is that of a date without a year, under
+  customs 0 and 1. Under all four, such a date's row is the first day from today on that it's kept,
+  and is marked exactly if some errors within the margins would make that another day.
 - With a year, a row is the entry's first observance from today on, with the right name and number.
   Anniversary 1 follows the 100th day, and each later one is numbered one higher than the last.
 - Such a row is marked exactly as described under List the coming days.
+- Choosing the day after doesn't change the row of a festival, a 49th day or a 100th. If an entry
+  has an anniversary's row both ways, the choice keeps its number and makes it a day later at most.
+  That includes the day after itself, whose row is compared with yesterday's.
 - A damaged entry is refused, as is every entry if today is bad, with a reason that applies. A sound
   one is only refused if it has no observance left in the supported years.
 - No call panics or loops forever, whatever an entry holds, given that each `bool` that's read is 0
@@ -162,6 +183,8 @@ Stet's `time` module, whose claims are taken as given.
   dates and the terms' names are compared with the published ones of 2024. Birthdays and memorials
   are compared with the model too, around each day on which their rows can change.
 - **The four countries' zones.**
+- **That an entry's layout in flash hasn't changed.** test/hosts.sh lists one from its saved words,
+  under each custom.
 - **The built library,** from C. test/hosts.sh converts every date in 105 zones and checks the
   sample clock, and slow/every-zone.sh tries all 1,561 zones. Both also give each byte of an entry
   every value, in room that isn't cleared, and list a million entries.
