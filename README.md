@@ -131,46 +131,59 @@ date that may be on another day, or not exist, marks its 49th and 100th days. A 
 lunar date is uncertain marks all its anniversaries instead.
 
 ## What's proved
-These hold in every zone and supported year, for the minutes in the table of events. They're stated
-in proved.stet, proved_entries.stet, lunar.stet and agenda.stet. Gregorian dates are numbered by
-Stet's `time` module, whose claims are taken as given.
+These hold in every zone and supported year. They take the table of events as right, though it's
+only tested, and they rely on the claims of Stet's `time` module for Gregorian dates. Except where a
+rule speaks of margins, it goes by the best estimate. The claims are in proved.stet,
+proved_entries.stet, lunar.stet and agenda.stet.
+
+**Dates**
 - Converting a date and back gives the same answer, from either calendar, apart from the solar
   term's mark.
-- A date is accepted exactly if it exists and is in the supported lunar years, and otherwise it's
-  refused for the right reason. So is a zone outside -720 to 840.
+- A date is accepted exactly if it exists, it's in the supported lunar years, and its zone is from
+  -720 to 840. Otherwise it's refused for the right reason.
 - A month begins on the local day of its new moon and has 29 or 30 days. Days and months are
   numbered in order, and the solar term is the last to have begun.
 - The winter solstice is in ordinary month 11. A month is a leap month exactly if it's the first
   without a major term, of thirteen from one eleventh month to the next.
+
+**Countdowns**
 - `lunar_next_anniversary` keeps an anniversary on exactly one day of each lunar year. Its countdown
   ends on such a day, and never passes over one.
 - A festival's countdown ends on the first day, from today on, that has the festival's date or
   begins its term. From a supported day, it's only refused in lunar year 2199, once the festival is
   over.
-- No countdown starts from a date or a zone that would be refused, or counts to an impossible
-  anniversary or an unknown festival. The reason that it gives for a refusal is one that applies.
-- A date, a month's length, a solar term or a countdown that isn't marked uncertain stays the same
-  wherever each event falls within its margin. One that's marked would be different for some such
-  errors, in the senses given under Uncertainty. A lunar date of a supported year is refused as
-  `doubtful_date` exactly if it only exists with some such errors. outcomes.stet states the calendar
-  with an error for every event, apart from the library's code.
+- A countdown is refused if today or the zone is bad, the anniversary is impossible or the festival
+  is unknown. The reason that it gives is one that applies.
+
+**Uncertainty**
+- A date, a month's length, a solar term or a countdown is marked exactly if moving events within
+  their margins could change it, as described under Uncertainty above.
+- A lunar date of a supported year is refused as `doubtful_date` exactly if it only exists with
+  events moved in that way.
 - The margin is the one given above, and each step comes on January 1 in Greenwich.
-- The list has the first rows of the order above, as many as there's room for, and counts every
-  refusal. A row depends only on its own entry, its place and today. No good entry loses its row to
-  one that's refused or due later, and spare room is left alone.
-- A festival's row is its countdown, with number 0. So is that of a date without a year, under
-  customs 0 and 1. Under all four, such a date's row is the first day from today on that it's kept,
-  and is marked exactly if some errors within the margins would make that another day.
+
+**The list**
+- It has the first rows of the order above, as many as there's room for, and counts every refusal.
+  A row depends only on its own entry, its place and today. No good entry loses its row to one
+  that's refused or due later, and spare room is left alone.
+- A festival's row is its countdown, with number 0.
+- The row of a date without a year is the first day from today on that its custom keeps it, with
+  number 0. Under customs 0 and 1, that's what `lunar_next_anniversary` gives, taking the month as
+  ordinary under custom 1.
 - With a year, a row is the entry's first observance from today on, with the right name and number.
   Anniversary 1 follows the 100th day, and each later one is numbered one higher than the last.
-- Such a row is marked exactly as described under List the coming days.
-- Choosing the day after doesn't change the row of a festival, a 49th day or a 100th. If an entry
-  has an anniversary's row both ways, the choice keeps its number and makes it a day later at most.
-  That includes the day after itself, whose row is compared with yesterday's.
-- A damaged entry is refused, as is every entry if today is bad, with a reason that applies. A sound
-  one is only refused if it has no observance left in the supported years.
-- No call panics or loops forever, whatever an entry holds, given that each `bool` that's read is 0
-  or 1.
+- Rows are marked exactly as described under List the coming days. So a doubt about the birth or the
+  death can mark a row whose day would be the same either way.
+- Choosing the day after doesn't change the row of a festival, a 49th day or a 100th. An anniversary
+  keeps its number and is a day later at most, but is refused if that day is in lunar year 2200.
+- An entry is refused, with a reason that applies, if today is bad or a field that it uses is
+  invalid. Otherwise it's only refused if it has no observance left in the supported years. Damage
+  that leaves another valid entry isn't noticed: all zeros, for example, is New Year in Greenwich.
+
+**Every call**
+- No call panics or loops forever, whatever an entry holds. That assumes that the firmware passes
+  good pointers and sizes, 0 or 1 in each `bool` that's read, and rows that don't overlap the
+  entries or `today`.
 
 ## What's only tested
 - **The table, and that the margins are wide enough.** Every event is within its margin of a second
