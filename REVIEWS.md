@@ -44,3 +44,51 @@ These look deliberate, but could hurt a user. Zones are 480 unless given.
 8. **The two open questions in NOTES.md** behave as written there. With custom 2, a birthday of lunar
    2023, month 12, day 30 has anniversary 3 on New Year's Day, 2027-02-06. In zone 0 on 2199-12-01,
    month 12, day 30 is on 2200-02-13 with custom 0, and `out_of_range` with custom 2.
+
+## 2027-01-06, at f756844
+**One small bug, in the sample clock. None found in the library.**
+
+### The bug: outside China's zone, the sample clock can give Grandmother two birthdays
+| Input | The countdown says | The list below it says |
+|-|-|-|
+| `dist/clock 2029-07-10 540` | 2029-07-11, tomorrow | 2029-07-10, today! |
+| `dist/clock 2029-07-11 540` | 2029-07-11, today! | Nothing, since hers is over |
+| `dist/clock 2027-07-02 -480` | 2027-07-02, today! | 2027-07-03, tomorrow |
+| `dist/clock 2027-07-03 -480` | 2028-07-20, in 383 days | 2027-07-03, today! |
+
+Both lines should give the same day, since her birthday comes once in every lunar year (rule 6 of
+NOTES.md). Either day would do: one is right in the clock's zone, and the other in China's. But the
+face shows both, with no mark and no zone.
+
+### What I tried
+I looked where the last review didn't, through the released C library.
+- **An outside calendar, ICU 72.** I compared 3,711 Chinese months from 1900, and 3,563 Korean ones
+  from 1912. All but 34 begin on the same day, and those have a new moon within 17 minutes of
+  midnight. The leap month differs in China in 1917, 1922, 1987, 2147, 2172 and 2199, and in Korea
+  in 2128, 2147 and 2199. That looks like ICU's rougher astronomy. Its sun is up to three hours from
+  the table, but once I allow for the slow change in the earth's orbit, all 7,200 terms agree to
+  26 minutes. So I saw no gross mistake, but ICU is too rough to check the margins, and point 1
+  above stands.
+- **The build from before the ticket** (6346f61). It gives the same 13 million rows, for festivals
+  and customs 0 and 1. The other calls agree too, on every supported day in five zones.
+- **Whole lives.** I followed a memorial for every day 30, and for days 1 and 29 of every leap month,
+  from its 49th day to 2199. Under all four customs in three zones, that's 4 million observances,
+  and each fell on the day that the conversions give.
+- **What firmware does.** Five threads at once, calls from a timer's signal, read-only entries and
+  room that ends at a guard page all gave the same answers, from -O0 to -O3, and valgrind found
+  nothing. The stack stays under 2 KB at -O0, and `-fpack-struct` is refused when compiling.
+  README.md's two examples print what it says.
+- **An arm64 build,** which I could only read. Its archive takes 65 KiB, and uses no floating-point
+  register and nothing from the C library.
+
+### For the owner to decide
+1. **Should README.md warn that another calendar may disagree about the coming New Year?** In China
+   the library has 2027-02-06 and 2030-02-03, unmarked, where ICU 72 has 2027-02-07 and 2030-02-02.
+   The new moons are at 23:56 and 00:07, and the tests' published calendar sides with the library.
+   But a family whose phone goes by ICU may think that the clock is wrong.
+2. **Should a zone that no country has used be refused?** Hours typed for minutes are accepted. With
+   8 for 480, 2027-01-07 is month 12, day 1, unmarked, and not month 11, day 30. The sample clock
+   reads `+0800` as 800 minutes, and puts New Year on 2027-02-07.
+3. **Will the firmware be compiled with floating point turned off?** On x86-64, with `-mno-sse` or
+   `-mgeneral-regs-only`, gcc 12 warns that Stet's generated lunar_rt.h uses an undeclared
+   `__builtin_ia32_stmxcsr`. The library still links and runs, but `-Werror` stops the build.
