@@ -180,22 +180,43 @@ test "the day after is certain when only its month's length isn't" {
   expect day_after(entry).next(on(2057, 9, 1)) == row
 }
 
-test "an anniversary that's kept on New Year's Day has the old year's number" {
-  // Month 12 of 2026 has 29 days, and that of 2027 too.
-  entry = day_after(birthday(saved_lunar(ordinary(2023, 12, 30))))
-  expect entry.next(on(2027, 2, 5)) == due(:anniversary, 3, on(2027, 2, 6), 1)
-  expect entry.next(on(2027, 2, 6)) == due(:anniversary, 3, on(2027, 2, 6), 0)
-  expect entry.next(on(2027, 2, 7)) == due(:anniversary, 4, on(2028, 1, 26), 353)
+test "a missing day 30 of the year's last month is kept on day 29 under every custom" {
+  entry = birthday(yearless(12, 30), each(LeapCustom.all))
+  expect entry.next(today) == due(:anniversary, 0, on(2027, 2, 5), 30)
+  expect entry.next(on(2027, 2, 6)) == due(:anniversary, 0, on(2028, 1, 25), 353)
 }
 
-test "at the ends of the supported years, the day after counts if it's a supported day" {
-  // In this zone, the last months of 1899 and 2199 both have 29 days.
-  entry = Entry { ..birthday(yearless(12, 30)), zone: -300 }
-  first_day = on(1900, 1, 30)
-  expect day_after(entry).next(first_day) == due(:anniversary, 0, first_day, 0)
-  expect day_after(entry).next(on(1900, 1, 29)) fails :out_of_range
+test "a memorial on the year's last day comes once in 2029, and once in 2030" {
+  date = each(saved_gregorian(on(2024, 2, 9)), saved_lunar(ordinary(2023, 12, 30)))
+  entry = day_after(memorial(date))
+  expect entry.next(on(2029, 1, 1)) == due(:anniversary, 5, on(2029, 2, 12), 42)
+  expect entry.next(on(2029, 2, 13)) == due(:anniversary, 6, on(2030, 2, 2), 354)
+  expect entry.next(on(2030, 2, 3)) == due(:anniversary, 7, on(2031, 1, 22), 353)
+}
 
-  last_day = on(2200, 2, 13)
-  expect entry.next(last_day) == due(:anniversary, 0, last_day, 0)
-  expect day_after(entry).next(last_day) fails :out_of_range
+test "no anniversary crosses an end of the supported years" {
+  // In this zone, the last months of 1899 and 2199 both have 29 days.
+  entry = Entry { ..birthday(yearless(12, 30), each(LeapCustom.all)), zone: -300 }
+  expect entry.next(on(1900, 1, 29)) fails :out_of_range
+  expect entry.next(on(1900, 1, 30)) == due(:anniversary, 0, on(1901, 2, 17), 383)
+  expect entry.next(on(2200, 2, 13)) == due(:anniversary, 0, on(2200, 2, 13), 0)
+}
+
+test "the year's last day is certain, whichever day its month began" {
+  entry = Entry { ..day_after(birthday(yearless(12, 30))), zone: 540 }
+  expect entry.next(on(2097, 1, 1)) == due(:anniversary, 0, on(2097, 2, 11), 41)
+}
+
+test "a leap month 12 is the year's last" {
+  entry = Entry { ..day_after(birthday(yearless(12, 30, is_leap: 1))), zone: -360 }
+  expect entry.next(on(2147, 12, 1)) == due(:anniversary, 0, on(2148, 2, 18), 79)
+}
+
+test "any other month uses the day after, even a month 12 that has a leap month after it" {
+  expect day_after(birthday(yearless(5, 30))).next(today)
+    == due(:anniversary, 0, on(2027, 7, 4), 179)
+
+  // That day may instead be New Year's Day, which would leave the birthday on day 29.
+  entry = Entry { ..day_after(birthday(yearless(12, 30))), zone: 155 }
+  expect entry.next(on(2147, 12, 1)) == due(:anniversary, 0, on(2148, 1, 21), 51).marked()
 }
