@@ -1,13 +1,7 @@
 # Notes
 
 ## Open questions about the spec
-- **Is a missing day 30 of the year's last month kept on New Year's Day?** It is, if the family chose
-  the day after, since the ticket gives it "the number that it would have had". So rules 6 and 10
-  count it as the old year's, though its day is in the new one. The alternative is to leave it on
-  day 29 in that month alone.
-- **What if that New Year's Day is at an end of the supported years?** The day decides, as it does
-  for a 49th or 100th day. So 2199's anniversary is then `out_of_range`, and a date without a year
-  has 1899's on the first day of 1900. The alternative is to go by the anniversary's year.
+None.
 
 ## Rules that must always hold
 1. Converting a date and back gives me the same day, whichever calendar I start from.
@@ -23,9 +17,11 @@
    entry.
 9. The list never leaves out an entry that's due sooner than one it shows, and a bad entry never
    hides or changes a good one.
-10. No observance is skipped, and each anniversary comes once per lunar year, numbered one higher
-    than the last where the year is known.
-11. A good entry that's already in flash gives the same row as before, with its bytes unchanged.
+10. No observance is skipped. Under every custom, an anniversary falls on exactly one day of each
+    lunar year from its first on, going by the year that the day is really in. It's numbered one
+    higher than the last where the year is known.
+11. Nothing that's saved in flash needs rewriting. Entries, dates and anniversaries keep their size,
+    their layout and the meaning of their numbers, and their unused bytes may hold anything.
 12. Choosing the day after for a missing day 30 never moves an anniversary by more than a day, and
     never moves a 49th or 100th day.
 
@@ -50,6 +46,7 @@
   begin in the following lunar year, from number 1.
 - A birthday's or a memorial's custom also says whether day 30 of a short month is kept on day 29 or
   on the day after. The month is picked first, and the anniversary's number is the same either way.
+  In a lunar year's last month, ordinary or leap, it's day 29 under every custom.
 - A date with a year is checked and converted in the zone of its time. Today is checked in each
   entry's own zone, so at the ends of the supported years it can be good for only some entries.
 - A festival ignores the date, the date's zone and the custom, and other entries ignore the festival.

@@ -157,22 +157,19 @@ pub spec fn Outcome.is_anniversary(self, anniversary: Anniversary, day: NearDayO
 // An anniversary, and what its family does when day 30 is missing.
 pub spec data Keeping { anniversary: Anniversary, if_missing: MissingDay }
 
-// True if day 30 would be kept on this day 29, but the family chose the day after.
+// True if day 30 would be kept on this day 29, but the family chose the day after, and the year has
+// one.
 spec fn Outcome.puts_off(self, keeping: Keeping, day: NearDayOrEve) -> Bool {
   keeping.if_missing is :day_after
     and keeping.anniversary.day == 30
     and @is_anniversary(keeping.anniversary, day)
     and @date_on(day).day == 29
+    and not @is_eve(day)
 }
 
 pub spec fn Outcome.is_kept(self, keeping: Keeping, day: NearDay) -> Bool {
   @puts_off(keeping, day - 1)
     or @is_anniversary(keeping.anniversary, day) and not @puts_off(keeping, day)
-}
-
-// One that's put off belongs to the year in which it would have been kept.
-pub spec fn Outcome.year_of(self, keeping: Keeping, day: NearDay) -> Int {
-  if @puts_off(keeping, day - 1) { @date_on(day - 1).year } else { @date_on(day).year }
 }
 
 pub spec fn Outcome.is_festival(self, festival: Festival, day: NearDay) -> Bool {
@@ -203,7 +200,7 @@ spec fn Outcome.begins(self, name: SolarTerm, day: NearDay) -> Bool {
 }
 
 // True if ordinary month 1 begins on the next day.
-spec fn Outcome.is_eve(self, day: NearDay) -> Bool {
+spec fn Outcome.is_eve(self, day: NearDayOrEve) -> Bool {
   next = @month_on(day) + 1
   @new_moon_day(next) == day + 1 and @name_of(next).month == 1 and not @name_of(next).is_leap
 }

@@ -99,7 +99,7 @@ spec fn observes(
     :day_49 => entry.kind == Int(EntryKind.memorial) and day == first + 48 and number == 0
     :day_100 => day == first + 99 and number == 0
     :anniversary => calendar.is_kept(keeping_of(entry, date), day)
-      and number == calendar.year_of(keeping_of(entry, date), day) - date.year
+      and number == calendar.date_on(day).year - date.year
       and number >= 1
   }
 }
@@ -149,7 +149,7 @@ pub proof fn no_observance_is_skipped(
   has_origin(entry, first)
   same_support(today, entry.zone)
   same_support(later, entry.zone)
-  year = best_estimate(entry.zone).year_of(keeping_of(entry, first_date(entry, first)), later)
+  year = dates.lunar_date(sky, later).year
   if observance is :anniversary {
     if later > -25_567 {
       same_support(later - 1, entry.zone)
@@ -375,7 +375,7 @@ pub proof fn an_entry_without_a_year_is_not_refused_while_it_has_a_day_left(
 
   sky = Sky { zone: entry.zone }
   occasion = occasion_for(keeping)
-  year = best_estimate(entry.zone).year_of(keeping, later)
+  year = dates.lunar_date(sky, later).year
   same_support(today, entry.zone)
   kept_on_a_supported_day(keeping, later, entry.zone)
   reaches_a_supported_day(occasion, entry.zone, today, year)
@@ -393,9 +393,39 @@ pub proof fn an_entry_without_a_year_is_refused_for_the_right_reason(
   spec is_sound = is_real and from_gregorian(today, entry.zone) succeeds
   claim if entry.next(today) succeeds { is_sound }
   claim if entry.next(today) fails problem {
-    problem == :no_such_date and not is_real
-      or has_fault(entry, today, problem)
-      or problem == :out_of_range and is_sound
+    problem == :no_such_date and not is_real or stops_countdown(problem, today, entry.zone)
+  }
+}
+
+// True if a day is in this lunar year, and the entry's row then says that its anniversary is today.
+spec fn falls_on(entry: Entry, year: Int, day: NearDay) -> Bool {
+  from_gregorian(gregorian_date(day), entry.zone) returns answer
+    and answer.lunar.year == year
+    and entry.next(gregorian_date(day)) returns coming
+    and coming.observance is :anniversary
+    and coming.countdown.days_left == 0
+}
+
+// True if nothing is wrong with a birthday or a memorial, and its date has no year or an earlier
+// one.
+spec fn is_due_in(entry: Entry, year: Int) -> Bool {
+  1900 <= year <= 2199
+    and -720 <= entry.zone <= 840
+    and if has_no_year(entry) {
+      is_possible(anniversary_of(entry, as_lunar(entry.date)))
+    } else {
+      any first: NearDay {
+        begins_on(entry, first) and first_date(entry, first).year < year
+      }
+    }
+}
+
+// This only goes by what the clock shows, so it knows nothing of where a custom puts the day.
+pub proof fn an_anniversary_comes_once_in_every_year(entry: Entry, year: Int) {
+  require is_due_in(entry, year)
+  claim any day: NearDay { falls_on(entry, year, day) }
+  claim every day: NearDay, other: NearDay {
+    if falls_on(entry, year, day) and falls_on(entry, year, other) { day == other }
   }
 }
 

@@ -151,7 +151,7 @@ proof fn is_kept_in_year(entry: Entry, first: NearDay, year: occasions.Year, day
 
   spec best = best_estimate(entry.zone)
   spec keeping = keeping_of(entry, first_date(entry, first))
-  claim (best.is_kept(keeping, day) and best.year_of(keeping, day) == year)
+  claim (best.is_kept(keeping, day) and best.date_on(day).year == year)
     == (day == occasion_kept(entry, first).day_of(Sky { zone: entry.zone }, year))
 
   if occasion_kept(entry, first) is :on_date(date) {
@@ -254,7 +254,7 @@ proof fn kept_on_a_supported_day(keeping: Keeping, day: NearDay, zone: Zone) {
 
   spec sky = Sky { zone }
   spec occasion = occasion_for(keeping)
-  spec year = best_estimate(zone).year_of(keeping, day)
+  spec year = dates.lunar_date(sky, day).year
   claim occasion.is_in_range(sky, year) and occasion.day_of(sky, year) == day
 
   same_support(day, zone)

@@ -20,7 +20,7 @@ pub spec fn Outcome.keeps(self, occasion: Occasion, day: NearDay) -> Bool {
 // The year whose occasion is kept on a day.
 spec fn Outcome.year_kept(self, occasion: Occasion, day: NearDay) -> Int {
   match occasion {
-    :on_date(date) => @year_of(keeping_of(date), day)
+    :on_date(_) => @date_on(day).year
     :on_term(term) => (@term_on(day) - term) / 24
     :last_day_of_year => @name_of(@month_on(day) + 1).year - 1
   }
@@ -86,7 +86,7 @@ pub proof fn Outcome.same_anniversary(
 
   require @agrees_with(sky, occasion.cycle_in(year))
 
-  claim (@is_kept(keeping_of(date), day) and @year_of(keeping_of(date), day) == year)
+  claim (@is_kept(keeping_of(date), day) and @date_on(day).year == year)
     == (day == occasion.day_of(sky, year))
 
   date.moves_a_day_at_most(sky, year)

@@ -68,8 +68,7 @@ pub proof fn Occasion.stays_near(self, sky: Sky, year: Year) {
 }
 
 pub proof fn Occasion.is_in_its_year(self, sky: Sky, year: Year) {
-  claim months.new_year(sky, year) <= @day_of(sky, year) <= months.new_year(sky, year + 1)
-  claim @may_leave_its_year() or @day_of(sky, year) < months.new_year(sky, year + 1)
+  claim months.new_year(sky, year) <= @day_of(sky, year) < months.new_year(sky, year + 1)
 
   unfold @day_of(sky, year)
   match self {

@@ -52,7 +52,7 @@ fn Case.anniversaries(self, months: [model.Month], around: Int) -> List<Observed
       model.day_kept(months, year, anniversary)
     }
 
-    Observed { observance: :anniversary, number: year - @date.year, day }
+    Observed { observance: :anniversary, number: model.date_on(months, day).year - @date.year, day }
   })
 }
 
@@ -143,6 +143,10 @@ test "entries whose month numbers hang on midnight agree with the model" {
 
     for side in 0..=1 {
       compare_year(year, zone_with_midnight_at(minute + side), year + 1, 480)
+
+      // It can also decide whether ordinary month 12 is the year's last.
+      compare_days_after(year, zone_with_midnight_at(minute + side))
+      compare_days_after(year, zone_with_midnight_at(moon + side))
     }
   }
 }
@@ -175,7 +179,7 @@ fn compare_days_after(year: Int, zone: Zone) {
   }
 }
 
-// Only there can the day after be in another year, or outside the supported ones.
+// The year's last month is the one that doesn't use the day after.
 test "a day 30 that's kept on the day after agrees with the model around a doubtful New Year" {
   set_time_limit(120s)
   year = each(1900..=2200)

@@ -94,9 +94,11 @@ pub fn day_kept(months: [Month], year: Int, anniversary: Anniversary) -> Int {
   month.start + min(anniversary.day, month.length) - 1
 }
 
-// The same, for a family that keeps a missing day 30 on the day after day 29.
+// The same, for a family that keeps a missing day 30 on the day after day 29. In the year's last
+// month, it stays on day 29.
 pub fn day_kept_or_after(months: [Month], year: Int, anniversary: Anniversary) -> Int {
   day = day_kept(months, year, anniversary)
+  if day == last_day(months, year) { return day }
   if anniversary.day == 30 and date_on(months, day).day == 29 { day + 1 } else { day }
 }
 
