@@ -123,8 +123,9 @@ change.
 | `ordinary_month_day_after` | 3 | The ordinary month | The day after |
 
 Any other number is `bad_entry`, except in a festival, which ignores it. The month is picked first,
-and the anniversary keeps its number, even if the day after is New Year's Day. If that day begins
-lunar year 2200, the entry is `out_of_range`.
+and the anniversary keeps its number. In a lunar year's last month, every custom keeps a missing day
+30 on day 29, so that the anniversary stays in its year. That includes a leap month 12, but not the
+ordinary month 12 before one.
 
 A row is marked as a countdown is, including while an observance that seems over may remain. A lunar
 date that may be on another day, or not exist, marks its 49th and 100th days. A Gregorian date whose
@@ -172,10 +173,13 @@ proved_entries.stet, lunar.stet and agenda.stet.
   ordinary under custom 1.
 - With a year, a row is the entry's first observance from today on, with the right name and number.
   Anniversary 1 follows the 100th day, and each later one is numbered one higher than the last.
+- Under every custom, a good birthday or memorial says "today" for its anniversary on exactly one
+  day of each lunar year, from its first on. That goes by the year that `lunar_from_gregorian` gives
+  for the day, in the entry's zone.
 - Rows are marked exactly as described under List the coming days. So a doubt about the birth or the
   death can mark a row whose day would be the same either way.
 - Choosing the day after doesn't change the row of a festival, a 49th day or a 100th. An anniversary
-  keeps its number and is a day later at most, but is refused if that day is in lunar year 2200.
+  keeps its number and is a day later at most.
 - An entry is refused, with a reason that applies, if today is bad or a field that it uses is
   invalid. Otherwise it's only refused if it has no observance left in the supported years. Damage
   that leaves another valid entry isn't noticed: all zeros, for example, is New Year in Greenwich.

@@ -45,7 +45,8 @@ pub type EntryKind = festival | birthday | memorial
 pub type DateForm = gregorian | lunar | lunar_without_year
 
 // Where the anniversaries of a date in a leap month are kept, and when any date's are kept if it's
-// on day 30 and the month has only 29 days. The first two keep those on day 29.
+// on day 30 and the month has only 29 days. The first two keep those on day 29, and so do all four
+// in a lunar year's last month.
 pub type LeapCustom =
   // In that leap month if the year has it, and otherwise in the ordinary month of its number.
   | leap_month_if_any

@@ -38,7 +38,8 @@ pub data Date {
   if_missing: MissingDay = :day_29,
 }
 
-// When day 30 is kept, in a month that has only 29 days.
+// When day 30 is kept, in a month that has only 29 days. In the year's last month it's always day
+// 29, since the day after is in another year.
 pub type MissingDay = day_29 | day_after
 
 pub type DayOfMonth = Int where 1 <= it <= 30
@@ -55,6 +56,9 @@ pub fn Occasion.of(anniversary: Anniversary, if_missing: MissingDay) -> Occasion
 // The supported years, and the one before them.
 pub type Year = Int where 1899 <= it <= 2199
 
+// The supported years, and the one after them.
+pub type DueYear = Int where 1900 <= it <= 2200
+
 pub fn Occasion.day_in(self, sky: Sky, year: Year) -> Day {
   claim never panics
   claim terminates
@@ -62,17 +66,14 @@ pub fn Occasion.day_in(self, sky: Sky, year: Year) -> Day {
   match self {
     :on_date(Date { month, is_leap, day, if_missing }) => {
       lunation = months.find(sky, year, month, is_leap) else months.find_ordinary(sky, year, month)
-      nth = if if_missing is :day_after { day } else { min(day, sky.month_length(lunation)) }
+      may_run_over = if_missing is :day_after
+        and (month < 12 or lunation + 1 < months.find_ordinary(sky, year + 1, 1))
+      nth = if may_run_over { day } else { min(day, sky.month_length(lunation)) }
       sky.new_moon_day(lunation) + nth - 1
     }
     :on_term(term) => sky.term_day(24 * year + term)
     :last_day_of_year => sky.new_moon_day(months.find_ordinary(sky, year + 1, 1)) - 1
   }
-}
-
-// Returns true if a year's occasion may be kept on the first day of the next.
-fn Occasion.may_leave_its_year(self) -> Bool {
-  self is :on_date(Date { month: 12, day: 30, if_missing: :day_after, .. })
 }
 
 // Returns the doubts that its day in a year depends on.
@@ -95,31 +96,23 @@ pub fn Occasion.count_down(self, sky: Sky, from: GregorianDate) -> Countdown fai
 }
 
 // Returns the year whose occasion is the next, today included.
-pub fn Occasion.year_due(self, sky: Sky, today: NearDay) -> months.Year {
+pub fn Occasion.year_due(self, sky: Sky, today: NearDay) -> DueYear {
   proved require dates.is_supported(sky, today)
 
   year = dates.lunar_date(sky, today).year
-  if @may_leave_its_year() and @day_in(sky, year - 1) >= today { return year - 1 }
   if @day_in(sky, year) >= today { year } else { year + 1 }
 }
 
 // Counts down to the occasion of the year that's due.
-pub fn Occasion.count_down_to(self, year: months.Year, sky: Sky, today: NearDay) -> Countdown
+pub fn Occasion.count_down_to(self, year: DueYear, sky: Sky, today: NearDay) -> Countdown
     fails Problem {
   if year > dates.last_year { fail :out_of_range }
 
   day = @day_in(sky, year)
-  if @may_leave_its_year() {
-    near_day = NearDay.of(day) else fail :out_of_range
-    if not dates.is_supported(sky, near_day) { fail :out_of_range }
-  }
-
   may_move = @doubts_in(sky, year).allow(other => @day_in(other, year) != day)
 
-  // The one that seems to be over may really be today, or even a month away. That of 1898 is long
-  // over on any supported day.
-  last_may_remain = year >= dates.first_year
-    and @doubts_in(sky, year - 1).allow(other => @day_in(other, year - 1) >= today)
+  // The one that seems to be over may really be today, or even a month away.
+  last_may_remain = @doubts_in(sky, year - 1).allow(other => @day_in(other, year - 1) >= today)
 
   Countdown {
     date: dates.gregorian_date(day),

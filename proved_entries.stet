@@ -124,7 +124,8 @@ pub proof fn a_row_is_one_of_the_observances(entry: Entry, first: NearDay, today
     counts_to_anniversary(entry, first, today)
     occasion = occasion_kept(entry, first)
     year = occasion.next_year(sky, today)
-    if occasion.is_in_range(sky, year) {
+    if year < 2200 {
+      occasion.has_a_date_of_its_year(sky, year)
       same_support(occasion.day_of(sky, year), entry.zone)
       anniversaries_follow_day_100(entry, first, sky, year)
       is_kept_in_year(entry, first, year, occasion.day_of(sky, year))
@@ -150,16 +151,8 @@ pub proof fn no_observance_is_skipped(
   same_support(today, entry.zone)
   same_support(later, entry.zone)
   year = dates.lunar_date(sky, later).year
-  if observance is :anniversary {
-    if later > -25_567 {
-      same_support(later - 1, entry.zone)
-      years_are_in_order(later - 1, later, entry.zone)
-    }
-
-    is_kept_in_year(entry, first, year, later)
-    anniversaries_follow_day_100(entry, first, sky, year)
-  }
-
+  is_kept_in_year(entry, first, year, later)
+  anniversaries_follow_day_100(entry, first, sky, year)
   if today <= first + 99 {
     day = first + next_count(entry, first, today) - 1
     prove day <= later
@@ -167,7 +160,7 @@ pub proof fn no_observance_is_skipped(
     years_are_in_order(day, later, entry.zone)
   } else {
     counts_to_anniversary(entry, first, today)
-    reaches_a_supported_day(occasion_kept(entry, first), entry.zone, today, year)
+    occasion_kept(entry, first).next_year_is_first(sky, today, year)
   }
 }
 
@@ -356,6 +349,7 @@ pub proof fn an_entry_without_a_year_ends_on_its_next_day(entry: Entry, today: N
     finds_day(sky, today)
     counts_to_next_kept(keeping, today, entry.zone)
     occasion.counts_to_next_year(sky, today, occasion.next_year(sky, today))
+    occasion.has_a_date_of_its_year(sky, occasion.next_year(sky, today))
     same_support(today + coming.countdown.days_left, entry.zone)
   }
 }
@@ -377,8 +371,12 @@ pub proof fn an_entry_without_a_year_is_not_refused_while_it_has_a_day_left(
   occasion = occasion_for(keeping)
   year = dates.lunar_date(sky, later).year
   same_support(today, entry.zone)
-  kept_on_a_supported_day(keeping, later, entry.zone)
-  reaches_a_supported_day(occasion, entry.zone, today, year)
+  same_support(later, entry.zone)
+  if occasion is :on_date(date) {
+    best_estimate(entry.zone).same_anniversary(sky, date, year, later)
+  }
+
+  occasion.next_year_is_first(sky, today, year)
   occasion.counts_to_next_year(sky, today, occasion.next_year(sky, today))
   counts_without_a_year(entry, gregorian_date(today))
 }
@@ -420,13 +418,15 @@ spec fn is_due_in(entry: Entry, year: Int) -> Bool {
     }
 }
 
-// This only goes by what the clock shows, so it knows nothing of where a custom puts the day.
-pub proof fn an_anniversary_comes_once_in_every_year(entry: Entry, year: Int) {
+// This only goes by what the clock shows. It doesn't matter here which day `day_due` is, only that
+// there's one such day and no other.
+pub proof fn an_anniversary_comes_once_in_every_year(entry: Entry, year: Int, day: NearDay) {
   require is_due_in(entry, year)
-  claim any day: NearDay { falls_on(entry, year, day) }
-  claim every day: NearDay, other: NearDay {
-    if falls_on(entry, year, day) and falls_on(entry, year, other) { day == other }
-  }
+  claim falls_on(entry, year, day) == (day == day_due(entry, year))
+
+  has_date_kept(entry, year)
+  if day == day_due(entry, year) { falls_on_its_day(entry, year, day) }
+  falls_on_no_other_day(entry, year, day)
 }
 
 // The rest compare an entry's rows with the day after and without, apart from any calendar.

@@ -64,25 +64,6 @@ proof fn counts_to_next_kept(keeping: Keeping, today: NearDay, zone: Zone) {
   }
 }
 
-proof fn reaches_a_supported_day(
-  occasion: Occasion,
-  zone: Zone,
-  today: NearDay,
-  year: occasions.Year,
-) {
-  spec sky = Sky { zone }
-
-  require dates.is_supported(sky, today) and occasion.is_in_range(sky, year)
-  require today <= occasion.day_of(sky, year)
-
-  spec next = occasion.next_year(sky, today)
-  claim occasion.is_in_range(sky, next) and occasion.day_of(sky, next) <= occasion.day_of(sky, year)
-
-  occasion.next_year_is_next(sky, today, next)
-  years_are_in_order(today, occasion.day_of(sky, next), zone)
-  years_are_in_order(occasion.day_of(sky, next), occasion.day_of(sky, year), zone)
-}
-
 spec fn occasion_kept(entry: Entry, first: NearDay) -> Occasion {
   opaque
 
@@ -125,11 +106,8 @@ proof fn counts_to_anniversary(entry: Entry, first: NearDay, today: NearDay) {
   spec sky = Sky { zone: entry.zone }
   spec occasion = occasion_kept(entry, first)
   spec year = occasion.next_year(sky, today)
-  claim if not occasion.is_in_range(sky, year) {
-    entry.next(gregorian_date(today)) fails :out_of_range
-  }
-
-  claim if occasion.is_in_range(sky, year) { entry.next(gregorian_date(today)) succeeds }
+  claim if year >= 2200 { entry.next(gregorian_date(today)) fails :out_of_range }
+  claim if year < 2200 { entry.next(gregorian_date(today)) succeeds }
   claim if entry.next(gregorian_date(today)) returns coming {
     year < 2200
       and today <= occasion.day_of(sky, year) <= 84_370
@@ -248,23 +226,6 @@ proof fn counts_without_a_year(entry: Entry, today: GregorianDate) {
   }
 }
 
-proof fn kept_on_a_supported_day(keeping: Keeping, day: NearDay, zone: Zone) {
-  require is_possible(keeping.anniversary) and is_supported(day, zone)
-  require best_estimate(zone).is_kept(keeping, day)
-
-  spec sky = Sky { zone }
-  spec occasion = occasion_for(keeping)
-  spec year = dates.lunar_date(sky, day).year
-  claim occasion.is_in_range(sky, year) and occasion.day_of(sky, year) == day
-
-  same_support(day, zone)
-  months.month_is_in_its_year(sky, sky.lunation_on(day), 1900)
-  same_support(day - 1, zone)
-  years_are_in_order(day - 1, day, zone)
-  months.stays_near(sky, sky.lunation_on(day - 1))
-  if occasion is :on_date(date) { best_estimate(zone).same_anniversary(sky, date, year, day) }
-}
-
 spec fn date_kept(entry: Entry) -> LunarDate {
   if entry.date.origin() returns some(origin) { origin.lunar_date() } else { as_lunar(entry.date) }
 }
@@ -293,7 +254,7 @@ proof fn row_is_of_next_year(entry: Entry, today: NearDay) {
     and if entry.next(gregorian_date(today)) returns row {
       sky = Sky { zone: entry.zone }
       year = occasion_for(keeping).next_year(sky, today)
-      1899 <= year <= 2199
+      1900 <= year <= 2199
         and today + row.countdown.days_left == occasion_for(keeping).day_of(sky, year)
         and row.number == number_in(entry, year)
         and (has_no_year(entry) or row.number >= 1)
@@ -337,5 +298,79 @@ proof fn row_on_its_day(entry: Entry, year: occasions.Year, day: NearDay) {
 
     row_is_of_next_year(entry, day)
     occasion.is_next_on_its_day(sky, day, year)
+  }
+}
+
+proof fn has_date_kept(entry: Entry, year: Int) {
+  require is_due_in(entry, year)
+  claim is_possible(anniversary_of(entry, date_kept(entry)))
+  claim has_no_year(entry)
+    or entry.date.origin() returns some(origin)
+      and begins_on(entry, origin.day)
+      and date_kept(entry) == first_date(entry, origin.day)
+      and date_kept(entry).year < year
+
+  prove every first: NearDay {
+    if begins_on(entry, first) {
+      entry.date.origin() returns some(origin) and origin.day == first
+    }
+  } by {
+    has_origin(entry, first)
+  }
+
+  if entry.date.origin() returns some(origin) { has_origin(entry, origin.day) }
+}
+
+spec fn day_due(entry: Entry, year: Int) -> NearDay {
+  opaque
+
+  require is_due_in(entry, year)
+
+  spec keeping = keeping_of(entry, date_kept(entry))
+  spec sky = Sky { zone: entry.zone }
+  claim is_possible(keeping.anniversary) and result == occasion_for(keeping).day_of(sky, year)
+
+  proof has_date_kept(entry, year)
+  occasion = occasion_for(keeping_of(entry, date_kept(entry)))
+  proof occasion.has_a_date_of_its_year(Sky { zone: entry.zone }, year)
+  occasion.day_of(Sky { zone: entry.zone }, year)
+}
+
+proof fn falls_on_its_day(entry: Entry, year: Int, day: NearDay) {
+  spec keeping = keeping_of(entry, date_kept(entry))
+
+  require is_due_in(entry, year) and is_possible(keeping.anniversary)
+  require occasion_for(keeping).day_of(Sky { zone: entry.zone }, year) == day
+
+  claim falls_on(entry, year, day)
+
+  sky = Sky { zone: entry.zone }
+  occasion = occasion_for(keeping)
+  has_date_kept(entry, year)
+  occasion.has_a_date_of_its_year(sky, year)
+  occasion.is_next_on_its_day(sky, day, year)
+  lookup(day, entry.zone)
+  if entry.date.origin() returns some(origin) {
+    anniversaries_follow_day_100(entry, origin.day, sky, year)
+    counts_to_anniversary(entry, origin.day, day)
+  } else {
+    occasion.counts_to_next_year(sky, day, year)
+    counts_without_a_year(entry, gregorian_date(day))
+  }
+}
+
+proof fn falls_on_no_other_day(entry: Entry, year: Int, day: NearDay) {
+  spec keeping = keeping_of(entry, date_kept(entry))
+
+  require is_due_in(entry, year) and is_possible(keeping.anniversary)
+
+  spec sky = Sky { zone: entry.zone }
+  spec occasion = occasion_for(keeping)
+  claim if falls_on(entry, year, day) { day == occasion.day_of(sky, year) }
+
+  if entry.next(gregorian_date(day)) returns coming and coming.observance is :anniversary {
+    lookup(day, entry.zone)
+    row_is_of_next_year(entry, day)
+    occasion.has_a_date_of_its_year(sky, occasion.next_year(sky, day))
   }
 }

@@ -37,10 +37,32 @@ proof fn Outcome.month_stays_near(self, lunation: Month) {
   months.stays_near(sky, lunation)
 }
 
+proof fn Outcome.same_eve(self, sky: Sky, year: occasions.Year, day: NearDayOrEve) {
+  require @agrees_with(sky, year + 1) and @date_on(day).year == year
+  require @new_moon_day(@month_on(day) + 1) == day + 1
+  claim @is_eve(day) == (@month_on(day) + 1 == months.find_ordinary(sky, year + 1, 1))
+
+  prove months.find(sky, year + 1, 1, false) == some(months.find_ordinary(sky, year + 1, 1))
+
+  @same_namesake(sky, year + 1, 1, false)
+  @numbered_in_order(@month_on(day))
+}
+
+proof fn Outcome.puts_off_within_the_year(self, keeping: Keeping, day: NearDay) {
+  claim if @puts_off(keeping, day - 1) { @date_on(day).year == @date_on(day - 1).year }
+
+  lunation = @month_on(day - 1)
+  if @puts_off(keeping, day - 1) {
+    @day_is_in_one_month(day, lunation + 1)
+    @numbered_in_order(lunation)
+  }
+}
+
 proof fn Outcome.stays_near(self, occasion: Occasion, day: NearDay) {
   require @keeps(occasion, day)
   claim occasion.is_near(@year_kept(occasion, day), day)
 
+  if occasion is :on_date(date) { @puts_off_within_the_year(keeping_of(date), day) }
   @month_stays_near(@month_on(day - 1))
   @month_stays_near(@month_on(day))
   @month_stays_near(@month_on(day) + 1)
@@ -72,7 +94,12 @@ proof fn Outcome.same_plain_anniversary(
   prove @has_date(leap_month) == (months.find(sky, year, month, true) is not none)
 
   lunation = months.find(sky, year, month, is_leap) else months.find_ordinary(sky, year, month)
-  if day == plain { @day_is_in_one_month(day, lunation) }
+  if day == plain {
+    @day_is_in_one_month(day, lunation)
+    @numbered_in_order(lunation)
+    months.month_is_in_its_year(sky, lunation, year + 1)
+    if month == 12 and date.day == 30 { @same_eve(sky, year, day) }
+  }
 }
 
 pub proof fn Outcome.same_anniversary(
@@ -90,6 +117,7 @@ pub proof fn Outcome.same_anniversary(
     == (day == occasion.day_of(sky, year))
 
   date.moves_a_day_at_most(sky, year)
+  @puts_off_within_the_year(keeping_of(date), day)
   @same_plain_anniversary(sky, date, year, day - 1)
   @same_plain_anniversary(sky, date, year, day)
 }
@@ -138,30 +166,29 @@ pub proof fn Outcome.same_countdown(
   today: NearDay,
   end: NearDay,
 ) {
-  require today <= end
+  require year >= 1900 and today <= end
   require @agrees_with(this, occasion.cycle_in(year))
-    and @agrees_with(last, occasion.cycle_in(occasions.year_before(year)))
-  require occasion.is_near(year, end) and occasion.last_is_over(Sky { zone: @zone }, year, today)
+    and @agrees_with(last, occasion.cycle_in(year - 1))
+  require occasion.is_near(year, end) and occasion.day_of(Sky { zone: @zone }, year - 1) < today
   claim @next_keeps(occasion, today, end)
-    == (occasion.day_of(this, year) == end and occasion.last_is_over(last, year, today))
+    == (occasion.day_of(this, year) == end and occasion.day_of(last, year - 1) < today)
 
-  before = occasions.year_before(year)
-  occasion.stays_near(Sky { zone: @zone }, before)
-  occasion.stays_near(last, before)
+  occasion.stays_near(Sky { zone: @zone }, year - 1)
+  occasion.stays_near(last, year - 1)
   this_day = occasion.day_of(this, year)
-  last_day = occasion.day_of(last, before)
+  last_day = occasion.day_of(last, year - 1)
   prove every day: NearDay {
     if today <= day <= end {
-      @keeps(occasion, day) == (day == this_day or before < year and day == last_day)
+      @keeps(occasion, day) == (day == this_day or day == last_day)
     }
   } by {
     // Only this year's occasion and last year's are near enough to fall on such a day.
     @same_day_kept(this, occasion, year, day)
-    @same_day_kept(last, occasion, before, day)
+    @same_day_kept(last, occasion, year - 1, day)
     if @keeps(occasion, day) { @stays_near(occasion, day) }
   }
 
-  prove if before < year and today <= last_day { @keeps(occasion, last_day) }
+  prove if today <= last_day { @keeps(occasion, last_day) }
 }
 
 // Once the occasion of 2199 is over, no supported day has it.
@@ -173,8 +200,6 @@ pub proof fn Outcome.none_is_left(self, sky: Sky, occasion: Occasion, day: NearD
   @same_day_kept(sky, occasion, 2199, day)
   occasion.stays_near(sky, 2199)
   months.month_is_in_its_year(sky, sky.lunation_on(day), 2200)
-  @same_day(sky, day - 1)
-  months.month_is_in_its_year(sky, sky.lunation_on(day - 1), 2200)
   months.new_year_is_in_winter(sky, 2200)
   if @keeps(occasion, day) { @stays_near(occasion, day) }
 }

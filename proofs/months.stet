@@ -146,7 +146,7 @@ pub proof fn month_is_in_its_year(sky: Sky, lunation: Month, year: Year) {
 }
 
 pub proof fn new_year_is_in_winter(sky: Sky, year: Year) {
-  claim sky.term_day(24 * year) < new_year(sky, year) <= sky.term_day(24 * year + 6)
+  claim sky.term_day(24 * year + 1) < new_year(sky, year) <= sky.term_day(24 * year + 6)
 }
 
 // Two skies can differ by a month over the solstice, and by another over the leap month.

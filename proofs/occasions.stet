@@ -22,20 +22,6 @@ pub proof fn Date.moves_a_day_at_most(self, sky: Sky, year: Year) {
   claim 0 <= Occasion.on_date(self).day_of(sky, year) - @on_day_29().day_of(sky, year) <= 1
 }
 
-// 1898 can't be looked up, so 1899 stands in for it.
-pub spec fn year_before(year: Year) -> Year { max(year - 1, 1899) }
-
-pub spec fn Occasion.last_is_over(self, sky: Sky, year: Year, today: NearDay) -> Bool {
-  year == 1899 or @day_of(sky, year - 1) < today
-}
-
-// True if a year's occasion is on a supported day.
-pub spec fn Occasion.is_in_range(self, sky: Sky, year: Int) -> Bool {
-  1899 <= year <= 2199
-    and NearDay.of(@day_of(sky, year)) is some(day)
-    and dates.is_supported(sky, day)
-}
-
 // True if a day is within 120 of when a year usually has the occasion. No day is near two years'.
 pub spec fn Occasion.is_near(self, year: Int, day: Int) -> Bool {
   days_into_year = match self {
@@ -91,6 +77,18 @@ pub proof fn Occasion.is_in_its_year(self, sky: Sky, year: Year) {
   }
 }
 
+pub proof fn Occasion.has_a_date_of_its_year(self, sky: Sky, year: Year) {
+  require year >= 1900
+  claim NearDay.of(@day_of(sky, year)) is some(day) and dates.lunar_date(sky, day).year == year
+
+  @is_in_its_year(sky, year)
+  months.new_year_is_in_winter(sky, year)
+  months.new_year_is_in_winter(sky, year + 1)
+  lunation = sky.lunation_on(@day_of(sky, year))
+  months.month_is_in_its_year(sky, lunation, year)
+  months.month_is_in_its_year(sky, lunation, year + 1)
+}
+
 // The year whose occasion is the next from a day.
 pub spec fn Occasion.next_year(self, sky: Sky, today: NearDay) -> Int {
   opaque
@@ -98,25 +96,15 @@ pub spec fn Occasion.next_year(self, sky: Sky, today: NearDay) -> Int {
   require dates.is_supported(sky, today)
 
   spec this_year = dates.lunar_date(sky, today).year
-  claim result
-    == if @may_leave_its_year() and @day_of(sky, this_year - 1) >= today {
-      this_year - 1
-    } else if @day_of(sky, this_year) >= today {
-      this_year
-    } else {
-      this_year + 1
-    }
+  claim result == if @day_of(sky, this_year) >= today { this_year } else { this_year + 1 }
 
   year = dates.lunar_date(sky, today).year
-  if @may_leave_its_year() and @day_of(sky, year - 1) >= today { return year - 1 }
   if @day_of(sky, year) >= today { year } else { year + 1 }
 }
 
 pub proof fn Occasion.next_year_is_next(self, sky: Sky, today: NearDay, next: Int) {
   require dates.is_supported(sky, today) and next == @next_year(sky, today)
-  claim 1899 <= next <= 2200
-  claim if next == 1899 { @may_leave_its_year() } else { @day_of(sky, next - 1) < today }
-  claim if next < 2200 and not @may_leave_its_year() { @is_in_range(sky, next) }
+  claim 1900 <= next <= 2200 and @day_of(sky, next - 1) < today
   claim if next < 2200 { today <= @day_of(sky, next) <= 84_370 }
 
   year = dates.lunar_date(sky, today).year
@@ -125,15 +113,9 @@ pub proof fn Occasion.next_year_is_next(self, sky: Sky, today: NearDay, next: In
   if next < 2200 {
     @is_in_its_year(sky, next)
     @stays_near(sky, next)
-    lunation = sky.lunation_on(@day_of(sky, next))
-    months.month_is_in_its_year(sky, lunation, next)
-    months.month_is_in_its_year(sky, lunation, next + 1)
   }
 
-  if next > 1899 {
-    @is_in_its_year(sky, next - 1)
-    @stays_near(sky, next - 1)
-  }
+  @is_in_its_year(sky, next - 1)
 }
 
 pub proof fn Occasion.next_year_is_due(self, sky: Sky, today: NearDay) {
@@ -149,7 +131,7 @@ pub proof fn Occasion.counts_to_next_year(self, sky: Sky, today: NearDay, year: 
   require dates.is_supported(sky, today) and year == @next_year(sky, today)
 
   spec from = dates.gregorian_date(today)
-  claim (@count_down(sky, from) succeeds) == @is_in_range(sky, year)
+  claim (@count_down(sky, from) succeeds) == (year < 2200)
   claim if @count_down(sky, from) returns countdown {
     today + countdown.days_left == @day_of(sky, year)
       and countdown.date == dates.gregorian_date(@day_of(sky, year))
@@ -163,17 +145,20 @@ pub proof fn Occasion.counts_to_next_year(self, sky: Sky, today: NearDay, year: 
 
 // True if a sky that's tried has a year's occasion on another day, or the one before still to come.
 pub spec fn Occasion.is_in_doubt(self, sky: Sky, today: NearDay, year: Year) -> Bool {
+  require year >= 1900
+
   this = Doubts.about(sky, @cycle_in(year))
-  last = Doubts.about(sky, @cycle_in(year_before(year)))
+  last = Doubts.about(sky, @cycle_in(year - 1))
   (any other: Sky {
     this.cover(other) and other.moved != 0 and @day_of(other, year) != @day_of(sky, year)
   })
-    or year > 1899 and any other: Sky {
+    or any other: Sky {
       last.cover(other) and other.moved != 0 and @day_of(other, year - 1) >= today
     }
 }
 
 proof fn Occasion.mark_in(self, sky: Sky, today: NearDay, year: Year) {
+  require year >= 1900
   claim if @count_down_to(year, sky, today) returns countdown {
     countdown.is_uncertain == @is_in_doubt(sky, today, year)
   }
@@ -221,7 +206,7 @@ pub proof fn Date.same_year_is_due(self, sky: Sky, today: NearDay) {
   spec plain = @on_day_29()
   spec year = occasion.next_year(sky, today)
   claim year == plain.next_year(sky, today)
-    or 1899 <= year <= 2199
+    or 1900 <= year <= 2199
       and occasion.day_of(sky, year) == today
       and plain.day_of(sky, year) == today - 1
 

@@ -166,6 +166,31 @@ proof fn Outcome.name_tells_cycle(self, lunation: Month) {
   months.counted_from_the_eleventh(sky, year, lunation)
 }
 
+proof fn Outcome.numbered_in_order(self, lunation: Month) {
+  require lunation < 2495
+
+  spec this = @name_of(lunation)
+  spec next = @name_of(lunation + 1)
+  claim 1 <= this.month <= 12 and 1 <= next.month <= 12
+  claim 12 * next.year + next.month
+    == 12 * this.year + this.month + if next.is_leap { 0 } else { 1 }
+
+  year = @cycle_of(lunation)
+  sky = @sky_in(year)
+  @same_cycle(sky, year)
+  @same_name(sky, year, lunation)
+  if lunation + 1 < @eleventh_month(year) {
+    @same_name(sky, year, lunation + 1)
+    months.numbered_in_order(sky, lunation)
+  } else {
+    later = @sky_in(year + 1)
+    @same_cycle(later, year + 1)
+    @same_name(later, year + 1, lunation + 1)
+    months.counted_from_the_eleventh(sky, year, lunation)
+    months.counted_from_the_eleventh(later, year + 1, lunation + 1)
+  }
+}
+
 pub proof fn Outcome.same_length(
   self,
   sky: Sky,

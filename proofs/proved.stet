@@ -20,6 +20,8 @@ proof fn counts_to_this_year_or_next(birthday: Anniversary, today: NearDay, zone
     today + countdown.days_left == day_kept(birthday, if is_over { year + 1 } else { year }, zone)
       and countdown.date == gregorian_date(today + countdown.days_left)
   }
+
+  finds_day(Sky { zone }, today)
 }
 
 proof fn kept_in_its_year(birthday: Anniversary, year: Int, zone: Zone) {
@@ -231,13 +233,13 @@ proof fn countdown_mark(occasion: Occasion, today: NearDay, zone: Zone) {
     occasion.next_year_is_next(sky, today, year)
     if year < 2200 {
       end = occasion.day_of(sky, year)
-      cycle_before = occasion.cycle_in(occasions.year_before(year))
+      cycle_before = occasion.cycle_in(year - 1)
       occasion.mark(sky, today, year)
       occasion.stays_near(sky, year)
       prove every other: Sky {
         if other.zone == zone {
           outcome_of(other).next_keeps(occasion, today, end)
-            == (occasion.day_of(other, year) == end and occasion.last_is_over(other, year, today))
+            == (occasion.day_of(other, year) == end and occasion.day_of(other, year - 1) < today)
         }
       } by {
         outcome_of(other).same_countdown(other, other, occasion, year, today, end)
@@ -247,7 +249,7 @@ proof fn countdown_mark(occasion: Occasion, today: NearDay, zone: Zone) {
         if outcome.zone == zone {
           outcome.next_keeps(occasion, today, end)
             == (occasion.day_of(outcome.sky_in(occasion.cycle_in(year)), year) == end
-              and occasion.last_is_over(outcome.sky_in(cycle_before), year, today))
+              and occasion.day_of(outcome.sky_in(cycle_before), year - 1) < today)
         }
       } by {
         this = outcome.sky_in(occasion.cycle_in(year))

@@ -56,7 +56,7 @@ __attribute__((noinline)) static bool list_everything(void) {
   return is_ok;
 }
 
-// On New Year's Day, the old year's day 30 may still be due.
+// With the day after, month 12 also has to look for New Year. In Korea, this is its eve.
 __attribute__((noinline)) static bool list_days_after(void) {
   for (int i = 0; i < zone_count; i++) {
     entries[i].date.form = lunar_DateForm_lunar_without_year;
