@@ -1,0 +1,26 @@
+#!/bin/sh
+# Tests the sample clock's own rules. It runs in the package's folder.
+set -eu
+
+fail() {
+  echo "$1" >&2
+  exit 1
+}
+
+# The other scripts run at the same time, so this has a folder of its own.
+out=dist/sample
+stet build --lib c lunar.stet --freestanding -o $out
+cc -O2 -iquote $out hosts/c/clock.c $out/lunar_rt.c $out/liblunar.a -o $out/clock
+
+# Takes a date, a zone, and the name and the rest of a line that the face has to have.
+shows() {
+  $out/clock "$1" "$2" | grep -qx "$3  *$4" || fail "clock $1 $2 doesn't show $3 as $4"
+}
+
+shows 2027-07-02 -480 "Grandmother's birthday" "2027-07-03  tomorrow"
+shows 2027-07-02 -480 "Grandmother" "2027-07-03  tomorrow  birthday 75"
+shows 2027-07-03 -480 "Grandmother's birthday" "2027-07-03  today!"
+shows 2027-07-03 -480 "Grandmother" "2027-07-03  today!  birthday 75"
+shows 2029-07-10 540 "Grandmother's birthday" "2029-07-10  today!"
+shows 2029-07-10 540 "Grandmother" "2029-07-10  today!  birthday 77"
+shows 2029-07-11 540 "Grandmother's birthday" "2030-06-30  in 354 days"
