@@ -24,3 +24,31 @@ shows 2027-07-03 -480 "Grandmother" "2027-07-03  today!  birthday 75"
 shows 2029-07-10 540 "Grandmother's birthday" "2029-07-10  today!"
 shows 2029-07-10 540 "Grandmother" "2029-07-10  today!  birthday 77"
 shows 2029-07-11 540 "Grandmother's birthday" "2030-06-30  in 354 days"
+
+# Each day of three years, apart from a leap day.
+days=$(awk 'BEGIN {
+  split("31 28 31 30 31 30 31 31 30 31 30 31", last)
+  for (y = 2027; y <= 2029; y++) for (m = 1; m <= 12; m++) for (d = 1; d <= last[m]; d++) {
+    print y "-" m "-" d
+  }
+}')
+
+# Whatever a face names twice has the same countdown both times. Grandmother's is also the same in
+# every zone, which covers the days on which the list has no room for her.
+for zone in 480 -720 -480 0 420 540 840; do
+  for today in $days; do
+    echo "clock $today $zone"
+    $out/clock "$today" $zone
+  done
+done > $out/faces.txt
+awk -F '  +' '
+  /^clock / { face = $0; split(face, words, " ") }
+  NF >= 3 {
+    key = $1 ~ /^Grandmother/ ? words[2] : face " " $1
+    if (key in seen && seen[key] != $2 ", " $3) {
+      print face ": " $1 " is " $2 ", " $3 ", but also " seen[key]
+      exit 1
+    }
+
+    seen[key] = $2 ", " $3
+  }' $out/faces.txt >&2
