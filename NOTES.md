@@ -11,7 +11,8 @@ None.
    one eleventh month to the next, and it's the first with no major solar term in my time zone.
 5. An answer that hangs on an event too near midnight to call is marked uncertain, and the others
    aren't.
-6. Grandmother's birthday comes once in every lunar year, and the countdown never skips it.
+6. Grandmother's birthday comes once in every lunar year, and the countdown never skips it. The
+   clock's face never gives it two days.
 7. The countdown to a festival ends on its next day, and never skips it.
 8. No numbers that the firmware passes can crash or hang the clock, and nor can any bytes in an
    entry.

@@ -28,6 +28,8 @@ New Year's Eve          2027-02-05  in 30 days
 Great-uncle             2027-02-06  in 31 days  49th day
 New Year                2027-02-06  in 31 days
 ```
+The date and the festivals follow the clock's zone. The family's days keep their own zones, so
+Grandmother's countdown keeps China's.
 
 ## Call it
 ```c
@@ -205,6 +207,8 @@ proved_entries.stet, lunar.stet and agenda.stet.
 - **The built library,** from C. test/hosts.sh converts every date in 105 zones and checks the
   sample clock, and slow/every-zone.sh tries all 1,561 zones. Both also give each byte of an entry
   every value, in room that isn't cleared, and list a million entries.
+- **The sample clock.** test/clock.sh checks that no face gives a birthday or a festival two days,
+  over three years in seven zones.
 - **What it needs of the firmware.** test/bare.sh links and runs it with no C library, looks for
   floating-point registers in its code, and checks its size. It measures the stack over calls on a
   doubtful month in every zone, and over a list of 4,683 rows. It only runs on x86-64 Linux.

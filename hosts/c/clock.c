@@ -41,8 +41,10 @@ static const char *const problem_texts[] = {
     [lunar_Problem_bad_entry] = "damaged entry",
 };
 
-// Grandmother was born on July 21, 1952, which was day 30 of leap month 5.
+// Grandmother was born on July 21, 1952, which was day 30 of leap month 5. Her countdown and her
+// row keep one zone, wherever the clock hangs.
 static const lunar_Anniversary grandmother = {.month = 5, .is_leap = true, .day = 30};
+enum { grandmothers_zone = lunar_china };
 
 static const struct {
   const char *name;
@@ -50,7 +52,7 @@ static const struct {
 } family[] = {
     {"Grandmother",
      {.kind = lunar_EntryKind_birthday,
-      .zone = lunar_china,
+      .zone = grandmothers_zone,
       .date = {.form = lunar_DateForm_gregorian, .year = 1952, .month = 7, .day = 21,
                .zone = lunar_china},
       .custom = lunar_LeapCustom_leap_month_if_any}},
@@ -189,6 +191,7 @@ int main(int argc, char **argv) {
   show_day(&day.ok);
   show_nearest_festival(&today, zone);
   show_countdown("New Year", lunar_next_festival(lunar_Festival_new_year, &today, zone));
-  show_countdown("Grandmother's birthday", lunar_next_anniversary(&grandmother, &today, zone));
+  show_countdown("Grandmother's birthday",
+                 lunar_next_anniversary(&grandmother, &today, grandmothers_zone));
   show_coming_days(&today, zone);
 }
