@@ -93,6 +93,45 @@ static void check_corrupt_numbers(void) {
   }
 }
 
+// Month 5, day 10 of 2028 as it lies in flash. The flag is one byte, with seven unused ones after it.
+static void check_saved_flag(uint8_t flag, uint8_t unused) {
+  struct {
+    int64_t year, month;
+    uint8_t flag, unused[7];
+    int64_t day;
+  } flash = {.year = 2028, .month = 5, .flag = flag, .day = 10};
+  memset(flash.unused, unused, sizeof flash.unused);
+
+  lunar_LunarDate date;
+  lunar_Anniversary birthday;
+  CHECK(sizeof date == sizeof flash && sizeof birthday == sizeof flash - sizeof flash.year);
+  memcpy(&date, &flash, sizeof date);
+  memcpy(&birthday, (uint8_t *)&flash + sizeof flash.year, sizeof birthday);
+
+  lunar_GregorianDate today = {.year = 2028, .month = 1, .day = 1};
+  lunar_CountdownOrProblem next = lunar_next_anniversary(&birthday, &today, lunar_china);
+  lunar_CalendarDayOrProblem day = lunar_from_lunar(&date, lunar_china);
+  if (flag > 1) {
+    CHECK(is_countdown_refused(next, lunar_Problem_bad_entry));
+    CHECK(is_refused(day, lunar_Problem_bad_entry));
+    return;
+  }
+
+  lunar_GregorianDate expected = {.year = 2028, .month = flag ? 7 : 6, .day = 2};
+  CHECK(next.kind == lunar_CountdownOrProblem_ok && same_gregorian(next.ok.date, expected));
+  CHECK(next.ok.days_left == (flag ? 183 : 153) && !next.ok.is_uncertain);
+  CHECK(day.kind == lunar_CalendarDayOrProblem_ok && same_gregorian(day.ok.gregorian, expected));
+  CHECK(same_lunar(day.ok.lunar, date) && !day.ok.uncertain.date);
+}
+
+static void check_saved_flags(void) {
+  static const uint8_t flags[] = {0, 1, 2, 255};
+  for (size_t i = 0; i < sizeof flags; i++) {
+    check_saved_flag(flags[i], 0);
+    check_saved_flag(flags[i], 255);
+  }
+}
+
 static lunar_Listed list(const lunar_Entry *entries, size_t count, lunar_Row *rows, size_t room) {
   lunar_GregorianDate today = {.year = 2027, .month = 1, .day = 6};
   return lunar_list_coming_days((lunar_EntrySlice){entries, count}, &today,
@@ -193,6 +232,7 @@ static void check_long_list(void) {
 int main(int argc, char **argv) {
   CHECK(argc == 2 && atoi(argv[1]) > 0);
   check_corrupt_numbers();
+  check_saved_flags();
   check_empty_lists();
   check_damaged_entries();
   check_saved_customs();
