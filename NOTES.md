@@ -25,6 +25,7 @@ None.
     their layout and the meaning of their numbers, and their unused bytes may hold anything.
 12. Choosing the day after for a missing day 30 never moves an anniversary by more than a day, and
     never moves a 49th or 100th day.
+13. A lunar date whose leap flag isn't 0 or 1 is refused wherever it's used.
 
 ## Other rules
 - Old dates follow the spec's rules and modern astronomy, whatever the almanacs of the time said.

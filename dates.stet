@@ -22,7 +22,9 @@ pub data LunarDate {
 
   // From 1 to 12. A leap month has the number of the month before it.
   month: Int,
-  is_leap: Bool,
+
+  // 1 in a leap month, and otherwise 0.
+  is_leap: u8,
 
   // From 1 to 30.
   day: Int,
@@ -80,7 +82,7 @@ pub fn find(sky: Sky, date: LunarDate) -> NearDay? {
   require first_year <= date.year <= last_year and 1 <= date.month <= 12
   claim if result is some(day) { lunar_date(sky, day) == date }
 
-  month = try months.find(sky, date.year, date.month, date.is_leap)
+  month = try months.find(sky, date.year, date.month, date.is_leap != 0)
   if not 1 <= date.day <= sky.month_length(month) { return none }
   day = sky.new_moon_day(month) + date.day - 1
   proof sky.day_is_in_one_month(day, month)
@@ -98,5 +100,5 @@ pub fn gregorian_date(day: Day) -> GregorianDate {
 pub fn lunar_date(sky: Sky, day: NearDay) -> LunarDate {
   lunation = sky.lunation_on(day)
   months.Name { year, month, is_leap } = months.name_of(sky, lunation)
-  LunarDate { year, month, is_leap, day: day - sky.new_moon_day(lunation) + 1 }
+  LunarDate { year, month, is_leap: u8(is_leap), day: day - sky.new_moon_day(lunation) + 1 }
 }

@@ -118,17 +118,18 @@ pub fn SavedDate.origin(self) -> Origin? fails Problem {
   }
 }
 
-fn SavedDate.leap_flag(self) -> Bool fails Problem {
+fn SavedDate.leap_flag(self) -> u8 fails Problem {
   if not 0 <= @is_leap <= 1 { fail :bad_entry }
-  @is_leap == 1
+  u8(@is_leap)
 }
 
-fn LeapCustom.occasion(self, month: Int, is_leap: Bool, day: Int) -> Occasion fails Problem {
+fn LeapCustom.occasion(self, month: Int, is_leap: u8, day: Int) -> Occasion fails Problem {
   waits_for_leap = self is :leap_month_if_any | :leap_month_if_any_day_after
   if_missing: MissingDay = match self {
     :leap_month_if_any | :ordinary_month => :day_29
     :leap_month_if_any_day_after | :ordinary_month_day_after => :day_after
   }
 
-  Occasion.of(Anniversary { month, is_leap: is_leap and waits_for_leap, day }, if_missing)
+  anniversary = Anniversary { month, is_leap: if waits_for_leap { is_leap } else { 0 }, day }
+  Occasion.of(anniversary, if_missing)
 }

@@ -51,7 +51,7 @@ test "New Year's Eve is the day before New Year, even after a leap month 12" {
     for year in 1900..2199 {
       eve = next(:new_years_eve, on(year, 7, 1), zone)
       expect eve.days_left + 1 == next(:new_year, on(year, 7, 1), zone).days_left
-      if from_gregorian(eve.date, zone).lunar.is_leap { leap_twelfths += 1 }
+      if from_gregorian(eve.date, zone).lunar.is_leap == 1 { leap_twelfths += 1 }
     }
   }
 

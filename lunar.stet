@@ -121,7 +121,7 @@ fn describe(sky: Sky, day: NearDay, asked_in: Calendar) -> CalendarDay {
   uncertain = Uncertain {
     date: doubts.allow(other => dates.lunar_date(other, day) != lunar),
     month_length: doubts.allow(other => {
-      namesake = months.find(other, lunar.year, lunar.month, lunar.is_leap) else return true
+      namesake = months.find(other, lunar.year, lunar.month, lunar.is_leap == 1) else return true
       other.month_length(other.lunation_on(day)) != month_length
         or other.month_length(namesake) != month_length
     }),

@@ -9,7 +9,13 @@ import ./sky { Day, Sky }
 
 // A lunar date that's kept every year, such as a birthday. In a year without its leap month, it's
 // kept in the ordinary month of that number. In a month without its day, it's kept on the last day.
-pub data Anniversary { month: Int, is_leap: Bool, day: Int }
+pub data Anniversary {
+  month: Int,
+
+  // 1 in a leap month, and otherwise 0.
+  is_leap: u8,
+  day: Int,
+}
 
 pub data Countdown {
   // The day on which it's next kept.
@@ -50,7 +56,7 @@ pub type TermOfYear = Int where 6 <= it <= 24
 pub fn Occasion.of(anniversary: Anniversary, if_missing: MissingDay) -> Occasion fails Problem {
   Anniversary { month, is_leap, day } = anniversary
   if not (1 <= month <= 12 and 1 <= day <= 30) { fail :no_such_date }
-  :on_date(Date { month, is_leap, day, if_missing })
+  :on_date(Date { month, is_leap: is_leap != 0, day, if_missing })
 }
 
 // The supported years, and the one before them.

@@ -2,7 +2,7 @@ import ./lunar { china, from_gregorian, next_anniversary }
 import ./tests/helpers { leap, on, ordinary }
 
 fn born(month: Int, day: Int, is_leap: Bool = false) -> Anniversary {
-  Anniversary { month, is_leap, day }
+  Anniversary { month, is_leap: u8(is_leap), day }
 }
 
 fn kept_on(anniversary: Anniversary, today: GregorianDate) -> dates.LunarDate {

@@ -115,7 +115,7 @@ pub type NearDayOrEve = Int where -25_568 <= it <= 84_370
 pub spec fn Outcome.date_on(self, day: NearDayOrEve) -> LunarDate {
   lunation = @month_on(day)
   Name { year, month, is_leap } = @name_of(lunation)
-  LunarDate { year, month, is_leap, day: day - @new_moon_day(lunation) + 1 }
+  LunarDate { year, month, is_leap: u8(is_leap), day: day - @new_moon_day(lunation) + 1 }
 }
 
 // True if some month has this name and this many days.
@@ -131,8 +131,9 @@ pub spec fn Outcome.has_date(self, date: LunarDate) -> Bool {
   opaque
 
   LunarDate { year, month, is_leap, day } = date
-  any lunation: Month {
-    @name_of(lunation) == Name { year, month, is_leap } and 1 <= day <= @month_length(lunation)
+  is_leap <= 1 and any lunation: Month {
+    @name_of(lunation) == Name { year, month, is_leap: is_leap == 1 }
+      and 1 <= day <= @month_length(lunation)
   }
 }
 
@@ -148,9 +149,9 @@ pub spec fn Outcome.has_date_in(self, date: LunarDate, term: SolarTerm) -> Bool 
 // The days on which an anniversary is kept, as README.md describes them.
 pub spec fn Outcome.is_anniversary(self, anniversary: Anniversary, day: NearDayOrEve) -> Bool {
   date = @date_on(day)
-  leap_month = LunarDate { year: date.year, month: anniversary.month, is_leap: true, day: 1 }
+  leap_month = LunarDate { year: date.year, month: anniversary.month, is_leap: 1, day: 1 }
   date.month == anniversary.month
-    and date.is_leap == (anniversary.is_leap and @has_date(leap_month))
+    and date.is_leap == u8(anniversary.is_leap == 1 and @has_date(leap_month))
     and date.day == min(anniversary.day, @month_length(@month_on(day)))
 }
 
@@ -190,7 +191,7 @@ pub spec fn Outcome.is_festival(self, festival: Festival, day: NearDay) -> Bool 
 
 spec fn Outcome.is_ordinary(self, month: Int, day_of_month: Int, day: NearDay) -> Bool {
   date = @date_on(day)
-  date.month == month and not date.is_leap and date.day == day_of_month
+  date.month == month and date.is_leap == 0 and date.day == day_of_month
 }
 
 // Term 0 is a winter solstice, which has place 21 in the traditional order.

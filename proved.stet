@@ -53,7 +53,7 @@ pub proof fn only_dates_that_do_not_exist_are_refused(date: GregorianDate, zone:
 
 pub proof fn every_year_has_twelve_ordinary_months(date: LunarDate, zone: Zone) {
   require 1900 <= date.year <= 2199 and 1 <= date.month <= 12 and 1 <= date.day <= 29
-  claim if not date.is_leap { from_lunar(date, zone) succeeds }
+  claim if date.is_leap == 0 { from_lunar(date, zone) succeeds }
 }
 
 // The spec's words, in terms of the almanac's minutes alone.
@@ -104,7 +104,7 @@ spec fn follows(next: LunarDate, date: LunarDate, month_length: Int) -> Bool {
     months_on == 0 and next.is_leap == date.is_leap and next.day == date.day + 1
   } else {
     next.day == 1
-      and if next.is_leap { months_on == 0 and not date.is_leap } else { months_on == 1 }
+      and if next.is_leap == 1 { months_on == 0 and date.is_leap == 0 } else { months_on == 1 }
   }
 }
 
@@ -138,7 +138,7 @@ pub proof fn the_winter_solstice_is_in_month_eleven(year: Int, zone: Zone) {
   claim from_gregorian(gregorian_date(solstice_day(year, zone)), zone) returns answer
     and answer.lunar.year == year
     and answer.lunar.month == 11
-    and not answer.lunar.is_leap
+    and answer.lunar.is_leap == 0
 
   sky = Sky { zone }
   lunation = months.solstice_month(sky, year)
@@ -164,10 +164,11 @@ pub proof fn the_leap_month_is_the_first_of_thirteen_without_a_major_term(
   require holds(next_eleventh, solstice_day(year, zone), zone)
   require eleventh <= lunation < next_eleventh and holds(lunation, day, zone)
   claim if from_gregorian(gregorian_date(day), zone) returns answer {
-    answer.lunar.is_leap
-      == (next_eleventh - eleventh == 13
+    answer.lunar.is_leap == u8(
+      next_eleventh - eleventh == 13
         and not has_major_term(lunation, zone)
-        and every earlier in eleventh..lunation { has_major_term(earlier, zone) })
+        and every earlier in eleventh..lunation { has_major_term(earlier, zone) }
+    )
   }
 
   sky = Sky { zone }
@@ -187,13 +188,17 @@ pub proof fn the_leap_month_is_the_first_of_thirteen_without_a_major_term(
 
 // The days on which an anniversary is kept, as README.md describes them.
 spec fn is_kept_on(anniversary: Anniversary, day: CalendarDay, zone: Zone) -> Bool {
-  leap_month = LunarDate { year: day.lunar.year, month: anniversary.month, is_leap: true, day: 1 }
+  leap_month = LunarDate { year: day.lunar.year, month: anniversary.month, is_leap: 1, day: 1 }
   day.lunar.month == anniversary.month
-    and day.lunar.is_leap == (anniversary.is_leap and from_lunar(leap_month, zone) succeeds)
+    and day.lunar.is_leap == u8(anniversary.is_leap == 1 and from_lunar(leap_month, zone) succeeds)
     and day.lunar.day == min(anniversary.day, day.month_length)
 }
 
 spec fn is_possible(anniversary: Anniversary) -> Bool {
+  has_month_and_day(anniversary) and anniversary.is_leap <= 1
+}
+
+spec fn has_month_and_day(anniversary: Anniversary) -> Bool {
   1 <= anniversary.month <= 12 and 1 <= anniversary.day <= 30
 }
 
@@ -315,7 +320,7 @@ pub proof fn a_length_is_marked_exactly_if_it_may_be_wrong(day: NearDay, zone: Z
       has_right_length(answer, day, outcome_of(other)) == has_same_length(answer, day, other)
     } by {
       outcome_of(other).same_day(other, day)
-      outcome_of(other).same_length(other, lunar_year, month, is_leap, answer.month_length)
+      outcome_of(other).same_length(other, lunar_year, month, is_leap == 1, answer.month_length)
     }
 
     prove every outcome: Outcome {
@@ -324,7 +329,13 @@ pub proof fn a_length_is_marked_exactly_if_it_may_be_wrong(day: NearDay, zone: Z
       }
     } by {
       outcome.same_month_and_term(outcome.sky_in(year), year, day)
-      outcome.same_length(outcome.sky_in(year), lunar_year, month, is_leap, answer.month_length)
+      outcome.same_length(
+        outcome.sky_in(year),
+        lunar_year,
+        month,
+        is_leap == 1,
+        answer.month_length,
+      )
     }
   }
 }
@@ -333,7 +344,7 @@ pub proof fn a_length_is_marked_exactly_if_it_may_be_wrong(day: NearDay, zone: Z
 spec fn has_right_length(answer: CalendarDay, day: NearDay, outcome: Outcome) -> Bool {
   LunarDate { year, month, is_leap, .. } = answer.lunar
   outcome.month_length(outcome.month_on(day)) == answer.month_length
-    and outcome.has_month(months.Name { year, month, is_leap }, answer.month_length)
+    and outcome.has_month(months.Name { year, month, is_leap: is_leap == 1 }, answer.month_length)
 }
 
 pub proof fn a_term_is_marked_exactly_if_it_may_be_wrong(day: NearDay, zone: Zone) {
@@ -399,7 +410,9 @@ pub proof fn a_lunar_date_is_refused_as_doubtful_exactly_if_it_may_exist(
   date: LunarDate,
   zone: Zone,
 ) {
-  claim if not 1900 <= date.year <= 2199 {
+  claim if date.is_leap > 1 {
+    from_lunar(date, zone) fails :bad_entry
+  } else if not 1900 <= date.year <= 2199 {
     from_lunar(date, zone) fails :out_of_range
   } else if best_estimate(zone).has_date(date) {
     from_lunar(date, zone) succeeds
@@ -415,7 +428,7 @@ pub proof fn a_lunar_date_is_refused_as_doubtful_exactly_if_it_may_exist(
     outcome.has_twelve_numbers(date)
   }
 
-  if 1900 <= date.year <= 2199 and 1 <= date.month <= 12 {
+  if 1900 <= date.year <= 2199 and 1 <= date.month <= 12 and date.is_leap <= 1 {
     year = months.cycle_naming(date.year, date.month)
     dates.refusals(Sky { zone }, date)
     best_estimate(zone).same_existence(Sky { zone }, date)
@@ -459,7 +472,9 @@ pub proof fn a_birthday_is_refused_for_the_right_reason(
   zone: Int,
 ) {
   claim if next_anniversary(birthday, today, zone) fails problem {
-    problem == :no_such_date and not is_possible(birthday) or stops_countdown(problem, today, zone)
+    problem == :no_such_date and not has_month_and_day(birthday)
+      or problem == :bad_entry and birthday.is_leap > 1
+      or stops_countdown(problem, today, zone)
   } else {
     is_possible(birthday)
   }

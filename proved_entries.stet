@@ -31,7 +31,7 @@ spec fn as_gregorian(date: SavedDate) -> GregorianDate {
 }
 
 spec fn as_lunar(date: SavedDate) -> LunarDate {
-  LunarDate { year: date.year, month: date.month, is_leap: date.is_leap == 1, day: date.day }
+  LunarDate { year: date.year, month: date.month, is_leap: u8(date.is_leap == 1), day: date.day }
 }
 
 // These two go by the numbers that are in flash, so that a custom can't change its meaning.
@@ -39,7 +39,7 @@ spec fn waits_for_leap_month(entry: Entry) -> Bool { entry.custom == 0 or entry.
 spec fn chose_day_after(entry: Entry) -> Bool { entry.custom == 2 or entry.custom == 3 }
 
 spec fn anniversary_of(entry: Entry, date: LunarDate) -> Anniversary {
-  is_leap = date.is_leap and waits_for_leap_month(entry)
+  is_leap = u8(date.is_leap == 1 and waits_for_leap_month(entry))
   Anniversary { month: date.month, is_leap, day: date.day }
 }
 
@@ -289,6 +289,20 @@ pub proof fn an_anniversary_is_marked_exactly_if_it_may_be_wrong(
   same_doubt_of_date(first, entry.date.zone)
   same_doubt_of_day_100(first, entry.date.zone, today)
   counts_to_next_kept(keeping_of(entry, date), today, entry.zone)
+}
+
+pub proof fn a_bad_leap_flag_is_refused_wherever_it_is_used(
+  date: LunarDate,
+  anniversary: Anniversary,
+  entry: Entry,
+  today: GregorianDate,
+  zone: Int,
+) {
+  claim if from_lunar(date, zone) succeeds { date.is_leap <= 1 }
+  claim if next_anniversary(anniversary, today, zone) succeeds { anniversary.is_leap <= 1 }
+  claim if entry.next(today) succeeds and entry.kind != Int(EntryKind.festival) {
+    entry.date.form == Int(DateForm.gregorian) or 0 <= entry.date.is_leap <= 1
+  }
 }
 
 // True if an entry or today has a fault that this names.

@@ -8,14 +8,14 @@ pub proof fn day_is_found_by_its_date(sky: Sky, day: NearDay) {
 }
 
 pub spec fn exists(sky: Sky, date: LunarDate) -> Bool {
-  require first_year <= date.year <= last_year and 1 <= date.month <= 12
+  require first_year <= date.year <= last_year and 1 <= date.month <= 12 and date.is_leap <= 1
 
-  months.find(sky, date.year, date.month, date.is_leap) is some(month)
+  months.find(sky, date.year, date.month, date.is_leap == 1) is some(month)
     and 1 <= date.day <= sky.month_length(month)
 }
 
 pub proof fn refusals(sky: Sky, date: LunarDate) {
-  require first_year <= date.year <= last_year and 1 <= date.month <= 12
+  require first_year <= date.year <= last_year and 1 <= date.month <= 12 and date.is_leap <= 1
 
   spec doubts = Doubts.about(sky, months.cycle_naming(date.year, date.month))
   claim if exists(sky, date) {

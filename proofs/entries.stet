@@ -41,7 +41,7 @@ spec fn occasion_for(keeping: Keeping) -> Occasion {
   require is_possible(keeping.anniversary)
 
   Anniversary { month, is_leap, day } = keeping.anniversary
-  :on_date(occasions.Date { month, is_leap, day, if_missing: keeping.if_missing })
+  :on_date(occasions.Date { month, is_leap: is_leap == 1, day, if_missing: keeping.if_missing })
 }
 
 proof fn counts_to_next_kept(keeping: Keeping, today: NearDay, zone: Zone) {
@@ -182,6 +182,7 @@ proof fn same_doubt_of_date(day: NearDay, zone: Zone) {
 spec fn has_day_100_left(sky: Sky, date: LunarDate, today: NearDay) -> Bool {
   1900 <= date.year <= 2199
     and 1 <= date.month <= 12
+    and date.is_leap <= 1
     and dates.find(sky, date) is some(day)
     and day + 99 >= today
 }
@@ -210,7 +211,7 @@ proof fn same_doubt_of_day_100(first: NearDay, zone: Zone, today: NearDay) {
       has_day_100_left(outcome.sky_in(year), date, today)
     }
   } by {
-    outcome.same_namesake(outcome.sky_in(year), date.year, date.month, date.is_leap)
+    outcome.same_namesake(outcome.sky_in(year), date.year, date.month, date.is_leap == 1)
   }
 }
 

@@ -4,7 +4,7 @@ part of outcomes
 
 pub spec fn keeping_of(date: Date) -> Keeping {
   Date { month, is_leap, day, if_missing } = date
-  Keeping { anniversary: Anniversary { month, is_leap, day }, if_missing }
+  Keeping { anniversary: Anniversary { month, is_leap: u8(is_leap), day }, if_missing }
 }
 
 pub spec fn Outcome.keeps(self, occasion: Occasion, day: NearDay) -> Bool {
@@ -87,7 +87,7 @@ proof fn Outcome.same_plain_anniversary(
   }
 
   Date { month, is_leap, .. } = date
-  leap_month = LunarDate { year, month, is_leap: true, day: 1 }
+  leap_month = LunarDate { year, month, is_leap: 1, day: 1 }
   @same_namesake(sky, year, month, false)
   @same_namesake(sky, year, month, true)
   prove months.find(sky, year, month, false) == some(months.find_ordinary(sky, year, month))

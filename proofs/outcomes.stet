@@ -207,22 +207,22 @@ pub proof fn Outcome.same_length(
 }
 
 pub proof fn Outcome.same_existence(self, sky: Sky, date: LunarDate) {
-  require 1900 <= date.year <= 2199 and 1 <= date.month <= 12
+  require 1900 <= date.year <= 2199 and 1 <= date.month <= 12 and date.is_leap <= 1
   require @agrees_with(sky, months.cycle_naming(date.year, date.month))
   claim @has_date(date) == dates.exists(sky, date)
 
-  @same_namesake(sky, date.year, date.month, date.is_leap)
+  @same_namesake(sky, date.year, date.month, date.is_leap == 1)
 }
 
 // They agree about which term a lunar date is in.
 pub proof fn Outcome.same_term_of_date(self, sky: Sky, date: LunarDate, term: SolarTerm) {
-  require 1900 <= date.year <= 2199 and 1 <= date.month <= 12
+  require 1900 <= date.year <= 2199 and 1 <= date.month <= 12 and date.is_leap <= 1
   require @agrees_with(sky, months.cycle_naming(date.year, date.month))
   claim @has_date_in(date, term)
     == (dates.find(sky, date) is some(day) and (sky.term_on(day) + 21) % 24 == Int(term))
 
   year = months.cycle_naming(date.year, date.month)
-  @same_namesake(sky, date.year, date.month, date.is_leap)
+  @same_namesake(sky, date.year, date.month, date.is_leap == 1)
   prove every day: NearDay {
     if @date_on(day) == date { dates.find(sky, date) == some(day) }
   }

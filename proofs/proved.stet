@@ -33,7 +33,7 @@ proof fn kept_in_its_year(birthday: Anniversary, year: Int, zone: Zone) {
     and is_kept_on(birthday, answer, zone)
 
   sky = Sky { zone }
-  month = months.find(sky, year, birthday.month, birthday.is_leap)
+  month = months.find(sky, year, birthday.month, birthday.is_leap == 1)
     else months.find_ordinary(sky, year, birthday.month)
   prove months.find(sky, year, birthday.month, false)
     == some(months.find_ordinary(sky, year, birthday.month))
@@ -57,7 +57,7 @@ proof fn kept_on_no_other_day(birthday: Anniversary, day: NearDay, zone: Zone) {
 
 proof fn leap_lookup(year: Int, month: months.Number, zone: Zone) {
   require 1900 <= year <= 2199
-  claim (from_lunar(LunarDate { year, month, is_leap: true, day: 1 }, zone) succeeds)
+  claim (from_lunar(LunarDate { year, month, is_leap: 1, day: 1 }, zone) succeeds)
     == (months.find(Sky { zone }, year, month, true) is not none)
 }
 
@@ -101,7 +101,7 @@ spec fn has_same_length(answer: CalendarDay, day: NearDay, other: Sky) -> Bool {
   1900 <= year <= 2199
     and 1 <= month <= 12
     and other.month_length(other.lunation_on(day)) == answer.month_length
-    and months.find(other, year, month, is_leap) is some(namesake)
+    and months.find(other, year, month, is_leap == 1) is some(namesake)
     and other.month_length(namesake) == answer.month_length
 }
 
@@ -129,6 +129,7 @@ proof fn term_mark(day: NearDay, zone: Zone) {
 spec fn has_same_term(date: LunarDate, term: Int, other: Sky) -> Bool {
   1900 <= date.year <= 2199
     and 1 <= date.month <= 12
+    and date.is_leap <= 1
     and dates.find(other, date) is some(day)
     and other.term_on(day) == term
 }
@@ -165,7 +166,7 @@ proof fn same_term_in(
 ) {
   spec sky = Sky { zone: outcome.zone }
 
-  require 1900 <= date.year <= 2199 and 1 <= date.month <= 12
+  require 1900 <= date.year <= 2199 and 1 <= date.month <= 12 and date.is_leap <= 1
   require dates.lunar_date(sky, day) == date and Int(name) == (sky.term_on(day) + 21) % 24
   require outcome.agrees_with(other, months.cycle_naming(date.year, date.month))
 
@@ -263,7 +264,11 @@ proof fn countdown_mark(occasion: Occasion, today: NearDay, zone: Zone) {
 spec fn occasion_of(birthday: Anniversary) -> Occasion {
   require is_possible(birthday)
 
-  :on_date(occasions.Date { month: birthday.month, is_leap: birthday.is_leap, day: birthday.day })
+  :on_date(occasions.Date {
+    month: birthday.month,
+    is_leap: birthday.is_leap == 1,
+    day: birthday.day,
+  })
 }
 
 proof fn counts_to_birthday(birthday: Anniversary, today: NearDay, zone: Zone) {

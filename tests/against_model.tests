@@ -60,7 +60,7 @@ fn compare_refusals(year: Year, zone: Zone, calendars: Calendars) {
       })
 
       if exists[0] { continue }
-      date = LunarDate { year, month, is_leap, day }
+      date = LunarDate { year, month, is_leap: u8(is_leap), day }
       if exists.has(true) {
         expect lunar.from_lunar(date, zone) fails :doubtful_date
       } else {
@@ -76,7 +76,7 @@ fn compare_countdowns(year: Year, zone: Zone, outcomes: [model.Events], calendar
   span = (own_months[0].start, own_months[0].start + own_months.sum(month => month.length))
   for month in 1..=12 {
     for (is_leap, day) in [(false, 1), (false, 30), (true, 1), (true, 30)] {
-      anniversary = Anniversary { month, is_leap, day }
+      anniversary = Anniversary { month, is_leap: u8(is_leap), day }
       kept = calendars.map(months => years.map(y => model.day_kept(months, y, anniversary)))
       compare_countdown(span, kept, today => lunar.next_anniversary(anniversary, today, zone))
     }

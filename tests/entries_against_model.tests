@@ -43,7 +43,7 @@ fn Case.counted_days(self, months: [model.Month]) -> List<Observed> {
 }
 
 fn Case.anniversaries(self, months: [model.Month], around: Int) -> List<Observed> {
-  is_leap = @date.is_leap and not @custom.name.starts_with("ordinary_month")
+  is_leap = if @custom.name.starts_with("ordinary_month") { 0 } else { @date.is_leap }
   anniversary = Anniversary { month: @date.month, is_leap, day: @date.day }
   [around - 1, around, around + 1].filter(year => year > @date.year).map(year => {
     day = if @custom.name.ends_with("day_after") {
@@ -157,7 +157,7 @@ fn compare_days_after(year: Int, zone: Zone) {
   for month in 1..=12 {
     for is_leap in 0..=1 {
       entry = Entry { ..birthday(yearless(month, 30, is_leap), :leap_month_if_any_day_after), zone }
-      anniversary = Anniversary { month, is_leap: is_leap == 1, day: 30 }
+      anniversary = Anniversary { month, is_leap: u8(is_leap), day: 30 }
       kept = calendars.map(months => {
         [year - 1, year, year + 1].map(y => model.day_kept_or_after(months, y, anniversary))
       })

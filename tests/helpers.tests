@@ -15,11 +15,11 @@ pub fn gregorian(day: Int) -> GregorianDate {
 pub fn zone_with_midnight_at(minute: Int) -> Zone { (720 - minute).floor_mod(1440) - 720 }
 
 pub fn ordinary(year: Int, month: Int, day: Int) -> LunarDate {
-  LunarDate { year, month, is_leap: false, day }
+  LunarDate { year, month, is_leap: 0, day }
 }
 
 pub fn leap(year: Int, month: Int, day: Int) -> LunarDate {
-  LunarDate { year, month, is_leap: true, day }
+  LunarDate { year, month, is_leap: 1, day }
 }
 
 pub fn yearless(month: Int, day: Int, is_leap: Int = 0) -> SavedDate {
@@ -32,8 +32,7 @@ pub fn saved_gregorian(date: GregorianDate, zone: Int = 480) -> SavedDate {
 }
 
 pub fn saved_lunar(date: LunarDate, zone: Int = 480) -> SavedDate {
-  LunarDate { year, month, day, .. } = date
-  is_leap = if date.is_leap { 1 } else { 0 }
+  LunarDate { year, month, is_leap, day } = date
   SavedDate { form: Int(DateForm.lunar), year, month, is_leap, day, zone }
 }
 

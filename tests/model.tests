@@ -76,7 +76,7 @@ pub fn month_on(months: [Month], day: Int) -> Month {
 
 pub fn date_on(months: [Month], day: Int) -> LunarDate {
   Month { year, number, is_leap, start, .. } = month_on(months, day)
-  LunarDate { year, month: number, is_leap, day: day - start + 1 }
+  LunarDate { year, month: number, is_leap: u8(is_leap), day: day - start + 1 }
 }
 
 pub fn find(months: [Month], year: Int, number: Int, is_leap: Bool) -> Month? {
@@ -84,13 +84,13 @@ pub fn find(months: [Month], year: Int, number: Int, is_leap: Bool) -> Month? {
 }
 
 pub fn day_of(months: [Month], date: LunarDate) -> Int? {
-  month = try find(months, date.year, date.month, date.is_leap)
+  month = try find(months, date.year, date.month, date.is_leap == 1)
   if date.day <= month.length { month.start + date.day - 1 } else { none }
 }
 
 pub fn day_kept(months: [Month], year: Int, anniversary: Anniversary) -> Int {
   namesakes = months.filter(month => month.year == year and month.number == anniversary.month)
-  month = namesakes[if anniversary.is_leap { namesakes.size - 1 } else { 0 }]
+  month = namesakes[if anniversary.is_leap == 1 { namesakes.size - 1 } else { 0 }]
   month.start + min(anniversary.day, month.length) - 1
 }
 

@@ -125,10 +125,9 @@ static void check_saved_flag(uint8_t flag, uint8_t unused) {
 }
 
 static void check_saved_flags(void) {
-  static const uint8_t flags[] = {0, 1, 2, 255};
-  for (size_t i = 0; i < sizeof flags; i++) {
-    check_saved_flag(flags[i], 0);
-    check_saved_flag(flags[i], 255);
+  for (int flag = 0; flag < 256; flag++) {
+    check_saved_flag(flag, 0);
+    check_saved_flag(flag, 255);
   }
 }
 
