@@ -61,9 +61,8 @@ int main(void) {
 
 The zone is the calendar's, in minutes east of Greenwich, without summer time. `lunar_china`,
 `lunar_japan`, `lunar_korea` and `lunar_vietnam` are today's, and an old birth date may need the
-offset of its time. A number that's out of range is refused. But only the list checks `is_leap`.
-In the other calls, any byte but 0 or 1 there can put a birthday in the wrong month, so check what
-you read back from flash. The header describes each field and each refusal.
+offset of its time. A number that's out of range is refused. So is a lunar date whose `is_leap`
+isn't 0 or 1, as `bad_entry`. The header describes each field and each refusal.
 
 **Birthdays.** One in a leap month is kept in that leap month if the year has it, and otherwise in
 the ordinary month of the same number. One on day 30 is kept on day 29 of a short month, though an
@@ -188,8 +187,8 @@ proved_entries.stet, lunar.stet and agenda.stet.
 
 **Every call**
 - No call panics or loops forever, whatever an entry holds. That assumes that the firmware passes
-  good pointers and sizes, 0 or 1 in each `bool` that's read, and rows that don't overlap the
-  entries or `today`.
+  good pointers and sizes, and rows that don't overlap the entries or `today`.
+- A lunar date whose leap flag isn't 0 or 1 is refused, in a conversion, a countdown or the list.
 
 ## What's only tested
 - **The table, and that the margins are wide enough.** Every event is within its margin of a second
@@ -202,8 +201,8 @@ proved_entries.stet, lunar.stet and agenda.stet.
   dates and the terms' names are compared with the published ones of 2024. Birthdays and memorials
   are compared with the model too, around each day on which their rows can change.
 - **The four countries' zones.**
-- **That an entry's layout in flash hasn't changed.** test/hosts.sh lists one from its saved words,
-  under each custom.
+- **That layouts in flash haven't changed.** test/hosts.sh lists an entry from its saved words, under
+  each custom. It also reads a saved lunar date and anniversary, with every value of the leap flag.
 - **The built library,** from C. test/hosts.sh converts every date in 105 zones and checks the
   sample clock, and slow/every-zone.sh tries all 1,561 zones. Both also give each byte of an entry
   every value, in room that isn't cleared, and list a million entries.

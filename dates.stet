@@ -42,13 +42,19 @@ pub type Problem =
   | doubtful_date
   // The number isn't one of Festival's constants.
   | no_such_festival
-  // An entry's kind, form of date or custom is unknown, or its leap flag isn't 0 or 1.
+  // An entry's kind, form of date or custom is unknown, or a lunar date's leap flag isn't 0 or 1.
   | bad_entry
 
 // The days of the Gregorian years 1900 to 2200, which take in the supported lunar ones.
 pub type NearDay = Int where -25_567 <= it <= 84_370
 
 pub fn sky_over(zone: Int) -> Sky fails Problem { Sky { zone: Zone.of(zone) else fail :bad_zone } }
+
+// A leap flag comes from flash as a number, since nothing checks that a Bool is 0 or 1.
+pub fn leap_flag(saved: Int) -> Bool fails Problem {
+  if not 0 <= saved <= 1 { fail :bad_entry }
+  saved == 1
+}
 
 pub fn day_of_gregorian(sky: Sky, date: GregorianDate) -> NearDay fails Problem {
   if not first_year <= date.year <= last_year + 1 { fail :out_of_range }
@@ -65,6 +71,7 @@ pub fn is_supported(sky: Sky, day: NearDay) -> Bool {
 }
 
 pub fn day_of_lunar(sky: Sky, date: LunarDate) -> NearDay fails Problem {
+  _ = leap_flag(date.is_leap)
   if not first_year <= date.year <= last_year { fail :out_of_range }
   if not 1 <= date.month <= 12 { fail :no_such_date }
   if find(sky, date) is some(day) { return day }
@@ -79,10 +86,10 @@ pub fn day_of_lunar(sky: Sky, date: LunarDate) -> NearDay fails Problem {
 
 // Returns the day that has a lunar date, or none if there's no such date.
 pub fn find(sky: Sky, date: LunarDate) -> NearDay? {
-  require first_year <= date.year <= last_year and 1 <= date.month <= 12
+  require first_year <= date.year <= last_year and 1 <= date.month <= 12 and date.is_leap <= 1
   claim if result is some(day) { lunar_date(sky, day) == date }
 
-  month = try months.find(sky, date.year, date.month, date.is_leap != 0)
+  month = try months.find(sky, date.year, date.month, date.is_leap == 1)
   if not 1 <= date.day <= sky.month_length(month) { return none }
   day = sky.new_moon_day(month) + date.day - 1
   proof sky.day_is_in_one_month(day, month)

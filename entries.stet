@@ -118,10 +118,7 @@ pub fn SavedDate.origin(self) -> Origin? fails Problem {
   }
 }
 
-fn SavedDate.leap_flag(self) -> u8 fails Problem {
-  if not 0 <= @is_leap <= 1 { fail :bad_entry }
-  u8(@is_leap)
-}
+fn SavedDate.leap_flag(self) -> u8 fails Problem { u8(dates.leap_flag(@is_leap)) }
 
 fn LeapCustom.occasion(self, month: Int, is_leap: u8, day: Int) -> Occasion fails Problem {
   waits_for_leap = self is :leap_month_if_any | :leap_month_if_any_day_after

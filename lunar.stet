@@ -116,6 +116,7 @@ fn describe(sky: Sky, day: NearDay, asked_in: Calendar) -> CalendarDay {
 
   // The closures below look this date up in other skies.
   prove dates.first_year <= lunar.year <= dates.last_year and 1 <= lunar.month <= 12
+  prove lunar.is_leap <= 1
 
   doubts = Doubts.about(sky, months.cycle_holding(sky, lunation))
   uncertain = Uncertain {

@@ -56,7 +56,7 @@ pub type TermOfYear = Int where 6 <= it <= 24
 pub fn Occasion.of(anniversary: Anniversary, if_missing: MissingDay) -> Occasion fails Problem {
   Anniversary { month, is_leap, day } = anniversary
   if not (1 <= month <= 12 and 1 <= day <= 30) { fail :no_such_date }
-  :on_date(Date { month, is_leap: is_leap != 0, day, if_missing })
+  :on_date(Date { month, is_leap: dates.leap_flag(is_leap), day, if_missing })
 }
 
 // The supported years, and the one before them.

@@ -63,6 +63,7 @@ fn Origin.may_remain(self, count: DayCount, today: NearDay) -> Bool {
 
   // The closure looks this date up in other skies.
   prove dates.first_year <= date.year <= dates.last_year and 1 <= date.month <= 12
+  prove date.is_leap <= 1
   @doubts().allow(other => dates.find(other, date) is some(day) and day + count - 1 >= today)
 }
 

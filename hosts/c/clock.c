@@ -43,7 +43,7 @@ static const char *const problem_texts[] = {
 
 // Grandmother was born on July 21, 1952, which was day 30 of leap month 5. Her countdown and her
 // row keep one zone, wherever the clock hangs.
-static const lunar_Anniversary grandmother = {.month = 5, .is_leap = true, .day = 30};
+static const lunar_Anniversary grandmother = {.month = 5, .is_leap = 1, .day = 30};
 enum { grandmothers_zone = lunar_china };
 
 static const struct {
