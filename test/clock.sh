@@ -52,3 +52,15 @@ awk -F '  +' '
 
     seen[key] = $2 ", " $3
   }' $out/faces.txt >&2
+
+# Takes a zone that has to give only the usage.
+is_misuse() {
+  status=0
+  $out/clock 2027-01-06 "$1" > $out/stdout 2> $out/stderr || status=$?
+  [ $status = 2 ] && [ ! -s $out/stdout ] &&
+    [ "$(cat $out/stderr)" = "usage: clock [YYYY-MM-DD [MINUTES_EAST_OF_GREENWICH]]" ] ||
+    fail "the zone '$1' doesn't give only the usage"
+}
+
+for zone in +0800 0800 -0500; do is_misuse "$zone"; done
+for zone in 480 +480 0 -300; do shows 2027-01-06 "$zone" "New Year" "2027-02-06  in 31 days"; done
