@@ -64,3 +64,18 @@ is_misuse() {
 
 for zone in +0800 0800 -0500; do is_misuse "$zone"; done
 for zone in 480 +480 0 -300; do shows 2027-01-06 "$zone" "New Year" "2027-02-06  in 31 days"; done
+
+# No offset that's written in hours and minutes gives a face, and every zone in minutes does.
+for sign in "" + - " " " +"; do
+  for zone in 00 08 0480; do is_misuse "$sign$zone"; done
+  for hours in $(seq -w 0 14); do
+    for minutes in 00 30 45 :00 :30 :45; do
+      zone=$sign$hours$minutes
+      if $out/clock 2027-01-06 "$zone" > /dev/null 2>&1; then fail "'$zone' is read as minutes"; fi
+    done
+  done
+done
+
+for zone in $(seq -720 840) $(seq -f +%g 0 840) -0; do
+  $out/clock 2027-01-06 "$zone" > /dev/null || fail "the zone '$zone' is refused"
+done
