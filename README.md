@@ -29,7 +29,8 @@ Great-uncle             2027-02-06  in 31 days  49th day
 New Year                2027-02-06  in 31 days
 ```
 The date and the festivals follow the clock's zone. The family's days keep their own zones, so
-Grandmother's countdown keeps China's.
+Grandmother's countdown keeps China's. The zone is in minutes, and the clock refuses one with a
+leading zero, such as `+0800`.
 
 ## Call it
 ```c
@@ -61,8 +62,11 @@ int main(void) {
 
 The zone is the calendar's, in minutes east of Greenwich, without summer time. `lunar_china`,
 `lunar_japan`, `lunar_korea` and `lunar_vietnam` are today's, and an old birth date may need the
-offset of its time. A number that's out of range is refused. So is a lunar date whose `is_leap`
-isn't 0 or 1, as `bad_entry`. The header describes each field and each refusal.
+offset of its time. The library takes every zone from -720 to 840, and can't tell what a number
+meant: 8 is eight minutes, not eight hours, and gives that zone's dates with no mark.
+
+A number that's out of range is refused. So is a lunar date whose `is_leap` isn't 0 or 1, as
+`bad_entry`. The header describes each field and each refusal.
 
 **Birthdays.** One in a leap month is kept in that leap month if the year has it, and otherwise in
 the ordinary month of the same number. One on day 30 is kept on day 29 of a short month, though an
@@ -207,7 +211,7 @@ proved_entries.stet, lunar.stet and agenda.stet.
   sample clock, and slow/every-zone.sh tries all 1,561 zones. Both also give each byte of an entry
   every value, in room that isn't cleared, and list a million entries.
 - **The sample clock.** test/clock.sh checks that no face gives a birthday or a festival two days,
-  over three years in seven zones.
+  over three years in seven zones, and that an offset such as `+0800` isn't read as minutes.
 - **What it needs of the firmware.** test/bare.sh links and runs it with no C library, looks for
   floating-point registers in its code, and checks its size. It measures the stack over calls on a
   doubtful month in every zone, and over a list of 4,683 rows. It only runs on x86-64 Linux.

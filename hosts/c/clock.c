@@ -7,6 +7,7 @@
 
 #include <inttypes.h>
 #include <stdio.h>
+#include <string.h>
 #include <time.h>
 
 static const char *const term_names[] = {
@@ -171,11 +172,20 @@ static lunar_GregorianDate today_in_china(void) {
       .year = parts->tm_year + 1900, .month = parts->tm_mon + 1, .day = parts->tm_mday};
 }
 
+// A leading zero is refused, since +0800 means eight hours and not 800 minutes.
+static bool read_zone(const char *text, int *zone) {
+  const char *digits = text + strcspn(text, "0123456789");
+  if (digits[0] == '0' && digits[1] != '\0') return false;
+
+  char extra;
+  return sscanf(text, "%6d%c", zone, &extra) == 1;
+}
+
 int main(int argc, char **argv) {
   lunar_GregorianDate today = today_in_china();
   int zone = lunar_china;
   char extra;
-  if (argc > 3 || (argc > 2 && sscanf(argv[2], "%6d%c", &zone, &extra) != 1) ||
+  if (argc > 3 || (argc > 2 && !read_zone(argv[2], &zone)) ||
       (argc > 1 && sscanf(argv[1], "%4" SCNd64 "-%2" SCNd64 "-%2" SCNd64 "%c", &today.year,
                           &today.month, &today.day, &extra) != 3)) {
     fputs("usage: clock [YYYY-MM-DD [MINUTES_EAST_OF_GREENWICH]]\n", stderr);
