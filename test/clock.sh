@@ -79,3 +79,12 @@ done
 for zone in $(seq -720 840) $(seq -f +%g 0 840) -0; do
   $out/clock 2027-01-06 "$zone" > /dev/null || fail "the zone '$zone' is refused"
 done
+
+# The rest is about options for x86-64.
+[ "$(uname -m)" = x86_64 ] || exit 0
+
+awk '/^```/ { is_face = /text/; next } is_face' README.md > $out/face.txt
+for option in -mno-sse -mgeneral-regs-only; do
+  cc -O2 -Werror $option -iquote $out hosts/c/clock.c $out/lunar_rt.c $out/liblunar.a -o $out/clock
+  $out/clock 2027-01-06 480 | diff $out/face.txt -
+done
