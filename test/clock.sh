@@ -83,8 +83,15 @@ done
 # The rest is about options for x86-64.
 [ "$(uname -m)" = x86_64 ] || exit 0
 
+# README.md's last cc command is for firmware without floating point. This runs that very command,
+# in this script's folder and with each way of turning it off, and expects README.md's face.
+build=$(sed -e :more -e '/\\$/ { N; s/\\\n//; b more' -e '}' README.md | grep '^cc ' | tail -n 1 |
+  sed "s| -mno-sse||; s|dist/clock|$out/clock|; s|dist/c|$out|g")
 awk '/^```/ { is_face = /text/; next } is_face' README.md > $out/face.txt
 for option in -mno-sse -mgeneral-regs-only; do
-  cc -O2 -Werror $option -iquote $out hosts/c/clock.c $out/lunar_rt.c $out/liblunar.a -o $out/clock
-  $out/clock 2027-01-06 480 | diff $out/face.txt -
+  for level in -O0 -O2 -Os; do
+    rm $out/clock
+    sh -c "$build $option $level -Wall -Wextra -Werror"
+    $out/clock 2027-01-06 480 | diff $out/face.txt -
+  done
 done
