@@ -32,6 +32,14 @@ The date and the festivals follow the clock's zone. The family's days keep their
 Grandmother's countdown keeps China's. The zone is in minutes, and the clock refuses one with a
 leading zero, such as `+0800`.
 
+**Without floating point.** On x86-64, firmware that's built with `-mno-sse` or
+`-mgeneral-regs-only` needs one more option, for lunar_rt.c and each file that includes lunar.h:
+```sh
+cc -O2 -Werror -mno-sse '-D__builtin_ia32_stmxcsr()=0' -iquote dist/c \
+  hosts/c/clock.c dist/c/lunar_rt.c dist/c/liblunar.a -o dist/clock
+```
+Stet's header reads the floating-point mode with that builtin, but never does so for this library.
+
 ## Call it
 ```c
 #include "lunar.h"
@@ -211,7 +219,8 @@ proved_entries.stet, lunar.stet and agenda.stet.
   sample clock, and slow/every-zone.sh tries all 1,561 zones. Both also give each byte of an entry
   every value, in room that isn't cleared, and list a million entries.
 - **The sample clock.** test/clock.sh checks that no face gives a birthday or a festival two days,
-  over three years in seven zones, and that an offset such as `+0800` isn't read as minutes.
+  over three years in seven zones, and that an offset such as `+0800` isn't read as minutes. On
+  x86-64, it runs this page's build without floating point, with each of the two options.
 - **What it needs of the firmware.** test/bare.sh links and runs it with no C library, looks for
   floating-point registers in its code, and checks its size. It measures the stack over calls on a
   doubtful month in every zone, and over a list of 4,683 rows. It only runs on x86-64 Linux.
