@@ -192,7 +192,7 @@ proved_entries.stet, lunar.stet and agenda.stet.
 - Rows are marked exactly as described under List the coming days. So a doubt about the birth or the
   death can mark a row whose day would be the same either way.
 - Choosing the day after doesn't change the row of a festival, a 49th day or a 100th. An anniversary
-  keeps its number and is a day later at most.
+  keeps its number, is a day later at most, and is never refused for that choice.
 - An entry is refused, with a reason that applies, if today is bad or a field that it uses is
   invalid. Otherwise it's only refused if it has no observance left in the supported years. Damage
   that leaves another valid entry isn't noticed: all zeros, for example, is New Year in Greenwich.

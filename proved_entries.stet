@@ -463,6 +463,13 @@ pub proof fn the_day_after_only_moves_anniversaries(entry: Entry, today: Gregori
   }
 }
 
+pub proof fn the_day_after_never_loses_an_anniversary(entry: Entry, today: NearDay) {
+  require 0 <= entry.custom <= 1
+  claim if entry.next(gregorian_date(today)) succeeds {
+    with_day_after(entry).next(gregorian_date(today)) succeeds
+  }
+}
+
 pub proof fn the_day_after_moves_an_anniversary_by_a_day_at_most(
   entry: Entry,
   yesterday: NearDay,

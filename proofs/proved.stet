@@ -51,7 +51,15 @@ proof fn kept_on_no_other_day(birthday: Anniversary, day: NearDay, zone: Zone) {
 
   lookup(day, zone)
   if dates.is_supported(Sky { zone }, day) {
-    leap_lookup(dates.lunar_date(Sky { zone }, day).year, birthday.month, zone)
+    sky = Sky { zone }
+    year = dates.lunar_date(sky, day).year
+    leap_lookup(year, birthday.month, zone)
+    month = months.find(sky, year, birthday.month, birthday.is_leap == 1)
+      else months.find_ordinary(sky, year, birthday.month)
+    if from_gregorian(gregorian_date(day), zone) returns answer
+        and is_kept_on(birthday, answer, zone) {
+      prove sky.lunation_on(day) == month
+    }
   }
 }
 
