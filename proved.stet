@@ -625,7 +625,6 @@ pub proof fn a_birthday_is_marked_exactly_if_it_may_be_wrong(
   }
 
   if next_anniversary(birthday, gregorian_date(today), zone) returns countdown {
-    counts_to_birthday(birthday, today, zone)
     occasion = occasion_of(birthday)
     counts_to_the_next(occasion, today, zone)
     countdown_mark(occasion, today, zone)

@@ -125,8 +125,6 @@ pub proof fn a_row_is_one_of_the_observances(entry: Entry, first: NearDay, today
     occasion = occasion_kept(entry, first)
     year = occasion.next_year(sky, today)
     if year < 2200 {
-      occasion.has_a_date_of_its_year(sky, year)
-      same_support(occasion.day_of(sky, year), entry.zone)
       anniversaries_follow_day_100(entry, first, sky, year)
       is_kept_in_year(entry, first, year, occasion.day_of(sky, year))
     }
@@ -438,7 +436,6 @@ pub proof fn an_anniversary_comes_once_in_every_year(entry: Entry, year: Int, da
   require is_due_in(entry, year)
   claim falls_on(entry, year, day) == (day == day_due(entry, year))
 
-  has_date_kept(entry, year)
   if day == day_due(entry, year) { falls_on_its_day(entry, year, day) }
   falls_on_no_other_day(entry, year, day)
 }

@@ -121,7 +121,6 @@ proof fn counts_to_anniversary(entry: Entry, first: NearDay, today: NearDay) {
   finds_day(sky, today)
   occasion.next_year_is_next(sky, today, year)
   occasion.next_year_is_due(sky, today)
-  occasion.counts_to_next_year(sky, today, year)
 }
 
 proof fn is_kept_in_year(entry: Entry, first: NearDay, year: occasions.Year, day: NearDay) {
@@ -262,7 +261,6 @@ proof fn row_is_of_next_year(entry: Entry, today: NearDay) {
     }
 
   sky = Sky { zone: entry.zone }
-  finds_day(sky, today)
   finds_origin(entry)
   if entry.date.origin() returns some(origin) {
     counts_to_anniversary(entry, origin.day, today)
@@ -370,7 +368,6 @@ proof fn falls_on_no_other_day(entry: Entry, year: Int, day: NearDay) {
   claim if falls_on(entry, year, day) { day == occasion.day_of(sky, year) }
 
   if entry.next(gregorian_date(day)) returns coming and coming.observance is :anniversary {
-    lookup(day, entry.zone)
     row_is_of_next_year(entry, day)
     occasion.has_a_date_of_its_year(sky, occasion.next_year(sky, day))
   }

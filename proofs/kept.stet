@@ -52,10 +52,7 @@ proof fn Outcome.puts_off_within_the_year(self, keeping: Keeping, day: NearDay) 
   claim if @puts_off(keeping, day - 1) { @date_on(day).year == @date_on(day - 1).year }
 
   lunation = @month_on(day - 1)
-  if @puts_off(keeping, day - 1) {
-    @day_is_in_one_month(day, lunation + 1)
-    @numbered_in_order(lunation)
-  }
+  if @puts_off(keeping, day - 1) { @numbered_in_order(lunation) }
 }
 
 proof fn Outcome.stays_near(self, occasion: Occasion, day: NearDay) {
@@ -187,8 +184,6 @@ pub proof fn Outcome.same_countdown(
     @same_day_kept(last, occasion, year - 1, day)
     if @keeps(occasion, day) { @stays_near(occasion, day) }
   }
-
-  prove if today <= last_day { @keeps(occasion, last_day) }
 }
 
 // Once the occasion of 2199 is over, no supported day has it.

@@ -64,7 +64,6 @@ pub proof fn Occasion.is_in_its_year(self, sky: Sky, year: Year) {
       months.month_is_in_its_year(sky, lunation, year)
       months.month_is_in_its_year(sky, lunation, year + 1)
       months.numbered_in_order(sky, lunation)
-      months.month_is_in_its_year(sky, lunation + 1, year + 1)
     }
     :on_term(_) => {
       months.new_year_is_in_winter(sky, year)
@@ -114,8 +113,6 @@ pub proof fn Occasion.next_year_is_next(self, sky: Sky, today: NearDay, next: In
     @is_in_its_year(sky, next)
     @stays_near(sky, next)
   }
-
-  @is_in_its_year(sky, next - 1)
 }
 
 pub proof fn Occasion.next_year_is_due(self, sky: Sky, today: NearDay) {
@@ -124,7 +121,6 @@ pub proof fn Occasion.next_year_is_due(self, sky: Sky, today: NearDay) {
 
   year = dates.lunar_date(sky, today).year
   prove @day_of(sky, year) == @day_in(sky, year)
-  prove @day_of(sky, year - 1) == @day_in(sky, year - 1)
 }
 
 pub proof fn Occasion.counts_to_next_year(self, sky: Sky, today: NearDay, year: Int) {
@@ -139,8 +135,6 @@ pub proof fn Occasion.counts_to_next_year(self, sky: Sky, today: NearDay, year: 
 
   prove dates.day_of_gregorian(sky, dates.gregorian_date(today)) == today
   @next_year_is_due(sky, today)
-  @next_year_is_next(sky, today, year)
-  if year < 2200 { prove @day_of(sky, year) == @day_in(sky, year) }
 }
 
 // True if a sky that's tried has a year's occasion on another day, or the one before still to come.
@@ -164,7 +158,6 @@ proof fn Occasion.mark_in(self, sky: Sky, today: NearDay, year: Year) {
   }
 
   prove @day_of(sky, year) == @day_in(sky, year)
-  prove every other: Sky { @day_of(other, year) == @day_in(other, year) }
 }
 
 pub proof fn Occasion.mark(self, sky: Sky, today: NearDay, year: Year) {
@@ -210,10 +203,7 @@ pub proof fn Date.same_year_is_due(self, sky: Sky, today: NearDay) {
       and occasion.day_of(sky, year) == today
       and plain.day_of(sky, year) == today - 1
 
-  if year < 2200 {
-    @moves_a_day_at_most(sky, year)
-    plain.next_year_is_first(sky, today, year)
-  }
+  if year < 2200 { @moves_a_day_at_most(sky, year) }
 }
 
 // Whatever the two skies, a day's month is kept after its 100th day only in later years.

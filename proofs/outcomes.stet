@@ -180,7 +180,6 @@ proof fn Outcome.numbered_in_order(self, lunation: Month) {
   @same_cycle(sky, year)
   @same_name(sky, year, lunation)
   if lunation + 1 < @eleventh_month(year) {
-    @same_name(sky, year, lunation + 1)
     months.numbered_in_order(sky, lunation)
   } else {
     later = @sky_in(year + 1)

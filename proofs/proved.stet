@@ -279,13 +279,6 @@ spec fn occasion_of(birthday: Anniversary) -> Occasion {
   })
 }
 
-proof fn counts_to_birthday(birthday: Anniversary, today: NearDay, zone: Zone) {
-  spec from = gregorian_date(today)
-  claim if next_anniversary(birthday, from, zone) returns countdown {
-    is_possible(birthday) and occasion_of(birthday).count_down(Sky { zone }, from) == countdown
-  }
-}
-
 proof fn next_birthday_is_kept(
   birthday: Anniversary,
   today: NearDay,
