@@ -93,7 +93,7 @@ static void check_corrupt_numbers(void) {
   }
 }
 
-// Month 5, day 10 of 2028 as it lies in flash. The flag is one byte, with seven unused ones after it.
+// Month 5, day 10 of 2028 as it lies in flash. The flag is a byte, and the next seven are unused.
 static void check_saved_flag(uint8_t flag, uint8_t unused) {
   struct {
     int64_t year, month;
