@@ -1,4 +1,4 @@
-// Compares birthdays and memorials with the rules in NOTES.md, applied to the model's calendar.
+// Compares birthdays and memorials with the rules in README.md, applied to the model's calendar.
 
 import ../almanac
 import ../dates { LunarDate }
