@@ -70,6 +70,22 @@ test "a day 30 that's kept on the day after follows one that's kept on day 29" {
   expect_rows(entries, on(2027, 1, 6), rows, refused: 0)
 }
 
+test "in 2030, New Year in Vietnam ties with its eve in China" {
+  entries = [
+    festival(:new_year, 480),
+    festival(:new_year, 420),
+    festival(:new_year, 540),
+    festival(:new_years_eve, 480),
+  ]
+  rows = [
+    due(1, :festival, 0, on(2030, 2, 2), 32),
+    due(3, :festival, 0, on(2030, 2, 2), 32),
+    due(0, :festival, 0, on(2030, 2, 3), 33),
+    due(2, :festival, 0, on(2030, 2, 3), 33),
+  ]
+  expect_rows(entries, on(2030, 1, 1), rows, refused: 0)
+}
+
 test "no entries give no rows" { expect_rows([], on(2027, 1, 6), [], refused: 0) }
 
 const mostly_bad = [

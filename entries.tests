@@ -1,3 +1,4 @@
+import ./lunar { from_gregorian }
 import ./tests/helpers {
   birthday, festival, leap, memorial, on, ordinary, saved_gregorian, saved_lunar, yearless,
 }
@@ -15,6 +16,19 @@ fn Coming.marked(self) -> Coming {
 test "a festival is kept in its entry's zone" {
   expect festival(:new_year).next(today) == due(:festival, 0, on(2027, 2, 6), 31)
   expect festival(:new_year, 540).next(today) == due(:festival, 0, on(2027, 2, 7), 32)
+}
+
+test "Qingming is a day sooner in the far west" {
+  expect festival(:qingming).next(on(2027, 1, 7)) == due(:festival, 0, on(2027, 4, 5), 88)
+  expect festival(:qingming, -480).next(on(2027, 1, 7)) == due(:festival, 0, on(2027, 4, 4), 87)
+}
+
+test "leap month 11 of 2033 comes after the ordinary one, and before Laba" {
+  date = yearless(11, 8, is_leap: 1)
+  from = on(2033, 11, 1)
+  expect birthday(date).next(from) == due(:anniversary, 0, on(2033, 12, 29), 58)
+  expect birthday(date, :ordinary_month).next(from) == due(:anniversary, 0, on(2033, 11, 29), 28)
+  expect festival(:laba).next(from) == due(:festival, 0, on(2034, 1, 27), 87)
 }
 
 test "a date without a year follows its custom, and has no number" {
@@ -49,12 +63,35 @@ test "an entry is refused for the same reasons as a countdown" {
   expect birthday(yearless(1, 1)).next(on(2200, 2, 10)) fails :out_of_range
 }
 
+test "an entry with several faults is refused for the first that's checked" {
+  too_soon = on(1899, 1, 1)
+  date = SavedDate { ..saved_lunar(ordinary(1899, 13, 1), 841), is_leap: 2 }
+  expect Entry { ..birthday(date), kind: 3, zone: 841 }.next(too_soon) fails :bad_entry
+  expect Entry { ..birthday(date), custom: 4, zone: 841 }.next(too_soon) fails :bad_zone
+  expect Entry { ..festival(:laba, 841), festival: 11 }.next(too_soon) fails :bad_zone
+  expect Entry { ..festival(:laba), festival: 11 }.next(too_soon) fails :no_such_festival
+
+  // Unlike a conversion or a countdown, an entry checks the flag before the rest of its date.
+  expect birthday(date).next(too_soon) fails :bad_entry
+  expect birthday(yearless(13, 1, is_leap: 2)).next(too_soon) fails :bad_entry
+  expect birthday(SavedDate { ..date, is_leap: 0 }).next(too_soon) fails :bad_zone
+  expect birthday(saved_lunar(ordinary(2027, 13, 1))).next(too_soon) fails :no_such_date
+  expect birthday(yearless(13, 1)).next(too_soon) fails :no_such_date
+}
+
 test "a memorial has a 49th day, a 100th and then anniversaries" {
   entry = memorial(saved_gregorian(on(2026, 12, 20)))
   expect entry.next(on(2026, 12, 20)) == due(:day_49, 0, on(2027, 2, 6), 48)
   expect entry.next(on(2027, 2, 6)) == due(:day_49, 0, on(2027, 2, 6), 0)
   expect entry.next(on(2027, 2, 7)) == due(:day_100, 0, on(2027, 3, 29), 50)
   expect entry.next(on(2027, 3, 30)) == due(:anniversary, 1, on(2027, 12, 9), 254)
+}
+
+test "a death in leap month 11 is counted from its day, and then kept in the ordinary month" {
+  entry = memorial(saved_lunar(leap(2033, 11, 8)))
+  expect entry.next(on(2034, 1, 1)) == due(:day_49, 0, on(2034, 2, 15), 45)
+  expect entry.next(on(2034, 4, 7)) == due(:day_100, 0, on(2034, 4, 7), 0)
+  expect entry.next(on(2034, 4, 8)) == due(:anniversary, 1, on(2034, 12, 18), 254)
 }
 
 test "a birth that's still to come is first observed on its 100th day" {
@@ -77,6 +114,19 @@ test "a date is converted in the zone of its time, and kept in the entry's" {
     entry = Entry { ..birthday(saved_gregorian(on(1965, 2, 1), zone)), zone: 420 }
     expect entry.next(today) == due(:anniversary, 62, on(2027, 2, day), days_left)
   }
+}
+
+test "one birth can be in a leap month in Korea, and in the next ordinary month in China" {
+  (zone, date, next, days_left) = each(
+    (540, leap(2017, 5, 10), on(2028, 7, 2), 183),
+    (480, ordinary(2017, 6, 10), on(2028, 7, 31), 212),
+  )
+
+  born = from_gregorian(on(2017, 7, 3), zone)
+  expect born.lunar == date and not born.uncertain.date
+
+  entry = Entry { ..birthday(saved_gregorian(born.gregorian, zone)), zone }
+  expect entry.next(on(2028, 1, 1)) == due(:anniversary, 11, next, days_left)
 }
 
 test "a doubtful day marks a lunar date's counted days, and a Gregorian one's anniversaries" {

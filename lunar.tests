@@ -23,6 +23,18 @@ test "New Year follows the time zone" {
   expect from_lunar(ordinary(2027, 1, 1), japan).gregorian == on(2027, 2, 7)
 }
 
+test "the new moon just after China's midnight in 2030 is on the day before in Vietnam" {
+  (zone, date) = each(
+    (china, ordinary(2029, 12, 30)),
+    (korea, ordinary(2029, 12, 30)),
+    (vietnam, ordinary(2030, 1, 1)),
+  )
+
+  day = from_gregorian(on(2030, 2, 2), zone)
+  expect day.lunar == date
+  expect day.uncertain == Uncertain { date: false, month_length: false, solar_term: false }
+}
+
 test "each country's zone is its standard time" {
   expect [vietnam, china, korea, japan] == [7 * 60, 8 * 60, 9 * 60, 9 * 60]
 }
@@ -63,6 +75,13 @@ test "a zone that no place has is refused" {
     expect from_gregorian(on(2027, 1, 6), zone) fails :bad_zone
     expect from_lunar(ordinary(2027, 1, 6), zone) fails :bad_zone
   }
+}
+
+test "a lunar date with several faults is refused for its zone, its flag, its year or its month" {
+  date = LunarDate { year: 1899, month: 13, is_leap: 2, day: 1 }
+  expect from_lunar(date, 841) fails :bad_zone
+  expect from_lunar(date, china) fails :bad_entry
+  expect from_lunar(LunarDate { ..date, is_leap: 1 }, china) fails :out_of_range
 }
 
 test "each solar term of 2024 begins on its published day" {

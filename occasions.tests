@@ -55,6 +55,14 @@ test "an anniversary that no year has is refused" {
   }
 }
 
+test "an anniversary with several faults is refused for its zone, its date, its flag or today" {
+  wrong = Anniversary { month: 13, is_leap: 2, day: 1 }
+  today = on(1899, 1, 1)
+  expect next_anniversary(wrong, today, 841) fails :bad_zone
+  expect next_anniversary(wrong, today, china) fails :no_such_date
+  expect next_anniversary(Anniversary { ..wrong, month: 1 }, today, china) fails :bad_entry
+}
+
 test "a countdown says what's wrong with its start" {
   expect next_anniversary(born(1, 1), on(2027, 2, 29), china) fails :no_such_date
   expect next_anniversary(born(1, 1), on(2027, 1, 6), 841) fails :bad_zone

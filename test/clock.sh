@@ -53,21 +53,22 @@ awk -F '  +' '
     seen[key] = $2 ", " $3
   }' $out/faces.txt >&2
 
-# Takes a zone that has to give only the usage.
+# Takes arguments that have to give only the usage.
 is_misuse() {
   status=0
-  $out/clock 2027-01-06 "$1" > $out/stdout 2> $out/stderr || status=$?
+  $out/clock "$@" > $out/stdout 2> $out/stderr || status=$?
   [ $status = 2 ] && [ ! -s $out/stdout ] &&
     [ "$(cat $out/stderr)" = "usage: clock [YYYY-MM-DD [MINUTES_EAST_OF_GREENWICH]]" ] ||
-    fail "the zone '$1' doesn't give only the usage"
+    fail "clock $* doesn't give only the usage"
 }
 
-for zone in +0800 0800 -0500; do is_misuse "$zone"; done
+is_misuse 2027-01-07 480 extra
+for zone in +0800 0800 -0500; do is_misuse 2027-01-06 "$zone"; done
 for zone in 480 +480 0 -300; do shows 2027-01-06 "$zone" "New Year" "2027-02-06  in 31 days"; done
 
 # No offset that's written in hours and minutes gives a face, and every zone in minutes does.
 for sign in "" + - " " " +"; do
-  for zone in 00 08 0480; do is_misuse "$sign$zone"; done
+  for zone in 00 08 0480; do is_misuse 2027-01-06 "$sign$zone"; done
   for hours in $(seq -w 0 14); do
     for minutes in 00 30 45 :00 :30 :45; do
       zone=$sign$hours$minutes

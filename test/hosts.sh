@@ -19,6 +19,9 @@ dist/check 15
   dist/clock 1985-01-21 420
   dist/clock 2057-10-01
   dist/clock 2200-02-13
+  dist/clock 1900-01-30 -300
+  dist/clock 2027-01-07 480
+  dist/clock 2027-01-07 8
   dist/clock 2027-02-30 || echo "exit $?"
   dist/clock 2027-01-06 28800 || echo "exit $?"
   dist/clock tomorrow || echo "exit $?"

@@ -153,6 +153,26 @@ static void check_empty_lists(void) {
   CHECK(listed.written == 0 && listed.refused == 1);
 }
 
+// Erased flash is refused, but cleared flash is New Year in Greenwich.
+static void check_blank_entries(void) {
+  lunar_Entry entries[2];
+  memset(&entries[0], 255, sizeof *entries);
+  memset(&entries[1], 0, sizeof *entries);
+
+  lunar_GregorianDate today = {.year = 2027, .month = 1, .day = 7};
+  lunar_Row rows[2];
+  lunar_Listed listed = lunar_list_coming_days((lunar_EntrySlice){entries, 2}, &today,
+                                               (lunar_MutableRowSlice){rows, 2});
+  CHECK(listed.written == 2 && listed.refused == 1);
+
+  lunar_GregorianDate new_year = {.year = 2027, .month = 2, .day = 6};
+  lunar_Countdown next = rows[0].countdown;
+  CHECK(rows[0].entry == 1 && !rows[0].is_refused);
+  CHECK(rows[0].observance == lunar_Observance_festival);
+  CHECK(same_gregorian(next.date, new_year) && next.days_left == 30 && !next.is_uncertain);
+  CHECK(rows[1].entry == 0 && rows[1].is_refused && rows[1].problem == lunar_Problem_bad_entry);
+}
+
 // Gives each byte of an entry every value, beside a good entry and in room that isn't cleared.
 static void check_damage_to(lunar_Entry entry) {
   for (size_t at = 0; at < sizeof entry; at++) {
@@ -233,6 +253,7 @@ int main(int argc, char **argv) {
   check_corrupt_numbers();
   check_saved_flags();
   check_empty_lists();
+  check_blank_entries();
   check_damaged_entries();
   check_saved_customs();
   check_long_list();

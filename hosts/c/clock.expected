@@ -72,6 +72,50 @@ Grandmother             outside the supported years
 Great-uncle             outside the supported years
 Aunt in Seoul           outside the supported years
 New Year                outside the supported years
+1900-01-30
+Lunar year 1900, month 1, day 1
+The month has 30 days
+Solar term: Major Cold
+
+New Year                1900-01-30  today!
+Grandmother's birthday  outside the supported years
+
+Coming days
+New Year                1900-01-30  today!
+Lantern Festival        1900-02-13  in 14 days
+Qingming                1900-04-05  in 65 days
+Dragon Boat Festival    1900-06-01  in 122 days
+Double Seventh          1900-08-01  in 183 days
+2027-01-07
+Lunar year 2026, month 11, day 30
+The month has 30 days
+Solar term: Minor Cold
+
+Laba Festival           2027-01-15  in 8 days
+New Year                2027-02-06  in 30 days
+Grandmother's birthday  2027-07-03  in 177 days
+
+Coming days
+Aunt in Seoul           2027-01-15  in 8 days  birthday
+Laba Festival           2027-01-15  in 8 days
+New Year's Eve          2027-02-05  in 29 days
+Great-uncle             2027-02-06  in 30 days  49th day
+New Year                2027-02-06  in 30 days
+2027-01-07
+Lunar year 2026, month 12, day 1
+The month has 30 days
+Solar term: Minor Cold
+
+Laba Festival           2027-01-14  in 7 days
+New Year                2027-02-06  in 30 days
+Grandmother's birthday  2027-07-03  in 177 days
+
+Coming days
+Laba Festival           2027-01-14  in 7 days
+Aunt in Seoul           2027-01-15  in 8 days  birthday
+New Year's Eve          2027-02-05  in 29 days
+Great-uncle             2027-02-06  in 30 days  49th day
+New Year                2027-02-06  in 30 days
 clock: no such date
 exit 1
 clock: no such time zone
