@@ -1,5 +1,6 @@
 // The dates that the firmware passes, and how they map to days. Their fields take any number, so
-// that a corrupt date is refused instead of stopping the clock.
+// that a corrupt date is refused instead of stopping the clock. A date is checked once, on its way
+// in, and from then on it has a type that says so: a NearDay or a CheckedDate.
 
 part proofs/dates
 
@@ -30,6 +31,13 @@ pub data LunarDate {
   day: Int,
 }
 
+// A lunar date as the library holds it. Its month and its leap flag are in range, but only a sky
+// can say whether there's such a day.
+pub data CheckedDate { year: Int, month: months.Number, is_leap: Bool, day: Int }
+
+// These are the dates that can be looked up.
+pub type SupportedDate = CheckedDate where first_year <= it.year <= last_year
+
 pub type Problem =
   // The zone isn't from -720 to 840 minutes east of Greenwich.
   | bad_zone
@@ -56,6 +64,24 @@ pub fn leap_flag(saved: Int) -> Bool fails Problem {
   saved == 1
 }
 
+pub fn month_number(saved: Int) -> months.Number fails Problem {
+  months.Number.of(saved) else fail :no_such_date
+}
+
+pub fn supported_date(year: Int, month: Int, is_leap: Bool, day: Int) -> SupportedDate
+    fails Problem {
+  if not first_year <= year <= last_year { fail :out_of_range }
+  CheckedDate { year, month: month_number(month), is_leap, day }
+}
+
+pub fn LunarDate.checked(self) -> SupportedDate fails Problem {
+  supported_date(@year, @month, leap_flag(@is_leap), @day)
+}
+
+pub fn CheckedDate.for_firmware(self) -> LunarDate {
+  LunarDate { year: @year, month: @month, is_leap: u8(@is_leap), day: @day }
+}
+
 pub fn day_of_gregorian(sky: Sky, date: GregorianDate) -> NearDay fails Problem {
   if not first_year <= date.year <= last_year + 1 { fail :out_of_range }
   day = (time.Date.of(date.year, date.month, date.day) else fail :no_such_date).day_number()
@@ -70,10 +96,7 @@ pub fn is_supported(sky: Sky, day: NearDay) -> Bool {
   first_year <= lunar_date(sky, day).year <= last_year
 }
 
-pub fn day_of_lunar(sky: Sky, date: LunarDate) -> NearDay fails Problem {
-  _ = leap_flag(date.is_leap)
-  if not first_year <= date.year <= last_year { fail :out_of_range }
-  if not 1 <= date.month <= 12 { fail :no_such_date }
+pub fn day_of_lunar(sky: Sky, date: SupportedDate) -> NearDay fails Problem {
   if find(sky, date) is some(day) { return day }
 
   doubts = Doubts.about(sky, months.cycle_naming(date.year, date.month))
@@ -85,11 +108,10 @@ pub fn day_of_lunar(sky: Sky, date: LunarDate) -> NearDay fails Problem {
 }
 
 // Returns the day that has a lunar date, or none if there's no such date.
-pub fn find(sky: Sky, date: LunarDate) -> NearDay? {
-  require first_year <= date.year <= last_year and 1 <= date.month <= 12 and date.is_leap <= 1
+pub fn find(sky: Sky, date: SupportedDate) -> NearDay? {
   claim if result is some(day) { lunar_date(sky, day) == date }
 
-  month = try months.find(sky, date.year, date.month, date.is_leap == 1)
+  month = try months.find(sky, date.year, date.month, date.is_leap)
   if not 1 <= date.day <= sky.month_length(month) { return none }
   day = sky.new_moon_day(month) + date.day - 1
   proof sky.day_is_in_one_month(day, month)
@@ -104,8 +126,8 @@ pub fn gregorian_date(day: Day) -> GregorianDate {
   GregorianDate { year: date.year, month: date.month, day: date.day }
 }
 
-pub fn lunar_date(sky: Sky, day: NearDay) -> LunarDate {
+pub fn lunar_date(sky: Sky, day: NearDay) -> CheckedDate {
   lunation = sky.lunation_on(day)
   months.Name { year, month, is_leap } = months.name_of(sky, lunation)
-  LunarDate { year, month, is_leap: u8(is_leap), day: day - sky.new_moon_day(lunation) + 1 }
+  CheckedDate { year, month, is_leap, day: day - sky.new_moon_day(lunation) + 1 }
 }

@@ -1,8 +1,9 @@
 // The entries that a family saves, and when each is next observed.
 
-import ./dates { GregorianDate, LunarDate, Problem }
+import ./dates { CheckedDate, GregorianDate, Problem }
 import ./festivals { Festival }
-import ./occasions { Anniversary, Countdown, MissingDay, Occasion }
+import ./months
+import ./occasions { Countdown, Date, DayOfMonth, MissingDay, Occasion }
 import ./origins { Origin }
 
 // A festival, a birthday or a memorial. It comes from flash, so each field takes any number, and
@@ -81,7 +82,9 @@ pub fn Entry.next(self, today: GregorianDate) -> Coming fails Problem {
 
   custom = LeapCustom.all.get(@custom) else fail :bad_entry
   origin = @date.origin() else {
-    occasion = custom.occasion(@date.month, @date.leap_flag(), @date.day)
+    is_leap = dates.leap_flag(@date.is_leap)
+    occasion =
+      custom.occasion(dates.month_number(@date.month), is_leap, occasions.day_of_month(@date.day))
     return Coming { observance: :anniversary, countdown: occasion.count_down(sky, today) }
   }
 
@@ -96,7 +99,7 @@ pub fn Entry.next(self, today: GregorianDate) -> Coming fails Problem {
 
   // By the 100th day, the date has passed in its own year, whatever the zone and the custom. So the
   // next one is in a later year, and its number is at least 1.
-  LunarDate { year, month, is_leap, day } = origin.lunar_date()
+  CheckedDate { year, month, is_leap, day } = origin.lunar_date()
   occasion = custom.occasion(month, is_leap, day)
   year_due = occasion.year_due(sky, from)
   next = occasion.count_down_to(year_due, sky, from)
@@ -112,21 +115,21 @@ pub fn Entry.next(self, today: GregorianDate) -> Coming fails Problem {
 pub fn SavedDate.origin(self) -> Origin? fails Problem {
   SavedDate { year, month, day, .. } = self
   match DateForm.all.get(@form) else fail :bad_entry {
-    :gregorian => Origin.of_gregorian(GregorianDate { year, month, day }, @zone)
-    :lunar => Origin.of_lunar(LunarDate { year, month, is_leap: @leap_flag(), day }, @zone)
+    :gregorian => Origin.of_gregorian(dates.sky_over(@zone), GregorianDate { year, month, day })
+    :lunar => {
+      is_leap = dates.leap_flag(@is_leap)
+      Origin.of_lunar(dates.sky_over(@zone), dates.supported_date(year, month, is_leap, day))
+    }
     :lunar_without_year => none
   }
 }
 
-fn SavedDate.leap_flag(self) -> u8 fails Problem { u8(dates.leap_flag(@is_leap)) }
-
-fn LeapCustom.occasion(self, month: Int, is_leap: u8, day: Int) -> Occasion fails Problem {
+fn LeapCustom.occasion(self, month: months.Number, is_leap: Bool, day: DayOfMonth) -> Occasion {
   waits_for_leap = self is :leap_month_if_any | :leap_month_if_any_day_after
   if_missing: MissingDay = match self {
     :leap_month_if_any | :ordinary_month => :day_29
     :leap_month_if_any_day_after | :ordinary_month_day_after => :day_after
   }
 
-  anniversary = Anniversary { month, is_leap: if waits_for_leap { is_leap } else { 0 }, day }
-  Occasion.of(anniversary, if_missing)
+  :on_date(Date { month, is_leap: is_leap and waits_for_leap, day, if_missing })
 }

@@ -7,12 +7,12 @@ must not panic
 must terminate
 
 import ./agenda { Listed, Row }
-import ./dates { Calendar, GregorianDate, LunarDate, NearDay, Problem }
+import ./dates { Calendar, GregorianDate, LunarDate, NearDay, Problem, SupportedDate }
 import ./doubts { Doubts }
 import ./entries { Entry }
 import ./festivals { Festival }
 import ./months
-import ./occasions { Anniversary, Countdown, Occasion }
+import ./occasions { Anniversary, Countdown }
 import ./sky { Sky }
 import ./terms { SolarTerm }
 
@@ -64,7 +64,7 @@ export fn from_lunar(date: LunarDate, zone: Int) -> CalendarDay fails Problem {
   claim terminates
 
   sky = dates.sky_over(zone)
-  describe(sky, dates.day_of_lunar(sky, date), :lunar)
+  describe(sky, dates.day_of_lunar(sky, date.checked()), :lunar)
 }
 
 // Counts the days until an anniversary is next kept, which may be today.
@@ -74,7 +74,7 @@ export fn next_anniversary(anniversary: Anniversary, today: GregorianDate, zone:
   claim terminates
 
   sky = dates.sky_over(zone)
-  Occasion.of(anniversary, :day_29).count_down(sky, today)
+  anniversary.checked().count_down(sky, today)
 }
 
 // Counts the days until a festival, which may be today. The festival is one of Festival's
@@ -110,19 +110,15 @@ fn describe(sky: Sky, day: NearDay, asked_in: Calendar) -> CalendarDay {
   require dates.is_supported(sky, day)
 
   lunation = sky.lunation_on(day)
-  lunar = dates.lunar_date(sky, day)
+  lunar: SupportedDate = dates.lunar_date(sky, day)
   month_length = sky.month_length(lunation)
   term = sky.term_on(day)
-
-  // The closures below look this date up in other skies.
-  prove dates.first_year <= lunar.year <= dates.last_year and 1 <= lunar.month <= 12
-  prove lunar.is_leap <= 1
 
   doubts = Doubts.about(sky, months.cycle_holding(sky, lunation))
   uncertain = Uncertain {
     date: doubts.allow(other => dates.lunar_date(other, day) != lunar),
     month_length: doubts.allow(other => {
-      namesake = months.find(other, lunar.year, lunar.month, lunar.is_leap == 1) else return true
+      namesake = months.find(other, lunar.year, lunar.month, lunar.is_leap) else return true
       other.month_length(other.lunation_on(day)) != month_length
         or other.month_length(namesake) != month_length
     }),
@@ -138,7 +134,7 @@ fn describe(sky: Sky, day: NearDay, asked_in: Calendar) -> CalendarDay {
 
   CalendarDay {
     gregorian: dates.gregorian_date(day),
-    lunar,
+    lunar: lunar.for_firmware(),
     month_length,
     solar_term: terms.name_of(term),
     uncertain,

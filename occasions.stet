@@ -53,10 +53,14 @@ pub type DayOfMonth = Int where 1 <= it <= 30
 // These begin at the spring equinox, since an earlier term can be too near New Year.
 pub type TermOfYear = Int where 6 <= it <= 24
 
-pub fn Occasion.of(anniversary: Anniversary, if_missing: MissingDay) -> Occasion fails Problem {
-  Anniversary { month, is_leap, day } = anniversary
-  if not (1 <= month <= 12 and 1 <= day <= 30) { fail :no_such_date }
-  :on_date(Date { month, is_leap: dates.leap_flag(is_leap), day, if_missing })
+pub fn day_of_month(saved: Int) -> DayOfMonth fails Problem {
+  DayOfMonth.of(saved) else fail :no_such_date
+}
+
+pub fn Anniversary.checked(self) -> Occasion fails Problem {
+  month = dates.month_number(@month)
+  day = day_of_month(@day)
+  :on_date(Date { month, is_leap: dates.leap_flag(@is_leap), day })
 }
 
 // The supported years, and the one before them.

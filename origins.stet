@@ -3,26 +3,29 @@
 // The date is certain in the calendar in which the family knows it. So a doubtful event can move a
 // lunar date's 49th and 100th days, and can change which lunar date a Gregorian one is kept on.
 
-import ./dates { Calendar, GregorianDate, LunarDate, NearDay, Problem }
+import ./dates { Calendar, GregorianDate, NearDay, Problem, SupportedDate }
 import ./doubts { Doubts }
 import ./months
 import ./occasions { Countdown }
 import ./sky { Day, Sky }
 
 // The sky is that of the date's own time, which needn't be the one in which it's kept.
-pub data Origin { sky: Sky, day: NearDay, known_in: Calendar } where dates.is_supported(sky, day)
+pub type Origin {
+  pub readonly sky: Sky,
+  pub readonly day: NearDay,
+  pub readonly known_in: Calendar,
+}
+  claim dates.is_supported(@sky, @day)
 
-pub fn Origin.of_gregorian(date: GregorianDate, zone: Int) -> Origin fails Problem {
-  sky = dates.sky_over(zone)
+pub fn Origin.of_gregorian(sky: Sky, date: GregorianDate) -> Origin fails Problem {
   Origin { sky, day: dates.day_of_gregorian(sky, date), known_in: :gregorian }
 }
 
-pub fn Origin.of_lunar(date: LunarDate, zone: Int) -> Origin fails Problem {
-  sky = dates.sky_over(zone)
+pub fn Origin.of_lunar(sky: Sky, date: SupportedDate) -> Origin fails Problem {
   Origin { sky, day: dates.day_of_lunar(sky, date), known_in: :lunar }
 }
 
-pub fn Origin.lunar_date(self) -> LunarDate { dates.lunar_date(@sky, @day) }
+pub fn Origin.lunar_date(self) -> SupportedDate { dates.lunar_date(@sky, @day) }
 
 // The origin itself is day 1.
 pub type DayCount = Int where 1 <= it <= 100
@@ -60,10 +63,6 @@ fn Origin.is_uncertain(self) -> Bool {
 // Returns true if a day that's counted from its lunar date, and seems over, may be today or later.
 fn Origin.may_remain(self, count: DayCount, today: NearDay) -> Bool {
   date = @lunar_date()
-
-  // The closure looks this date up in other skies.
-  prove dates.first_year <= date.year <= dates.last_year and 1 <= date.month <= 12
-  prove date.is_leap <= 1
   @doubts().allow(other => dates.find(other, date) is some(day) and day + count - 1 >= today)
 }
 

@@ -6,7 +6,7 @@
 part proofs/outcomes, proofs/kept
 
 import ./almanac { Lunation, Minute, Term }
-import ./dates { LunarDate, NearDay }
+import ./dates { LunarDate, NearDay, SupportedDate }
 import ./doubts { Doubts }
 import ./festivals { Festival }
 import ./months { CycleYear, Month, Name }

@@ -4,7 +4,7 @@ part proved_entries, proofs/proved, proofs/entries
 
 import time
 import ./almanac { Lunation, Minute, Term }
-import ./dates { GregorianDate, LunarDate, NearDay, Problem, gregorian_date }
+import ./dates { GregorianDate, LunarDate, NearDay, Problem, SupportedDate, gregorian_date }
 import ./doubts { Doubts }
 import ./entries { Coming, DateForm, Entry, EntryKind, LeapCustom, Observance, SavedDate }
 import ./festivals { Festival }
@@ -383,25 +383,28 @@ pub proof fn the_term_of_a_lunar_date_is_marked_exactly_if_it_may_be_wrong(
   }
 
   sky = Sky { zone }
-  if dates.day_of_lunar(sky, date) returns day and from_lunar(date, zone) returns answer {
+  if date.checked() returns checked
+      and dates.day_of_lunar(sky, checked) returns day
+      and from_lunar(date, zone) returns answer {
     year = months.cycle_naming(date.year, date.month)
     term = sky.term_on(day)
-    lunar_term_mark(date, day, zone)
+    lunar_term_mark(checked, day, zone)
     prove every other: Sky {
       if other.zone == zone {
-        outcome_of(other).has_date_in(date, answer.solar_term) == has_same_term(date, term, other)
+        outcome_of(other).has_date_in(date, answer.solar_term)
+          == has_same_term(checked, term, other)
       }
     } by {
-      same_term_in(outcome_of(other), other, date, day, answer.solar_term)
+      same_term_in(outcome_of(other), other, checked, day, answer.solar_term)
     }
 
     prove every outcome: Outcome {
       if outcome.zone == zone {
         outcome.has_date_in(date, answer.solar_term)
-          == has_same_term(date, term, outcome.sky_in(year))
+          == has_same_term(checked, term, outcome.sky_in(year))
       }
     } by {
-      same_term_in(outcome, outcome.sky_in(year), date, day, answer.solar_term)
+      same_term_in(outcome, outcome.sky_in(year), checked, day, answer.solar_term)
     }
   }
 }
@@ -428,20 +431,20 @@ pub proof fn a_lunar_date_is_refused_as_doubtful_exactly_if_it_may_exist(
     outcome.has_twelve_numbers(date)
   }
 
-  if 1900 <= date.year <= 2199 and 1 <= date.month <= 12 and date.is_leap <= 1 {
+  if date.checked() returns checked {
     year = months.cycle_naming(date.year, date.month)
-    dates.refusals(Sky { zone }, date)
-    best_estimate(zone).same_existence(Sky { zone }, date)
+    dates.refusals(Sky { zone }, checked)
+    best_estimate(zone).same_existence(Sky { zone }, checked)
     prove every other: Sky {
-      outcome_of(other).has_date(date) == dates.exists(other, date)
+      outcome_of(other).has_date(date) == dates.exists(other, checked)
     } by {
-      outcome_of(other).same_existence(other, date)
+      outcome_of(other).same_existence(other, checked)
     }
 
     prove every outcome: Outcome {
-      outcome.has_date(date) == dates.exists(outcome.sky_in(year), date)
+      outcome.has_date(date) == dates.exists(outcome.sky_in(year), checked)
     } by {
-      outcome.same_existence(outcome.sky_in(year), date)
+      outcome.same_existence(outcome.sky_in(year), checked)
     }
   }
 }

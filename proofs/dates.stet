@@ -7,16 +7,12 @@ pub proof fn day_is_found_by_its_date(sky: Sky, day: NearDay) {
   prove find(sky, lunar_date(sky, day)) == some(day)
 }
 
-pub spec fn exists(sky: Sky, date: LunarDate) -> Bool {
-  require first_year <= date.year <= last_year and 1 <= date.month <= 12 and date.is_leap <= 1
-
-  months.find(sky, date.year, date.month, date.is_leap == 1) is some(month)
+pub spec fn exists(sky: Sky, date: SupportedDate) -> Bool {
+  months.find(sky, date.year, date.month, date.is_leap) is some(month)
     and 1 <= date.day <= sky.month_length(month)
 }
 
-pub proof fn refusals(sky: Sky, date: LunarDate) {
-  require first_year <= date.year <= last_year and 1 <= date.month <= 12 and date.is_leap <= 1
-
+pub proof fn refusals(sky: Sky, date: SupportedDate) {
   spec doubts = Doubts.about(sky, months.cycle_naming(date.year, date.month))
   claim if exists(sky, date) {
     day_of_lunar(sky, date) succeeds

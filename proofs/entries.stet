@@ -3,7 +3,7 @@
 part of proved
 
 proof fn same_support(day: NearDay, zone: Zone) {
-  claim best_estimate(zone).date_on(day) == dates.lunar_date(Sky { zone }, day)
+  claim best_estimate(zone).date_on(day) == dates.lunar_date(Sky { zone }, day).for_firmware()
   claim is_supported(day, zone) == dates.is_supported(Sky { zone }, day)
 
   best_estimate(zone).same_day(Sky { zone }, day)
@@ -28,7 +28,7 @@ proof fn has_origin(entry: Entry, first: NearDay) {
   require begins_on(entry, first)
 
   spec date = first_date(entry, first)
-  claim date == dates.lunar_date(Sky { zone: entry.date.zone }, first)
+  claim date == dates.lunar_date(Sky { zone: entry.date.zone }, first).for_firmware()
   claim is_possible(anniversary_of(entry, date))
   claim entry.date.origin() returns some(origin) and is_origin_of(origin, entry, first)
 
@@ -156,19 +156,21 @@ proof fn same_doubt_of_date(day: NearDay, zone: Zone) {
   spec sky = Sky { zone }
   spec date = dates.lunar_date(sky, day)
   spec year = months.cycle_holding(sky, sky.lunation_on(day))
-  claim (any outcome: Outcome { outcome.zone == zone and outcome.date_on(day) != date })
+  claim (any outcome: Outcome {
+    outcome.zone == zone and outcome.date_on(day) != date.for_firmware()
+  })
     == any other: Sky {
       Doubts.about(sky, year).cover(other) and dates.lunar_date(other, day) != date
     }
 
   prove every other: Sky {
-    outcome_of(other).date_on(day) == dates.lunar_date(other, day)
+    outcome_of(other).date_on(day) == dates.lunar_date(other, day).for_firmware()
   } by {
     outcome_of(other).same_day(other, day)
   }
 
   prove every outcome: Outcome {
-    if outcome.zone == zone and outcome.date_on(day) != date {
+    if outcome.zone == zone and outcome.date_on(day) != date.for_firmware() {
       dates.lunar_date(outcome.sky_in(year), day) != date
     }
   } by {
@@ -178,12 +180,8 @@ proof fn same_doubt_of_date(day: NearDay, zone: Zone) {
   }
 }
 
-spec fn has_day_100_left(sky: Sky, date: LunarDate, today: NearDay) -> Bool {
-  1900 <= date.year <= 2199
-    and 1 <= date.month <= 12
-    and date.is_leap <= 1
-    and dates.find(sky, date) is some(day)
-    and day + 99 >= today
+spec fn has_day_100_left(sky: Sky, date: SupportedDate, today: NearDay) -> Bool {
+  dates.find(sky, date) is some(day) and day + 99 >= today
 }
 
 proof fn same_doubt_of_day_100(first: NearDay, zone: Zone, today: NearDay) {
@@ -193,24 +191,24 @@ proof fn same_doubt_of_day_100(first: NearDay, zone: Zone, today: NearDay) {
 
   require dates.is_supported(sky, first)
 
-  claim day_100_may_remain(date, zone, today) == any other: Sky {
+  claim day_100_may_remain(date.for_firmware(), zone, today) == any other: Sky {
     Doubts.about(sky, year).cover(other) and has_day_100_left(other, date, today)
   }
 
   prove every other: Sky {
     if other.zone == zone and has_day_100_left(other, date, today) {
-      day_100_may_remain(date, zone, today)
+      day_100_may_remain(date.for_firmware(), zone, today)
     }
   } by {
     if dates.find(other, date) is some(day) { outcome_of(other).same_day(other, day) }
   }
 
   prove every outcome: Outcome, day: NearDay {
-    if outcome.zone == zone and outcome.date_on(day) == date and day + 99 >= today {
+    if outcome.zone == zone and outcome.date_on(day) == date.for_firmware() and day + 99 >= today {
       has_day_100_left(outcome.sky_in(year), date, today)
     }
   } by {
-    outcome.same_namesake(outcome.sky_in(year), date.year, date.month, date.is_leap == 1)
+    outcome.same_namesake(outcome.sky_in(year), date.year, date.month, date.is_leap)
   }
 }
 
@@ -227,7 +225,11 @@ proof fn counts_without_a_year(entry: Entry, today: GregorianDate) {
 }
 
 spec fn date_kept(entry: Entry) -> LunarDate {
-  if entry.date.origin() returns some(origin) { origin.lunar_date() } else { as_lunar(entry.date) }
+  if entry.date.origin() returns some(origin) {
+    origin.lunar_date().for_firmware()
+  } else {
+    as_lunar(entry.date)
+  }
 }
 
 spec fn number_in(entry: Entry, year: Int) -> Int {

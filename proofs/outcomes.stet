@@ -113,7 +113,7 @@ pub proof fn Outcome.same_month(self, sky: Sky, year: CycleYear, day: NearDay) {
 
 pub proof fn Outcome.same_date(self, sky: Sky, year: CycleYear, day: NearDay) {
   require @agrees_with(sky, year) and months.cycle_holding(sky, sky.lunation_on(day)) == year
-  claim @date_on(day) == dates.lunar_date(sky, day)
+  claim @date_on(day) == dates.lunar_date(sky, day).for_firmware()
 
   cycle_is_looked_at(sky, year)
   @same_month(sky, year, day)
@@ -205,25 +205,23 @@ pub proof fn Outcome.same_length(
   @same_namesake(sky, year, month, is_leap)
 }
 
-pub proof fn Outcome.same_existence(self, sky: Sky, date: LunarDate) {
-  require 1900 <= date.year <= 2199 and 1 <= date.month <= 12 and date.is_leap <= 1
+pub proof fn Outcome.same_existence(self, sky: Sky, date: SupportedDate) {
   require @agrees_with(sky, months.cycle_naming(date.year, date.month))
-  claim @has_date(date) == dates.exists(sky, date)
+  claim @has_date(date.for_firmware()) == dates.exists(sky, date)
 
-  @same_namesake(sky, date.year, date.month, date.is_leap == 1)
+  @same_namesake(sky, date.year, date.month, date.is_leap)
 }
 
 // They agree about which term a lunar date is in.
-pub proof fn Outcome.same_term_of_date(self, sky: Sky, date: LunarDate, term: SolarTerm) {
-  require 1900 <= date.year <= 2199 and 1 <= date.month <= 12 and date.is_leap <= 1
+pub proof fn Outcome.same_term_of_date(self, sky: Sky, date: SupportedDate, term: SolarTerm) {
   require @agrees_with(sky, months.cycle_naming(date.year, date.month))
-  claim @has_date_in(date, term)
+  claim @has_date_in(date.for_firmware(), term)
     == (dates.find(sky, date) is some(day) and (sky.term_on(day) + 21) % 24 == Int(term))
 
   year = months.cycle_naming(date.year, date.month)
-  @same_namesake(sky, date.year, date.month, date.is_leap == 1)
+  @same_namesake(sky, date.year, date.month, date.is_leap)
   prove every day: NearDay {
-    if @date_on(day) == date { dates.find(sky, date) == some(day) }
+    if @date_on(day) == date.for_firmware() { dates.find(sky, date) == some(day) }
   }
 
   if dates.find(sky, date) is some(day) {
@@ -278,7 +276,8 @@ pub proof fn Outcome.same_day(self, sky: Sky, day: NearDay) {
 
   require @is_like(sky)
 
-  claim @date_on(day) == dates.lunar_date(sky, day) and @term_on(day) == sky.term_on(day)
+  claim @date_on(day) == dates.lunar_date(sky, day).for_firmware()
+    and @term_on(day) == sky.term_on(day)
   claim @month_on(day) == lunation and @month_length(lunation) == sky.month_length(lunation)
 
   @same_date(sky, months.cycle_holding(sky, lunation), day)

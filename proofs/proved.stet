@@ -88,7 +88,7 @@ proof fn lookup(day: NearDay, zone: Zone) {
   claim (from_gregorian(gregorian_date(day), zone) succeeds)
     == dates.is_supported(Sky { zone }, day)
   claim if from_gregorian(gregorian_date(day), zone) returns answer {
-    answer.lunar == dates.lunar_date(Sky { zone }, day)
+    answer.lunar == dates.lunar_date(Sky { zone }, day).for_firmware()
       and answer.month_length == Sky { zone }.month_length(Sky { zone }.lunation_on(day))
   }
 }
@@ -97,7 +97,7 @@ proof fn date_mark(day: NearDay, zone: Zone) {
   spec sky = Sky { zone }
   spec doubts = Doubts.about(sky, months.cycle_holding(sky, sky.lunation_on(day)))
   claim if from_gregorian(gregorian_date(day), zone) returns answer {
-    answer.lunar == dates.lunar_date(sky, day)
+    answer.lunar == dates.lunar_date(sky, day).for_firmware()
       and answer.uncertain.date == any other: Sky {
         doubts.cover(other) and dates.lunar_date(other, day) != dates.lunar_date(sky, day)
       }
@@ -105,11 +105,9 @@ proof fn date_mark(day: NearDay, zone: Zone) {
 }
 
 spec fn has_same_length(answer: CalendarDay, day: NearDay, other: Sky) -> Bool {
-  LunarDate { year, month, is_leap, .. } = answer.lunar
-  1900 <= year <= 2199
-    and 1 <= month <= 12
+  answer.lunar.checked() returns date
     and other.month_length(other.lunation_on(day)) == answer.month_length
-    and months.find(other, year, month, is_leap == 1) is some(namesake)
+    and months.find(other, date.year, date.month, date.is_leap) is some(namesake)
     and other.month_length(namesake) == answer.month_length
 }
 
@@ -134,21 +132,17 @@ proof fn term_mark(day: NearDay, zone: Zone) {
   }
 }
 
-spec fn has_same_term(date: LunarDate, term: Int, other: Sky) -> Bool {
-  1900 <= date.year <= 2199
-    and 1 <= date.month <= 12
-    and date.is_leap <= 1
-    and dates.find(other, date) is some(day)
-    and other.term_on(day) == term
+spec fn has_same_term(date: SupportedDate, term: Int, other: Sky) -> Bool {
+  dates.find(other, date) is some(day) and other.term_on(day) == term
 }
 
-proof fn lunar_term_mark(date: LunarDate, day: NearDay, zone: Zone) {
+proof fn lunar_term_mark(date: SupportedDate, day: NearDay, zone: Zone) {
   spec sky = Sky { zone }
   spec doubts = Doubts.about(sky, months.cycle_holding(sky, sky.lunation_on(day)))
 
   require dates.day_of_lunar(sky, date) == day
 
-  claim from_lunar(date, zone) returns answer
+  claim from_lunar(date.for_firmware(), zone) returns answer
     and Int(answer.solar_term) == (sky.term_on(day) + 21) % 24
     and answer.uncertain.solar_term == any other: Sky {
       doubts.cover(other) and not has_same_term(date, sky.term_on(day), other)
@@ -168,17 +162,17 @@ proof fn term_stays_near(sky: Sky, other: Sky, a: NearDay, b: NearDay) {
 proof fn same_term_in(
   outcome: Outcome,
   other: Sky,
-  date: LunarDate,
+  date: SupportedDate,
   day: NearDay,
   name: SolarTerm,
 ) {
   spec sky = Sky { zone: outcome.zone }
 
-  require 1900 <= date.year <= 2199 and 1 <= date.month <= 12 and date.is_leap <= 1
   require dates.lunar_date(sky, day) == date and Int(name) == (sky.term_on(day) + 21) % 24
   require outcome.agrees_with(other, months.cycle_naming(date.year, date.month))
 
-  claim outcome.has_date_in(date, name) == has_same_term(date, sky.term_on(day), other)
+  claim outcome.has_date_in(date.for_firmware(), name)
+    == has_same_term(date, sky.term_on(day), other)
 
   outcome.same_term_of_date(other, date, name)
   if dates.find(other, date) is some(moved) { term_stays_near(sky, other, day, moved) }
