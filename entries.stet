@@ -1,10 +1,11 @@
 // The entries that a family saves, and when each is next observed.
 
-import ./dates { CheckedDate, GregorianDate, Problem }
-import ./festivals { Festival }
+import ./dates { CheckedDate, GregorianDate, NearDay, Problem }
+import ./festivals
 import ./months
 import ./occasions { Countdown, Date, DayOfMonth, MissingDay, Occasion }
 import ./origins { Origin }
+import ./sky { Sky }
 
 // A festival, a birthday or a memorial. It comes from flash, so each field takes any number, and
 // those that the entry doesn't use are ignored.
@@ -73,54 +74,91 @@ expect LeapCustom.all.last() == last_leap_custom and Observance.all.last() == la
 pub data Coming { observance: Observance, number: Int = 0, countdown: Countdown }
 
 pub fn Entry.next(self, today: GregorianDate) -> Coming fails Problem {
+  CheckedEntry { sky, subject } = @checked()
+  match subject {
+    :festival(occasion) => Coming {
+      observance: :festival,
+      countdown: occasion.count_down(sky, today),
+    }
+    :without_year(occasion) => Coming {
+      observance: :anniversary,
+      countdown: occasion.count_down(sky, today),
+    }
+    :with_year(event) => event.next(sky, today)
+  }
+}
+
+// What an entry means, and the sky in which it's kept.
+pub data CheckedEntry { sky: Sky, subject: Subject }
+
+pub type Subject =
+  | festival(Occasion)
+  // A birthday or a memorial whose date has no year.
+  | without_year(Occasion)
+  | with_year(FamilyEvent)
+
+// A birth or a death whose year is known.
+pub data FamilyEvent { origin: Origin, is_death: Bool, custom: LeapCustom }
+
+// Reads the fields that an entry uses. Their order decides which of several faults is reported.
+pub fn Entry.checked(self) -> CheckedEntry fails Problem {
   kind = EntryKind.all.get(@kind) else fail :bad_entry
   sky = dates.sky_over(@zone)
   if kind is :festival {
-    occasion = festivals.occasion_of(Festival.all.get(@festival) else fail :no_such_festival)
-    return Coming { observance: :festival, countdown: occasion.count_down(sky, today) }
+    return CheckedEntry { sky, subject: :festival(festivals.occasion_numbered(@festival)) }
   }
 
   custom = LeapCustom.all.get(@custom) else fail :bad_entry
-  origin = @date.origin() else {
-    is_leap = dates.leap_flag(@date.is_leap)
-    occasion =
-      custom.occasion(dates.month_number(@date.month), is_leap, occasions.day_of_month(@date.day))
-    return Coming { observance: :anniversary, countdown: occasion.count_down(sky, today) }
+  is_death = kind is :memorial
+  subject: Subject = match DateForm.all.get(@date.form) else fail :bad_entry {
+    :gregorian => :with_year(FamilyEvent { origin: @date.gregorian_origin(), is_death, custom })
+    :lunar => :with_year(FamilyEvent { origin: @date.lunar_origin(), is_death, custom })
+    :lunar_without_year => :without_year(@date.occasion(custom))
   }
 
-  from = dates.day_of_gregorian(sky, today)
-  if kind is :memorial and from <= origin.nth_day(49) {
-    return Coming { observance: :day_49, countdown: origin.count_down(49, sky, from) }
-  }
+  CheckedEntry { sky, subject }
+}
 
-  if from <= origin.nth_day(100) {
-    return Coming { observance: :day_100, countdown: origin.count_down(100, sky, from) }
-  }
+fn SavedDate.gregorian_origin(self) -> Origin fails Problem {
+  date = GregorianDate { year: @year, month: @month, day: @day }
+  Origin.of_gregorian(dates.sky_over(@zone), date)
+}
 
-  // By the 100th day, the date has passed in its own year, whatever the zone and the custom. So the
-  // next one is in a later year, and its number is at least 1.
-  CheckedDate { year, month, is_leap, day } = origin.lunar_date()
-  occasion = custom.occasion(month, is_leap, day)
-  year_due = occasion.year_due(sky, from)
-  next = occasion.count_down_to(year_due, sky, from)
-  is_uncertain = next.is_uncertain or origin.puts_anniversary_in_doubt(from)
+fn SavedDate.lunar_origin(self) -> Origin fails Problem {
+  is_leap = dates.leap_flag(@is_leap)
+  Origin.of_lunar(dates.sky_over(@zone), dates.supported_date(@year, @month, is_leap, @day))
+}
+
+fn SavedDate.occasion(self, custom: LeapCustom) -> Occasion fails Problem {
+  is_leap = dates.leap_flag(@is_leap)
+  custom.occasion(dates.month_number(@month), is_leap, occasions.day_of_month(@day))
+}
+
+pub fn FamilyEvent.next(self, sky: Sky, from: GregorianDate) -> Coming fails Problem {
+  today = dates.day_of_gregorian(sky, from)
+  if @is_death and today <= @origin.nth_day(49) {
+    Coming { observance: :day_49, countdown: @origin.count_down(49, sky, today) }
+  } else if today <= @origin.nth_day(100) {
+    Coming { observance: :day_100, countdown: @origin.count_down(100, sky, today) }
+  } else {
+    @next_anniversary(sky, today)
+  }
+}
+
+// By the 100th day, the date has passed in its own year, whatever the zone and the custom. So after
+// that, the next one is in a later year, and its number is at least 1.
+pub fn FamilyEvent.next_anniversary(self, sky: Sky, today: NearDay) -> Coming fails Problem {
+  proved require dates.is_supported(sky, today)
+
+  CheckedDate { year, month, is_leap, day } = @origin.lunar_date()
+  occasion = @custom.occasion(month, is_leap, day)
+  year_due = occasion.year_due(sky, today)
+  next = occasion.count_down_to(year_due, sky, today)
+  is_uncertain = next.is_uncertain or @origin.puts_anniversary_in_doubt(today)
   Coming {
     observance: :anniversary,
     number: year_due - year,
     countdown: Countdown { ..next, is_uncertain },
-  }
-}
-
-// Returns the day that a date names, or none if it has no year.
-pub fn SavedDate.origin(self) -> Origin? fails Problem {
-  SavedDate { year, month, day, .. } = self
-  match DateForm.all.get(@form) else fail :bad_entry {
-    :gregorian => Origin.of_gregorian(dates.sky_over(@zone), GregorianDate { year, month, day })
-    :lunar => {
-      is_leap = dates.leap_flag(@is_leap)
-      Origin.of_lunar(dates.sky_over(@zone), dates.supported_date(year, month, is_leap, day))
-    }
-    :lunar_without_year => none
   }
 }
 

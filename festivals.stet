@@ -1,5 +1,6 @@
 // The traditional festivals, and when each is kept.
 
+import ./dates { Problem }
 import ./occasions { Date, Occasion }
 
 // In the order of the year. None is kept again in a leap month.
@@ -20,6 +21,10 @@ pub type Festival =
 export const last_festival = Festival.new_years_eve
 
 expect Festival.all.last() == last_festival
+
+pub fn occasion_numbered(festival: Int) -> Occasion fails Problem {
+  occasion_of(Festival.all.get(festival) else fail :no_such_festival)
+}
 
 pub table occasion_of(festival: Festival) -> Occasion {
   :new_year        => :on_date(Date { month: 1, day: 1 })

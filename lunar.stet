@@ -10,7 +10,7 @@ import ./agenda { Listed, Row }
 import ./dates { Calendar, GregorianDate, LunarDate, NearDay, Problem, SupportedDate }
 import ./doubts { Doubts }
 import ./entries { Entry }
-import ./festivals { Festival }
+import ./festivals
 import ./months
 import ./occasions { Anniversary, Countdown }
 import ./sky { Sky }
@@ -84,8 +84,7 @@ export fn next_festival(festival: Int, today: GregorianDate, zone: Int) -> Count
   claim terminates
 
   sky = dates.sky_over(zone)
-  occasion = festivals.occasion_of(Festival.all.get(festival) else fail :no_such_festival)
-  occasion.count_down(sky, today)
+  festivals.occasion_numbered(festival).count_down(sky, today)
 }
 
 // Writes a row for each entry's next observance, which may be today. Rows go soonest first, with

@@ -146,6 +146,7 @@ pub proof fn no_observance_is_skipped(
 
   sky = Sky { zone: entry.zone }
   has_origin(entry, first)
+  has_row_of_its_event(entry, gregorian_date(today))
   same_support(today, entry.zone)
   same_support(later, entry.zone)
   year = dates.lunar_date(sky, later).year
@@ -237,6 +238,7 @@ pub proof fn a_counted_day_is_marked_exactly_if_it_may_be_wrong(
   }
 
   has_origin(entry, first)
+  has_row_of_its_event(entry, gregorian_date(today))
   same_doubt_of_date(first, entry.date.zone)
 }
 
@@ -254,6 +256,17 @@ spec fn may_be_another_day(keeping: Keeping, today: NearDay, days_left: Int, zon
   }
 }
 
+// True if a doubt about the birth or the death marks the next anniversary.
+spec fn start_matters(entry: Entry, first: NearDay, today: NearDay) -> Bool {
+  require begins_on(entry, first)
+
+  if entry.date.form == Int(DateForm.gregorian) {
+    has_doubtful_start(entry, first)
+  } else {
+    day_100_may_remain(first_date(entry, first), entry.date.zone, today)
+  }
+}
+
 pub proof fn an_anniversary_is_marked_exactly_if_it_may_be_wrong(
   entry: Entry,
   first: NearDay,
@@ -262,16 +275,10 @@ pub proof fn an_anniversary_is_marked_exactly_if_it_may_be_wrong(
   require begins_on(entry, first)
 
   spec date = first_date(entry, first)
-  spec start_matters = if entry.date.form == Int(DateForm.gregorian) {
-    has_doubtful_start(entry, first)
-  } else {
-    day_100_may_remain(date, entry.date.zone, today)
-  }
-
   claim if entry.next(gregorian_date(today)) returns coming and coming.observance is :anniversary {
     coming.countdown.is_uncertain
       == (may_be_another_day(keeping_of(entry, date), today, coming.countdown.days_left, entry.zone)
-        or start_matters)
+        or start_matters(entry, first, today))
   }
 
   claim if entry.next(gregorian_date(today)) returns coming
@@ -279,13 +286,31 @@ pub proof fn an_anniversary_is_marked_exactly_if_it_may_be_wrong(
       and not chose_day_after(entry) {
     plain = next_anniversary(anniversary_of(entry, date), gregorian_date(today), entry.zone)
     coming.countdown.days_left == plain.days_left
-      and coming.countdown.is_uncertain == (plain.is_uncertain or start_matters)
+      and coming.countdown.is_uncertain
+        == (plain.is_uncertain or start_matters(entry, first, today))
   }
 
   has_origin(entry, first)
+  has_row_of_its_event(entry, gregorian_date(today))
   finds_day(Sky { zone: entry.zone }, today)
-  same_doubt_of_date(first, entry.date.zone)
-  same_doubt_of_day_100(first, entry.date.zone, today)
+  if today > first + 99 and dates.is_supported(Sky { zone: entry.zone }, today) {
+    same_doubt_of_start(entry, first, today)
+    sky = Sky { zone: entry.zone }
+    occasion = occasion_for(keeping_of(entry, date))
+    if entry.checked() returns checked
+        and checked.subject is :with_year(event)
+        and entry.next(gregorian_date(today)) returns coming {
+      prove event.next_anniversary(sky, today) returns same and same == coming
+      prove occasion.count_down(sky, gregorian_date(today)) returns next
+        and next.days_left == coming.countdown.days_left
+      if occasion.count_down(sky, gregorian_date(today)) returns next {
+        prove coming.countdown.is_uncertain
+          == (next.is_uncertain or event.origin.puts_anniversary_in_doubt(today))
+        prove event.origin.puts_anniversary_in_doubt(today) == start_matters(entry, first, today)
+      }
+    }
+  }
+
   counts_to_next_kept(keeping_of(entry, date), today, entry.zone)
 }
 
@@ -329,9 +354,8 @@ pub proof fn an_entry_is_refused_for_the_right_reason(entry: Entry, today: Grego
     has_fault(entry, today, problem) or problem == :out_of_range and is_sound
   }
 
-  if is_family_entry(entry)
-      and -720 <= entry.zone <= 840
-      and entry.date.origin() returns some(origin) {
+  has_row_of_its_event(entry, today)
+  if is_family_entry(entry) and -720 <= entry.zone <= 840 and origin_of(entry) is some(origin) {
     same_support(origin.day, origin.sky.zone)
     has_origin(entry, origin.day)
   }
@@ -458,6 +482,9 @@ pub proof fn the_day_after_only_moves_anniversaries(entry: Entry, today: Gregori
       and chosen.observance is not :anniversary {
     entry.next(today) returns plain and plain == chosen
   }
+
+  has_row_of_its_event(entry, today)
+  has_row_of_its_event(with_day_after(entry), today)
 }
 
 pub proof fn the_day_after_never_loses_an_anniversary(entry: Entry, today: NearDay) {
@@ -465,6 +492,9 @@ pub proof fn the_day_after_never_loses_an_anniversary(entry: Entry, today: NearD
   claim if entry.next(gregorian_date(today)) succeeds {
     with_day_after(entry).next(gregorian_date(today)) succeeds
   }
+
+  has_row_of_its_event(entry, gregorian_date(today))
+  has_row_of_its_event(with_day_after(entry), gregorian_date(today))
 }
 
 pub proof fn the_day_after_moves_an_anniversary_by_a_day_at_most(

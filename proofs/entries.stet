@@ -17,6 +17,15 @@ proof fn finds_day(sky: Sky, day: NearDay) {
   }
 }
 
+// The birth or the death, if the entry is sound and its date has a year.
+spec fn origin_of(entry: Entry) -> Origin? {
+  if entry.checked() returns checked and checked.subject is :with_year(event) {
+    event.origin
+  } else {
+    none
+  }
+}
+
 spec fn is_origin_of(origin: Origin, entry: Entry, first: NearDay) -> Bool {
   origin.sky.zone == entry.date.zone
     and origin.sky.moved == 0
@@ -30,11 +39,28 @@ proof fn has_origin(entry: Entry, first: NearDay) {
   spec date = first_date(entry, first)
   claim date == dates.lunar_date(Sky { zone: entry.date.zone }, first).for_firmware()
   claim is_possible(anniversary_of(entry, date))
-  claim entry.date.origin() returns some(origin) and is_origin_of(origin, entry, first)
+  claim origin_of(entry) is some(origin) and is_origin_of(origin, entry, first)
+  claim entry.checked() returns checked
+    and checked.sky == Sky { zone: entry.zone }
+    and checked.subject is :with_year(event)
+    and event.is_death == (entry.kind == Int(EntryKind.memorial))
+    and Int(event.custom) == entry.custom
 
   sky = Sky { zone: entry.date.zone }
   same_support(first, entry.date.zone)
   dates.day_is_found_by_its_date(sky, first)
+}
+
+proof fn has_row_of_its_event(entry: Entry, today: GregorianDate) {
+  claim if entry.checked() returns checked and checked.subject is :with_year(event) {
+    if event.next(checked.sky, today) returns coming {
+      entry.next(today) == coming
+    } else {
+      entry.next(today) fails problem
+        and event.next(checked.sky, today) fails reason
+        and problem == reason
+    }
+  }
 }
 
 spec fn occasion_for(keeping: Keeping) -> Occasion {
@@ -97,6 +123,7 @@ proof fn counts_to_counted_day(entry: Entry, first: NearDay, today: NearDay) {
   }
 
   has_origin(entry, first)
+  has_row_of_its_event(entry, gregorian_date(today))
 }
 
 proof fn counts_to_anniversary(entry: Entry, first: NearDay, today: NearDay) {
@@ -118,6 +145,7 @@ proof fn counts_to_anniversary(entry: Entry, first: NearDay, today: NearDay) {
   }
 
   has_origin(entry, first)
+  has_row_of_its_event(entry, gregorian_date(today))
   finds_day(sky, today)
   occasion.next_year_is_next(sky, today, year)
   occasion.next_year_is_due(sky, today)
@@ -212,6 +240,16 @@ proof fn same_doubt_of_day_100(first: NearDay, zone: Zone, today: NearDay) {
   }
 }
 
+proof fn same_doubt_of_start(entry: Entry, first: NearDay, today: NearDay) {
+  require begins_on(entry, first) and today > first + 99
+  claim origin_of(entry) is some(origin)
+    and origin.puts_anniversary_in_doubt(today) == start_matters(entry, first, today)
+
+  has_origin(entry, first)
+  same_doubt_of_date(first, entry.date.zone)
+  same_doubt_of_day_100(first, entry.date.zone, today)
+}
+
 proof fn counts_without_a_year(entry: Entry, today: GregorianDate) {
   require has_no_year(entry) and -720 <= entry.zone <= 840
 
@@ -225,7 +263,7 @@ proof fn counts_without_a_year(entry: Entry, today: GregorianDate) {
 }
 
 spec fn date_kept(entry: Entry) -> LunarDate {
-  if entry.date.origin() returns some(origin) {
+  if origin_of(entry) is some(origin) {
     origin.lunar_date().for_firmware()
   } else {
     as_lunar(entry.date)
@@ -238,11 +276,11 @@ spec fn number_in(entry: Entry, year: Int) -> Int {
 
 proof fn finds_origin(entry: Entry) {
   require is_family_entry(entry) and -720 <= entry.zone <= 840
-  claim if entry.date.origin() returns some(origin) {
+  claim if origin_of(entry) is some(origin) {
     begins_on(entry, origin.day) and date_kept(entry) == first_date(entry, origin.day)
   }
 
-  if entry.date.origin() returns some(origin) { same_support(origin.day, origin.sky.zone) }
+  if origin_of(entry) is some(origin) { same_support(origin.day, origin.sky.zone) }
 }
 
 proof fn row_is_of_next_year(entry: Entry, today: NearDay) {
@@ -264,7 +302,8 @@ proof fn row_is_of_next_year(entry: Entry, today: NearDay) {
 
   sky = Sky { zone: entry.zone }
   finds_origin(entry)
-  if entry.date.origin() returns some(origin) {
+  has_row_of_its_event(entry, gregorian_date(today))
+  if origin_of(entry) is some(origin) {
     counts_to_anniversary(entry, origin.day, today)
     anniversaries_follow_day_100(
       entry,
@@ -293,7 +332,8 @@ proof fn row_on_its_day(entry: Entry, year: occasions.Year, day: NearDay) {
     sky = Sky { zone: entry.zone }
     occasion = occasion_for(keeping)
     finds_origin(entry)
-    if entry.date.origin() returns some(origin) {
+    has_row_of_its_event(entry, gregorian_date(day))
+    if origin_of(entry) is some(origin) {
       anniversaries_follow_day_100(entry, origin.day, sky, year)
     }
 
@@ -306,20 +346,18 @@ proof fn has_date_kept(entry: Entry, year: Int) {
   require is_due_in(entry, year)
   claim is_possible(anniversary_of(entry, date_kept(entry)))
   claim has_no_year(entry)
-    or entry.date.origin() returns some(origin)
+    or origin_of(entry) is some(origin)
       and begins_on(entry, origin.day)
       and date_kept(entry) == first_date(entry, origin.day)
       and date_kept(entry).year < year
 
   prove every first: NearDay {
-    if begins_on(entry, first) {
-      entry.date.origin() returns some(origin) and origin.day == first
-    }
+    if begins_on(entry, first) { origin_of(entry) is some(origin) and origin.day == first }
   } by {
     has_origin(entry, first)
   }
 
-  if entry.date.origin() returns some(origin) { has_origin(entry, origin.day) }
+  if origin_of(entry) is some(origin) { has_origin(entry, origin.day) }
 }
 
 spec fn day_due(entry: Entry, year: Int) -> NearDay {
@@ -351,7 +389,7 @@ proof fn falls_on_its_day(entry: Entry, year: Int, day: NearDay) {
   occasion.has_a_date_of_its_year(sky, year)
   occasion.is_next_on_its_day(sky, day, year)
   lookup(day, entry.zone)
-  if entry.date.origin() returns some(origin) {
+  if origin_of(entry) is some(origin) {
     anniversaries_follow_day_100(entry, origin.day, sky, year)
     counts_to_anniversary(entry, origin.day, day)
   } else {
