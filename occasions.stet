@@ -74,16 +74,27 @@ pub fn Occasion.day_in(self, sky: Sky, year: Year) -> Day {
   claim terminates
 
   match self {
-    :on_date(Date { month, is_leap, day, if_missing }) => {
+    :on_date(date) => {
+      Date { month, is_leap, .. } = date
       lunation = months.find(sky, year, month, is_leap) else months.find_ordinary(sky, year, month)
-      may_run_over = if_missing is :day_after
-        and (month < 12 or lunation + 1 < months.find_ordinary(sky, year + 1, 1))
-      nth = if may_run_over { day } else { min(day, sky.month_length(lunation)) }
-      sky.new_moon_day(lunation) + nth - 1
+      sky.new_moon_day(lunation) + date.day_in_month(sky, year, lunation) - 1
     }
     :on_term(term) => sky.term_day(24 * year + term)
     :last_day_of_year => sky.new_moon_day(months.find_ordinary(sky, year + 1, 1)) - 1
   }
+}
+
+// Returns the day on which it's kept, counting the first of its month as 1. So in a short month, 30
+// is the day after day 29.
+fn Date.day_in_month(self, sky: Sky, year: Year, lunation: months.Month) -> DayOfMonth {
+  if @day <= sky.month_length(lunation) { return @day }
+  if @if_missing is :day_29 or is_last_month(sky, year, @month, lunation) { 29 } else { 30 }
+}
+
+// Only a month numbered 12 can be its year's last, so the others needn't look up New Year. But an
+// ordinary month 12 isn't the last if a leap month follows it.
+fn is_last_month(sky: Sky, year: Year, month: months.Number, lunation: months.Month) -> Bool {
+  month == 12 and lunation + 1 == months.find_ordinary(sky, year + 1, 1)
 }
 
 // Returns the doubts that its day in a year depends on.

@@ -493,8 +493,23 @@ pub proof fn the_day_after_never_loses_an_anniversary(entry: Entry, today: NearD
     with_day_after(entry).next(gregorian_date(today)) succeeds
   }
 
-  has_row_of_its_event(entry, gregorian_date(today))
-  has_row_of_its_event(with_day_after(entry), gregorian_date(today))
+  the_day_after_only_moves_anniversaries(entry, gregorian_date(today))
+  if entry.next(gregorian_date(today)) returns plain and plain.observance is :anniversary {
+    row_is_of_next_year(entry, today)
+    finds_origin(entry)
+    has_row_of_its_event(entry, gregorian_date(today))
+    sky = Sky { zone: entry.zone }
+    chosen = with_day_after(entry)
+    occasion = occasion_for(keeping_of(chosen, date_kept(entry)))
+    if occasion is :on_date(date) { date.same_year_is_due(sky, today) }
+    prove occasion.next_year(sky, today) < 2200
+    if origin_of(entry) is some(origin) {
+      counts_to_anniversary(chosen, origin.day, today)
+    } else {
+      occasion.counts_to_next_year(sky, today, occasion.next_year(sky, today))
+      counts_without_a_year(chosen, gregorian_date(today))
+    }
+  }
 }
 
 pub proof fn the_day_after_moves_an_anniversary_by_a_day_at_most(

@@ -20,6 +20,9 @@ pub spec fn Date.on_day_29(self) -> Occasion { :on_date(Date { ..self, if_missin
 
 pub proof fn Date.moves_a_day_at_most(self, sky: Sky, year: Year) {
   claim 0 <= Occasion.on_date(self).day_of(sky, year) - @on_day_29().day_of(sky, year) <= 1
+
+  prove Occasion.on_date(self).day_of(sky, year) == Occasion.on_date(self).day_in(sky, year)
+  prove @on_day_29().day_of(sky, year) == @on_day_29().day_in(sky, year)
 }
 
 // True if a day is within 120 of when a year usually has the occasion. No day is near two years'.
