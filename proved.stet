@@ -210,14 +210,13 @@ pub proof fn a_countdown_ends_on_the_birthday(birthday: Anniversary, today: Near
       and is_kept_on(birthday, day, zone)
   }
 
-  if is_possible(birthday) and dates.is_supported(Sky { zone }, today) {
-    counts_to_this_year_or_next(birthday, today, zone)
-    year = dates.lunar_date(Sky { zone }, today).year
-    kept_in_its_year(birthday, year, zone)
-    if year < 2199 {
-      kept_in_its_year(birthday, year + 1, zone)
-      years_are_in_order(day_kept(birthday, year + 1, zone), today, zone)
-    }
+  counts_to_birthday(birthday, gregorian_date(today), zone)
+  if next_anniversary(birthday, gregorian_date(today), zone) returns countdown {
+    counts_to_next_kept(on_day_29(birthday), today, zone)
+    end = today + countdown.days_left
+    same_support(end, zone)
+    lookup(end, zone)
+    same_days_kept(birthday, end, zone)
   }
 }
 
@@ -234,17 +233,13 @@ pub proof fn no_birthday_is_skipped(
   claim next_anniversary(birthday, gregorian_date(today), zone) returns countdown
     and countdown.days_left <= later - today
 
+  lookup(today, zone)
   lookup(later, zone)
-  counts_to_this_year_or_next(birthday, today, zone)
-  kept_on_no_other_day(birthday, later, zone)
-  years_are_in_order(today, later, zone)
-  year = dates.lunar_date(Sky { zone }, today).year
-  kept_in_its_year(birthday, year, zone)
-  years_are_in_order(later, day_kept(birthday, year, zone), zone)
-  if year < 2199 {
-    kept_in_its_year(birthday, year + 1, zone)
-    years_are_in_order(later, day_kept(birthday, year + 1, zone), zone)
-  }
+  same_support(today, zone)
+  same_support(later, zone)
+  same_days_kept(birthday, later, zone)
+  skips_no_day_kept(on_day_29(birthday), today, later, zone)
+  counts_to_birthday(birthday, gregorian_date(today), zone)
 }
 
 pub proof fn a_birthday_comes_once_in_every_year(birthday: Anniversary, year: Int, zone: Zone) {
@@ -256,12 +251,17 @@ pub proof fn a_birthday_comes_once_in_every_year(birthday: Anniversary, year: In
     }
   }
 
-  kept_in_its_year(birthday, year, zone)
-  prove every day: NearDay {
-    if is_kept_in(birthday, year, day, zone) { day == day_kept(birthday, year, zone) }
-  } by {
-    kept_on_no_other_day(birthday, day, zone)
+  occasion = occasion_for(on_day_29(birthday))
+  kept = occasion.day_of(Sky { zone }, year)
+  occasion.has_a_date_of_its_year(Sky { zone }, year)
+  prove every day: NearDay { is_kept_in(birthday, year, day, zone) == (day == kept) } by {
+    lookup(day, zone)
+    same_support(day, zone)
+    same_days_kept(birthday, day, zone)
+    is_kept_in_year(on_day_29(birthday), year, day, zone)
   }
+
+  prove is_kept_in(birthday, year, kept, zone)
 }
 
 spec fn is_kept_in(birthday: Anniversary, year: Int, day: NearDay, zone: Zone) -> Bool {
@@ -603,16 +603,9 @@ pub proof fn a_festival_is_marked_exactly_if_it_may_be_wrong(
   }
 }
 
-spec fn is_next_birthday(
-  birthday: Anniversary,
-  today: NearDay,
-  countdown: Countdown,
-  outcome: Outcome,
-) -> Bool {
-  end = today + countdown.days_left
-  today <= end and NearDay.of(end) is not none and every day: NearDay {
-    if today <= day <= end { outcome.is_anniversary(birthday, day) == (day == end) }
-  }
+// How `next_anniversary` keeps a date.
+spec fn on_day_29(anniversary: Anniversary) -> Keeping {
+  Keeping { anniversary, if_missing: :day_29 }
 }
 
 pub proof fn a_birthday_is_marked_exactly_if_it_may_be_wrong(
@@ -620,22 +613,12 @@ pub proof fn a_birthday_is_marked_exactly_if_it_may_be_wrong(
   today: NearDay,
   zone: Zone,
 ) {
+  spec keeping = on_day_29(birthday)
   claim if next_anniversary(birthday, gregorian_date(today), zone) returns countdown {
-    is_next_birthday(birthday, today, countdown, best_estimate(zone))
-      and countdown.is_uncertain == any outcome: Outcome {
-        outcome.zone == zone and not is_next_birthday(birthday, today, countdown, outcome)
-      }
+    is_next_kept(keeping, today, countdown.days_left, best_estimate(zone))
+      and countdown.is_uncertain == may_be_another_day(keeping, today, countdown.days_left, zone)
   }
 
-  if next_anniversary(birthday, gregorian_date(today), zone) returns countdown {
-    occasion = occasion_of(birthday)
-    counts_to_the_next(occasion, today, zone)
-    countdown_mark(occasion, today, zone)
-    prove every outcome: Outcome {
-      is_next_birthday(birthday, today, countdown, outcome)
-        == outcome.next_keeps(occasion, today, today + countdown.days_left)
-    } by {
-      next_birthday_is_kept(birthday, today, countdown, outcome)
-    }
-  }
+  counts_to_birthday(birthday, gregorian_date(today), zone)
+  if is_possible(birthday) { counts_to_next_kept(keeping, today, zone) }
 }

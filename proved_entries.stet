@@ -126,7 +126,12 @@ pub proof fn a_row_is_one_of_the_observances(entry: Entry, first: NearDay, today
     year = occasion.next_year(sky, today)
     if year < 2200 {
       anniversaries_follow_day_100(entry, first, sky, year)
-      is_kept_in_year(entry, first, year, occasion.day_of(sky, year))
+      is_kept_in_year(
+        keeping_of(entry, first_date(entry, first)),
+        year,
+        occasion.day_of(sky, year),
+        entry.zone,
+      )
     }
   }
 }
@@ -150,7 +155,7 @@ pub proof fn no_observance_is_skipped(
   same_support(today, entry.zone)
   same_support(later, entry.zone)
   year = dates.lunar_date(sky, later).year
-  is_kept_in_year(entry, first, year, later)
+  is_kept_in_year(keeping_of(entry, first_date(entry, first)), year, later, entry.zone)
   anniversaries_follow_day_100(entry, first, sky, year)
   if today <= first + 99 {
     day = first + next_count(entry, first, today) - 1
@@ -379,15 +384,7 @@ pub proof fn an_entry_without_a_year_ends_on_its_next_day(entry: Entry, today: N
   }
 
   counts_without_a_year(entry, gregorian_date(today))
-  if entry.next(gregorian_date(today)) returns coming {
-    sky = Sky { zone: entry.zone }
-    occasion = occasion_for(keeping)
-    finds_day(sky, today)
-    counts_to_next_kept(keeping, today, entry.zone)
-    occasion.counts_to_next_year(sky, today, occasion.next_year(sky, today))
-    occasion.has_a_date_of_its_year(sky, occasion.next_year(sky, today))
-    same_support(today + coming.countdown.days_left, entry.zone)
-  }
+  if is_possible(keeping.anniversary) { counts_to_next_kept(keeping, today, entry.zone) }
 }
 
 pub proof fn an_entry_without_a_year_is_not_refused_while_it_has_a_day_left(
@@ -403,17 +400,7 @@ pub proof fn an_entry_without_a_year_is_not_refused_while_it_has_a_day_left(
 
   claim entry.next(gregorian_date(today)) succeeds
 
-  sky = Sky { zone: entry.zone }
-  occasion = occasion_for(keeping)
-  year = dates.lunar_date(sky, later).year
-  same_support(today, entry.zone)
-  same_support(later, entry.zone)
-  if occasion is :on_date(date) {
-    best_estimate(entry.zone).same_anniversary(sky, date, year, later)
-  }
-
-  occasion.next_year_is_first(sky, today, year)
-  occasion.counts_to_next_year(sky, today, occasion.next_year(sky, today))
+  skips_no_day_kept(keeping, today, later, entry.zone)
   counts_without_a_year(entry, gregorian_date(today))
 }
 

@@ -76,11 +76,17 @@ proof fn counts_to_next_kept(keeping: Keeping, today: NearDay, zone: Zone) {
   spec occasion = occasion_for(keeping)
   claim if occasion.count_down(Sky { zone }, gregorian_date(today)) returns countdown {
     is_next_kept(keeping, today, countdown.days_left, best_estimate(zone))
+      and is_supported(today + countdown.days_left, zone)
       and countdown.date == gregorian_date(today + countdown.days_left)
       and countdown.is_uncertain == may_be_another_day(keeping, today, countdown.days_left, zone)
   }
 
   if occasion.count_down(Sky { zone }, gregorian_date(today)) returns countdown {
+    sky = Sky { zone }
+    finds_day(sky, today)
+    occasion.counts_to_next_year(sky, today, occasion.next_year(sky, today))
+    occasion.has_a_date_of_its_year(sky, occasion.next_year(sky, today))
+    same_support(today + countdown.days_left, zone)
     counts_to_the_next(occasion, today, zone)
     countdown_mark(occasion, today, zone)
     prove every outcome: Outcome {
@@ -95,7 +101,7 @@ spec fn occasion_kept(entry: Entry, first: NearDay) -> Occasion {
 
   require begins_on(entry, first)
   claim result is :on_date(date)
-    and outcomes.keeping_of(date) == keeping_of(entry, first_date(entry, first))
+    and outcomes.as_keeping(date) == keeping_of(entry, first_date(entry, first))
 
   proof has_origin(entry, first)
 
@@ -151,17 +157,33 @@ proof fn counts_to_anniversary(entry: Entry, first: NearDay, today: NearDay) {
   occasion.next_year_is_due(sky, today)
 }
 
-proof fn is_kept_in_year(entry: Entry, first: NearDay, year: occasions.Year, day: NearDay) {
-  require begins_on(entry, first)
+proof fn is_kept_in_year(keeping: Keeping, year: occasions.Year, day: NearDay, zone: Zone) {
+  require is_possible(keeping.anniversary)
 
-  spec best = best_estimate(entry.zone)
-  spec keeping = keeping_of(entry, first_date(entry, first))
+  spec best = best_estimate(zone)
   claim (best.is_kept(keeping, day) and best.date_on(day).year == year)
-    == (day == occasion_kept(entry, first).day_of(Sky { zone: entry.zone }, year))
+    == (day == occasion_for(keeping).day_of(Sky { zone }, year))
 
-  if occasion_kept(entry, first) is :on_date(date) {
-    best.same_anniversary(Sky { zone: entry.zone }, date, year, day)
+  if occasion_for(keeping) is :on_date(date) {
+    best.same_anniversary(Sky { zone }, date, year, day)
   }
+}
+
+proof fn skips_no_day_kept(keeping: Keeping, today: NearDay, later: NearDay, zone: Zone) {
+  require is_possible(keeping.anniversary) and best_estimate(zone).is_kept(keeping, later)
+  require today <= later and is_supported(today, zone) and is_supported(later, zone)
+
+  spec sky = Sky { zone }
+  spec occasion = occasion_for(keeping)
+  claim occasion.count_down(sky, gregorian_date(today)) returns countdown
+    and countdown.days_left <= later - today
+
+  year = dates.lunar_date(sky, later).year
+  same_support(today, zone)
+  same_support(later, zone)
+  is_kept_in_year(keeping, year, later, zone)
+  occasion.next_year_is_first(sky, today, year)
+  occasion.counts_to_next_year(sky, today, occasion.next_year(sky, today))
 }
 
 proof fn anniversaries_follow_day_100(

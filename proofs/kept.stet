@@ -2,7 +2,7 @@
 
 part of outcomes
 
-pub spec fn keeping_of(date: Date) -> Keeping {
+pub spec fn as_keeping(date: Date) -> Keeping {
   Date { month, is_leap, day, if_missing } = date
   Keeping { anniversary: Anniversary { month, is_leap: u8(is_leap), day }, if_missing }
 }
@@ -11,7 +11,7 @@ pub spec fn Outcome.keeps(self, occasion: Occasion, day: NearDay) -> Bool {
   opaque
 
   match occasion {
-    :on_date(date) => @is_kept(keeping_of(date), day)
+    :on_date(date) => @is_kept(as_keeping(date), day)
     :on_term(term) => @term_day(@term_on(day)) == day and @term_on(day) % 24 == term % 24
     :last_day_of_year => @is_eve(day)
   }
@@ -59,7 +59,7 @@ proof fn Outcome.stays_near(self, occasion: Occasion, day: NearDay) {
   require @keeps(occasion, day)
   claim occasion.is_near(@year_kept(occasion, day), day)
 
-  if occasion is :on_date(date) { @puts_off_within_the_year(keeping_of(date), day) }
+  if occasion is :on_date(date) { @puts_off_within_the_year(as_keeping(date), day) }
   @month_stays_near(@month_on(day - 1))
   @month_stays_near(@month_on(day))
   @month_stays_near(@month_on(day) + 1)
@@ -77,10 +77,10 @@ proof fn Outcome.same_plain_anniversary(
 
   require @agrees_with(sky, occasion.cycle_in(year))
 
-  claim (@is_anniversary(keeping_of(date).anniversary, day) and @date_on(day).year == year)
+  claim (@is_anniversary(as_keeping(date).anniversary, day) and @date_on(day).year == year)
     == (day == plain)
   claim if day == plain {
-    occasion.day_of(sky, year) == if @puts_off(keeping_of(date), day) { day + 1 } else { day }
+    occasion.day_of(sky, year) == if @puts_off(as_keeping(date), day) { day + 1 } else { day }
   }
 
   Date { month, is_leap, .. } = date
@@ -110,11 +110,11 @@ pub proof fn Outcome.same_anniversary(
 
   require @agrees_with(sky, occasion.cycle_in(year))
 
-  claim (@is_kept(keeping_of(date), day) and @date_on(day).year == year)
+  claim (@is_kept(as_keeping(date), day) and @date_on(day).year == year)
     == (day == occasion.day_of(sky, year))
 
   date.moves_a_day_at_most(sky, year)
-  @puts_off_within_the_year(keeping_of(date), day)
+  @puts_off_within_the_year(as_keeping(date), day)
   @same_plain_anniversary(sky, date, year, day - 1)
   @same_plain_anniversary(sky, date, year, day)
 }

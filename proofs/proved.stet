@@ -2,73 +2,6 @@
 
 part of proved
 
-spec fn day_kept(birthday: Anniversary, year: Int, zone: Zone) -> Int {
-  require is_possible(birthday) and 1900 <= year <= 2199
-
-  occasion_of(birthday).day_in(Sky { zone }, year)
-}
-
-proof fn counts_to_this_year_or_next(birthday: Anniversary, today: NearDay, zone: Zone) {
-  spec year = dates.lunar_date(Sky { zone }, today).year
-
-  require is_possible(birthday) and dates.is_supported(Sky { zone }, today)
-
-  spec is_over = day_kept(birthday, year, zone) < today
-  claim (next_anniversary(birthday, gregorian_date(today), zone) succeeds)
-    == (not is_over or year < 2199)
-  claim if next_anniversary(birthday, gregorian_date(today), zone) returns countdown {
-    today + countdown.days_left == day_kept(birthday, if is_over { year + 1 } else { year }, zone)
-      and countdown.date == gregorian_date(today + countdown.days_left)
-  }
-
-  finds_day(Sky { zone }, today)
-}
-
-proof fn kept_in_its_year(birthday: Anniversary, year: Int, zone: Zone) {
-  require is_possible(birthday) and 1900 <= year <= 2199
-
-  spec day = day_kept(birthday, year, zone)
-  claim NearDay.of(day) is not none and dates.lunar_date(Sky { zone }, day).year == year
-  claim from_gregorian(gregorian_date(day), zone) returns answer
-    and is_kept_on(birthday, answer, zone)
-
-  sky = Sky { zone }
-  month = months.find(sky, year, birthday.month, birthday.is_leap == 1)
-    else months.find_ordinary(sky, year, birthday.month)
-  prove months.find(sky, year, birthday.month, false)
-    == some(months.find_ordinary(sky, year, birthday.month))
-  sky.day_is_in_one_month(day, month)
-  lookup(day, zone)
-  leap_lookup(year, birthday.month, zone)
-}
-
-proof fn kept_on_no_other_day(birthday: Anniversary, day: NearDay, zone: Zone) {
-  require is_possible(birthday)
-  claim if from_gregorian(gregorian_date(day), zone) returns answer
-      and is_kept_on(birthday, answer, zone) {
-    day == day_kept(birthday, answer.lunar.year, zone)
-  }
-
-  lookup(day, zone)
-  if dates.is_supported(Sky { zone }, day) {
-    sky = Sky { zone }
-    year = dates.lunar_date(sky, day).year
-    leap_lookup(year, birthday.month, zone)
-    month = months.find(sky, year, birthday.month, birthday.is_leap == 1)
-      else months.find_ordinary(sky, year, birthday.month)
-    if from_gregorian(gregorian_date(day), zone) returns answer
-        and is_kept_on(birthday, answer, zone) {
-      prove sky.lunation_on(day) == month
-    }
-  }
-}
-
-proof fn leap_lookup(year: Int, month: months.Number, zone: Zone) {
-  require 1900 <= year <= 2199
-  claim (from_lunar(LunarDate { year, month, is_leap: 1, day: 1 }, zone) succeeds)
-    == (months.find(Sky { zone }, year, month, true) is not none)
-}
-
 proof fn years_are_in_order(a: NearDay, b: NearDay, zone: Zone) {
   spec sky = Sky { zone }
   claim if a <= b {
@@ -263,23 +196,25 @@ proof fn countdown_mark(occasion: Occasion, today: NearDay, zone: Zone) {
   }
 }
 
-spec fn occasion_of(birthday: Anniversary) -> Occasion {
-  require is_possible(birthday)
-
-  :on_date(occasions.Date {
-    month: birthday.month,
-    is_leap: birthday.is_leap == 1,
-    day: birthday.day,
-  })
+proof fn counts_to_birthday(birthday: Anniversary, today: GregorianDate, zone: Zone) {
+  claim if is_possible(birthday)
+      and occasion_for(on_day_29(birthday)).count_down(Sky { zone }, today) returns countdown {
+    next_anniversary(birthday, today, zone) == countdown
+  } else {
+    next_anniversary(birthday, today, zone) fails
+  }
 }
 
-proof fn next_birthday_is_kept(
-  birthday: Anniversary,
-  today: NearDay,
-  countdown: Countdown,
-  outcome: Outcome,
-) {
-  require is_possible(birthday)
-  claim is_next_birthday(birthday, today, countdown, outcome)
-    == outcome.next_keeps(occasion_of(birthday), today, today + countdown.days_left)
+// The days that the firmware sees a birthday on are those that the spec's calendar keeps it on.
+proof fn same_days_kept(birthday: Anniversary, day: NearDay, zone: Zone) {
+  claim if from_gregorian(gregorian_date(day), zone) returns answer {
+    is_kept_on(birthday, answer, zone) == best_estimate(zone).is_kept(on_day_29(birthday), day)
+  }
+
+  an_answer_is_the_best_estimate(day, zone)
+  lookup(day, zone)
+  if from_gregorian(gregorian_date(day), zone) returns answer {
+    leap_month = LunarDate { year: answer.lunar.year, month: birthday.month, is_leap: 1, day: 1 }
+    a_lunar_date_is_refused_as_doubtful_exactly_if_it_may_exist(leap_month, zone)
+  }
 }
