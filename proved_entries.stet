@@ -256,6 +256,8 @@ spec fn is_next_kept(keeping: Keeping, today: NearDay, days_left: Int, outcome: 
 }
 
 spec fn may_be_another_day(keeping: Keeping, today: NearDay, days_left: Int, zone: Int) -> Bool {
+  opaque
+
   any outcome: Outcome {
     outcome.zone == zone and not is_next_kept(keeping, today, days_left, outcome)
   }
@@ -263,6 +265,8 @@ spec fn may_be_another_day(keeping: Keeping, today: NearDay, days_left: Int, zon
 
 // True if a doubt about the birth or the death marks the next anniversary.
 spec fn start_matters(entry: Entry, first: NearDay, today: NearDay) -> Bool {
+  opaque
+
   require begins_on(entry, first)
 
   if entry.date.form == Int(DateForm.gregorian) {
@@ -279,44 +283,44 @@ pub proof fn an_anniversary_is_marked_exactly_if_it_may_be_wrong(
 ) {
   require begins_on(entry, first)
 
-  spec date = first_date(entry, first)
+  spec keeping = keeping_of(entry, first_date(entry, first))
   claim if entry.next(gregorian_date(today)) returns coming and coming.observance is :anniversary {
     coming.countdown.is_uncertain
-      == (may_be_another_day(keeping_of(entry, date), today, coming.countdown.days_left, entry.zone)
+      == (may_be_another_day(keeping, today, coming.countdown.days_left, entry.zone)
         or start_matters(entry, first, today))
   }
 
-  claim if entry.next(gregorian_date(today)) returns coming
-      and coming.observance is :anniversary
-      and not chose_day_after(entry) {
-    plain = next_anniversary(anniversary_of(entry, date), gregorian_date(today), entry.zone)
+  has_origin(entry, first)
+  if entry.next(gregorian_date(today)) returns coming and coming.observance is :anniversary {
+    row_is_a_countdown(entry, first, today)
+    counts_to_next_kept(keeping, today, entry.zone)
+    if occasion_for(keeping)
+        .count_down(Sky { zone: entry.zone }, gregorian_date(today)) returns next {
+      prove next.days_left == coming.countdown.days_left
+      prove next.is_uncertain
+        == may_be_another_day(keeping, today, coming.countdown.days_left, entry.zone)
+    }
+  }
+}
+
+pub proof fn an_anniversary_agrees_with_its_countdown(
+  entry: Entry,
+  first: NearDay,
+  today: NearDay,
+) {
+  require begins_on(entry, first) and not chose_day_after(entry)
+
+  spec anniversary = anniversary_of(entry, first_date(entry, first))
+  claim if entry.next(gregorian_date(today)) returns coming and coming.observance is :anniversary {
+    plain = next_anniversary(anniversary, gregorian_date(today), entry.zone)
     coming.countdown.days_left == plain.days_left
       and coming.countdown.is_uncertain
         == (plain.is_uncertain or start_matters(entry, first, today))
   }
 
   has_origin(entry, first)
-  has_row_of_its_event(entry, gregorian_date(today))
-  finds_day(Sky { zone: entry.zone }, today)
-  if today > first + 99 and dates.is_supported(Sky { zone: entry.zone }, today) {
-    same_doubt_of_start(entry, first, today)
-    sky = Sky { zone: entry.zone }
-    occasion = occasion_for(keeping_of(entry, date))
-    if entry.checked() returns checked
-        and checked.subject is :with_year(event)
-        and entry.next(gregorian_date(today)) returns coming {
-      prove event.next_anniversary(sky, today) returns same and same == coming
-      prove occasion.count_down(sky, gregorian_date(today)) returns next
-        and next.days_left == coming.countdown.days_left
-      if occasion.count_down(sky, gregorian_date(today)) returns next {
-        prove coming.countdown.is_uncertain
-          == (next.is_uncertain or event.origin.puts_anniversary_in_doubt(today))
-        prove event.origin.puts_anniversary_in_doubt(today) == start_matters(entry, first, today)
-      }
-    }
-  }
-
-  counts_to_next_kept(keeping_of(entry, date), today, entry.zone)
+  row_is_a_countdown(entry, first, today)
+  counts_to_birthday(anniversary, gregorian_date(today), entry.zone)
 }
 
 pub proof fn a_bad_leap_flag_is_refused_wherever_it_is_used(

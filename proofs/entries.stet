@@ -272,6 +272,42 @@ proof fn same_doubt_of_start(entry: Entry, first: NearDay, today: NearDay) {
   same_doubt_of_day_100(first, entry.date.zone, today)
 }
 
+// An anniversary's row is its occasion's countdown, with the doubt about its start added.
+proof fn row_is_a_countdown(entry: Entry, first: NearDay, today: NearDay) {
+  require begins_on(entry, first)
+
+  spec keeping = keeping_of(entry, first_date(entry, first))
+
+  require is_possible(keeping.anniversary)
+
+  spec sky = Sky { zone: entry.zone }
+  spec occasion = occasion_for(keeping)
+  claim if entry.next(gregorian_date(today)) returns coming and coming.observance is :anniversary {
+    occasion.count_down(sky, gregorian_date(today)) returns next
+      and coming.countdown.days_left == next.days_left
+      and coming.countdown.is_uncertain == (next.is_uncertain or start_matters(entry, first, today))
+  }
+
+  has_origin(entry, first)
+  has_row_of_its_event(entry, gregorian_date(today))
+  finds_day(sky, today)
+  if today > first + 99 and dates.is_supported(sky, today) {
+    same_doubt_of_start(entry, first, today)
+    if entry.checked() returns checked
+        and checked.subject is :with_year(event)
+        and entry.next(gregorian_date(today)) returns coming {
+      prove event.next_anniversary(sky, today) returns same and same == coming
+      prove occasion.count_down(sky, gregorian_date(today)) returns next
+        and next.days_left == coming.countdown.days_left
+      if occasion.count_down(sky, gregorian_date(today)) returns next {
+        prove coming.countdown.is_uncertain
+          == (next.is_uncertain or event.origin.puts_anniversary_in_doubt(today))
+        prove event.origin.puts_anniversary_in_doubt(today) == start_matters(entry, first, today)
+      }
+    }
+  }
+}
+
 proof fn counts_without_a_year(entry: Entry, today: GregorianDate) {
   require has_no_year(entry) and -720 <= entry.zone <= 840
 
