@@ -1,19 +1,15 @@
-// Steps for the proofs in proved_entries.stet.
+// Steps for the proofs in claims/list.stet.
 
 part of proved
 
-proof fn same_support(day: NearDay, zone: Zone) {
-  claim best_estimate(zone).date_on(day) == dates.lunar_date(Sky { zone }, day).for_firmware()
-  claim is_supported(day, zone) == dates.is_supported(Sky { zone }, day)
+proof fn years_are_in_order(a: NearDay, b: NearDay, zone: Zone) {
+  spec sky = Sky { zone }
+  claim if a <= b {
+    dates.lunar_date(sky, a).year <= dates.lunar_date(sky, b).year
+  }
 
-  best_estimate(zone).same_day(Sky { zone }, day)
-}
-
-proof fn finds_day(sky: Sky, day: NearDay) {
-  claim if dates.is_supported(sky, day) {
-    dates.day_of_gregorian(sky, gregorian_date(day)) == day
-  } else {
-    dates.day_of_gregorian(sky, gregorian_date(day)) fails :out_of_range
+  if a <= b {
+    months.years_are_in_order(sky, sky.lunation_on(a), sky.lunation_on(b))
   }
 }
 
@@ -59,39 +55,6 @@ proof fn has_row_of_its_event(entry: Entry, today: GregorianDate) {
       entry.next(today) fails problem
         and event.next(checked.sky, today) fails reason
         and problem == reason
-    }
-  }
-}
-
-spec fn occasion_for(keeping: Keeping) -> Occasion {
-  require is_possible(keeping.anniversary)
-
-  Anniversary { month, is_leap, day } = keeping.anniversary
-  :on_date(occasions.Date { month, is_leap: is_leap == 1, day, if_missing: keeping.if_missing })
-}
-
-proof fn counts_to_next_kept(keeping: Keeping, today: NearDay, zone: Zone) {
-  require is_possible(keeping.anniversary)
-
-  spec occasion = occasion_for(keeping)
-  claim if occasion.count_down(Sky { zone }, gregorian_date(today)) returns countdown {
-    is_next_kept(keeping, today, countdown.days_left, best_estimate(zone))
-      and is_supported(today + countdown.days_left, zone)
-      and countdown.date == gregorian_date(today + countdown.days_left)
-      and countdown.is_uncertain == may_be_another_day(keeping, today, countdown.days_left, zone)
-  }
-
-  if occasion.count_down(Sky { zone }, gregorian_date(today)) returns countdown {
-    sky = Sky { zone }
-    finds_day(sky, today)
-    occasion.counts_to_next_year(sky, today, occasion.next_year(sky, today))
-    occasion.has_a_date_of_its_year(sky, occasion.next_year(sky, today))
-    same_support(today + countdown.days_left, zone)
-    counts_to_the_next(occasion, today, zone)
-    countdown_mark(occasion, today, zone)
-    prove every outcome: Outcome {
-      is_next_kept(keeping, today, countdown.days_left, outcome)
-        == outcome.next_keeps(occasion, today, today + countdown.days_left)
     }
   }
 }
@@ -157,35 +120,6 @@ proof fn counts_to_anniversary(entry: Entry, first: NearDay, today: NearDay) {
   occasion.next_year_is_due(sky, today)
 }
 
-proof fn is_kept_in_year(keeping: Keeping, year: occasions.Year, day: NearDay, zone: Zone) {
-  require is_possible(keeping.anniversary)
-
-  spec best = best_estimate(zone)
-  claim (best.is_kept(keeping, day) and best.date_on(day).year == year)
-    == (day == occasion_for(keeping).day_of(Sky { zone }, year))
-
-  if occasion_for(keeping) is :on_date(date) {
-    best.same_anniversary(Sky { zone }, date, year, day)
-  }
-}
-
-proof fn skips_no_day_kept(keeping: Keeping, today: NearDay, later: NearDay, zone: Zone) {
-  require is_possible(keeping.anniversary) and best_estimate(zone).is_kept(keeping, later)
-  require today <= later and is_supported(today, zone) and is_supported(later, zone)
-
-  spec sky = Sky { zone }
-  spec occasion = occasion_for(keeping)
-  claim occasion.count_down(sky, gregorian_date(today)) returns countdown
-    and countdown.days_left <= later - today
-
-  year = dates.lunar_date(sky, later).year
-  same_support(today, zone)
-  same_support(later, zone)
-  is_kept_in_year(keeping, year, later, zone)
-  occasion.next_year_is_first(sky, today, year)
-  occasion.counts_to_next_year(sky, today, occasion.next_year(sky, today))
-}
-
 proof fn anniversaries_follow_day_100(
   entry: Entry,
   first: NearDay,
@@ -199,34 +133,6 @@ proof fn anniversaries_follow_day_100(
   has_origin(entry, first)
   if occasion_kept(entry, first) is :on_date(date) {
     occasions.only_later_years_follow_day_100(Sky { zone: entry.date.zone }, first, date, sky, year)
-  }
-}
-
-proof fn same_doubt_of_date(day: NearDay, zone: Zone) {
-  spec sky = Sky { zone }
-  spec date = dates.lunar_date(sky, day)
-  spec year = months.cycle_holding(sky, sky.lunation_on(day))
-  claim (any outcome: Outcome {
-    outcome.zone == zone and outcome.date_on(day) != date.for_firmware()
-  })
-    == any other: Sky {
-      Doubts.about(sky, year).cover(other) and dates.lunar_date(other, day) != date
-    }
-
-  prove every other: Sky {
-    outcome_of(other).date_on(day) == dates.lunar_date(other, day).for_firmware()
-  } by {
-    outcome_of(other).same_day(other, day)
-  }
-
-  prove every outcome: Outcome {
-    if outcome.zone == zone and outcome.date_on(day) != date.for_firmware() {
-      dates.lunar_date(outcome.sky_in(year), day) != date
-    }
-  } by {
-    other = outcome.sky_in(year)
-    months.name_tells_cycle(sky, sky.lunation_on(day))
-    if dates.lunar_date(other, day) == date { outcome.same_date(other, year, day) }
   }
 }
 

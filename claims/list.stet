@@ -1,18 +1,7 @@
-// The rules of an entry's next observance. The claims on `list_coming_days` and `Row.of` say that
-// this is what its row holds.
+// The claims for the rules that README.md lists under The list. They're about `Entry.next`, and the
+// claims on `Row.of` say that this is what an entry's row holds.
 
 part of proved
-
-pub proof fn a_festival_entry_is_its_countdown(entry: Entry, today: GregorianDate) {
-  require entry.kind == Int(EntryKind.festival)
-  claim if next_festival(entry.festival, today, entry.zone) returns countdown {
-    entry.next(today) == Coming { observance: :festival, number: 0, countdown }
-  } else {
-    entry.next(today) fails problem
-      and next_festival(entry.festival, today, entry.zone) fails reason
-      and problem == reason
-  }
-}
 
 // True if an entry is a birthday or a memorial, with a known form, custom and leap flag.
 spec fn is_family_entry(entry: Entry) -> Bool {
@@ -36,6 +25,7 @@ spec fn as_lunar(date: SavedDate) -> LunarDate {
 
 // These two go by the numbers that are in flash, so that a custom can't change its meaning.
 spec fn waits_for_leap_month(entry: Entry) -> Bool { entry.custom == 0 or entry.custom == 2 }
+
 spec fn chose_day_after(entry: Entry) -> Bool { entry.custom == 2 or entry.custom == 3 }
 
 spec fn anniversary_of(entry: Entry, date: LunarDate) -> Anniversary {
@@ -46,23 +36,6 @@ spec fn anniversary_of(entry: Entry, date: LunarDate) -> Anniversary {
 spec fn keeping_of(entry: Entry, date: LunarDate) -> Keeping {
   if_missing: MissingDay = if chose_day_after(entry) { :day_after } else { :day_29 }
   Keeping { anniversary: anniversary_of(entry, date), if_missing }
-}
-
-pub proof fn an_entry_without_a_year_is_its_countdown(entry: Entry, today: GregorianDate) {
-  require has_no_year(entry) and not chose_day_after(entry)
-
-  spec anniversary = anniversary_of(entry, as_lunar(entry.date))
-  claim if next_anniversary(anniversary, today, entry.zone) returns countdown {
-    entry.next(today) == Coming { observance: :anniversary, number: 0, countdown }
-  } else {
-    entry.next(today) fails problem
-      and next_anniversary(anniversary, today, entry.zone) fails reason
-      and problem == reason
-  }
-}
-
-spec fn is_supported(day: NearDay, zone: Int) -> Bool {
-  -720 <= zone <= 840 and 1900 <= best_estimate(zone).date_on(day).year <= 2199
 }
 
 // True if nothing is wrong with an entry, and its birth or death was on this day.
@@ -81,6 +54,46 @@ spec fn first_date(entry: Entry, first: NearDay) -> LunarDate {
 
   best_estimate(entry.date.zone).date_on(first)
 }
+
+// ---- Order ----
+
+// These claims are on `list_coming_days`, in lunar.stet.
+
+// ---- Festival rows ----
+
+pub proof fn a_festival_entry_is_its_countdown(entry: Entry, today: GregorianDate) {
+  require entry.kind == Int(EntryKind.festival)
+  claim if next_festival(entry.festival, today, entry.zone) returns countdown {
+    entry.next(today) == Coming { observance: :festival, number: 0, countdown }
+  } else {
+    entry.next(today) fails problem
+      and next_festival(entry.festival, today, entry.zone) fails reason
+      and problem == reason
+  }
+}
+
+// ---- Dates without a year ----
+
+// This holds for every custom, and gives the row's mark too.
+pub proof fn an_entry_without_a_year_ends_on_its_next_day(entry: Entry, today: NearDay) {
+  require has_no_year(entry) and -720 <= entry.zone <= 840
+
+  spec keeping = keeping_of(entry, as_lunar(entry.date))
+  claim if entry.next(gregorian_date(today)) returns coming {
+    Countdown { date, days_left, is_uncertain } = coming.countdown
+    coming.observance is :anniversary
+      and coming.number == 0
+      and is_next_kept(keeping, today, days_left, best_estimate(entry.zone))
+      and is_supported(today + days_left, entry.zone)
+      and date == gregorian_date(today + days_left)
+      and is_uncertain == may_be_another_day(keeping, today, days_left, entry.zone)
+  }
+
+  counts_without_a_year(entry, gregorian_date(today))
+  if is_possible(keeping.anniversary) { counts_to_next_kept(keeping, today, entry.zone) }
+}
+
+// ---- Dates with a year ----
 
 // True if an entry that begins on `first` has this observance, with this number, on a day.
 spec fn observes(
@@ -213,214 +226,7 @@ pub proof fn anniversaries_are_numbered_in_turn(
   }
 }
 
-// True if the first day has another lunar date in some outcome. Its own is then on another day, or
-// doesn't exist.
-spec fn has_doubtful_start(entry: Entry, first: NearDay) -> Bool {
-  require begins_on(entry, first)
-
-  any outcome: Outcome {
-    outcome.zone == entry.date.zone and outcome.date_on(first) != first_date(entry, first)
-  }
-}
-
-// True if a lunar date's 100th day is today or later in some outcome.
-spec fn day_100_may_remain(date: LunarDate, zone: Int, today: NearDay) -> Bool {
-  any outcome: Outcome, day: NearDay {
-    outcome.zone == zone and outcome.date_on(day) == date and day + 99 >= today
-  }
-}
-
-pub proof fn a_counted_day_is_marked_exactly_if_it_may_be_wrong(
-  entry: Entry,
-  first: NearDay,
-  today: NearDay,
-) {
-  require begins_on(entry, first)
-  claim if entry.next(gregorian_date(today)) returns coming
-      and coming.observance is not :anniversary {
-    coming.countdown.is_uncertain
-      == (entry.date.form == Int(DateForm.lunar) and has_doubtful_start(entry, first))
-  }
-
-  has_origin(entry, first)
-  has_row_of_its_event(entry, gregorian_date(today))
-  same_doubt_of_date(first, entry.date.zone)
-}
-
-// True if a countdown from today ends on a day when an anniversary is kept, with none before it.
-spec fn is_next_kept(keeping: Keeping, today: NearDay, days_left: Int, outcome: Outcome) -> Bool {
-  end = today + days_left
-  today <= end and NearDay.of(end) is not none and every day: NearDay {
-    if today <= day <= end { outcome.is_kept(keeping, day) == (day == end) }
-  }
-}
-
-spec fn may_be_another_day(keeping: Keeping, today: NearDay, days_left: Int, zone: Int) -> Bool {
-  opaque
-
-  any outcome: Outcome {
-    outcome.zone == zone and not is_next_kept(keeping, today, days_left, outcome)
-  }
-}
-
-// True if a doubt about the birth or the death marks the next anniversary.
-spec fn start_matters(entry: Entry, first: NearDay, today: NearDay) -> Bool {
-  opaque
-
-  require begins_on(entry, first)
-
-  if entry.date.form == Int(DateForm.gregorian) {
-    has_doubtful_start(entry, first)
-  } else {
-    day_100_may_remain(first_date(entry, first), entry.date.zone, today)
-  }
-}
-
-pub proof fn an_anniversary_is_marked_exactly_if_it_may_be_wrong(
-  entry: Entry,
-  first: NearDay,
-  today: NearDay,
-) {
-  require begins_on(entry, first)
-
-  spec keeping = keeping_of(entry, first_date(entry, first))
-  claim if entry.next(gregorian_date(today)) returns coming and coming.observance is :anniversary {
-    coming.countdown.is_uncertain
-      == (may_be_another_day(keeping, today, coming.countdown.days_left, entry.zone)
-        or start_matters(entry, first, today))
-  }
-
-  has_origin(entry, first)
-  if entry.next(gregorian_date(today)) returns coming and coming.observance is :anniversary {
-    row_is_a_countdown(entry, first, today)
-    counts_to_next_kept(keeping, today, entry.zone)
-    if occasion_for(keeping)
-        .count_down(Sky { zone: entry.zone }, gregorian_date(today)) returns next {
-      prove next.days_left == coming.countdown.days_left
-      prove next.is_uncertain
-        == may_be_another_day(keeping, today, coming.countdown.days_left, entry.zone)
-    }
-  }
-}
-
-pub proof fn an_anniversary_agrees_with_its_countdown(
-  entry: Entry,
-  first: NearDay,
-  today: NearDay,
-) {
-  require begins_on(entry, first) and not chose_day_after(entry)
-
-  spec anniversary = anniversary_of(entry, first_date(entry, first))
-  claim if entry.next(gregorian_date(today)) returns coming and coming.observance is :anniversary {
-    plain = next_anniversary(anniversary, gregorian_date(today), entry.zone)
-    coming.countdown.days_left == plain.days_left
-      and coming.countdown.is_uncertain
-        == (plain.is_uncertain or start_matters(entry, first, today))
-  }
-
-  has_origin(entry, first)
-  row_is_a_countdown(entry, first, today)
-  counts_to_birthday(anniversary, gregorian_date(today), entry.zone)
-}
-
-pub proof fn a_bad_leap_flag_is_refused_wherever_it_is_used(
-  date: LunarDate,
-  anniversary: Anniversary,
-  entry: Entry,
-  today: GregorianDate,
-  zone: Int,
-) {
-  claim if from_lunar(date, zone) succeeds { date.is_leap <= 1 }
-  claim if next_anniversary(anniversary, today, zone) succeeds { anniversary.is_leap <= 1 }
-  claim if entry.next(today) succeeds and entry.kind != Int(EntryKind.festival) {
-    entry.date.form == Int(DateForm.gregorian) or 0 <= entry.date.is_leap <= 1
-  }
-}
-
-// True if an entry or today has a fault that this names.
-spec fn has_fault(entry: Entry, today: GregorianDate, problem: Problem) -> Bool {
-  SavedDate { form, zone, .. } = entry.date
-  problem == :bad_entry and not is_family_entry(entry)
-    or (from_gregorian(today, entry.zone) fails reason and reason == problem)
-    or (form == Int(DateForm.gregorian)
-      and from_gregorian(as_gregorian(entry.date), zone) fails reason
-      and reason == problem)
-    or (form == Int(DateForm.lunar)
-      and from_lunar(as_lunar(entry.date), zone) fails reason
-      and reason == problem)
-}
-
-// Festivals and dates without a year have claims of their own.
-// `no_observance_is_skipped` says when a sound entry can't be out of range.
-pub proof fn an_entry_is_refused_for_the_right_reason(entry: Entry, today: GregorianDate) {
-  require entry.kind != Int(EntryKind.festival)
-  require not has_no_year(entry)
-
-  spec is_sound = from_gregorian(today, entry.zone) succeeds
-    and any first: NearDay { begins_on(entry, first) }
-  claim if entry.next(today) succeeds { is_sound }
-  claim if entry.next(today) fails problem {
-    has_fault(entry, today, problem) or problem == :out_of_range and is_sound
-  }
-
-  has_row_of_its_event(entry, today)
-  if is_family_entry(entry) and -720 <= entry.zone <= 840 and origin_of(entry) is some(origin) {
-    same_support(origin.day, origin.sky.zone)
-    has_origin(entry, origin.day)
-  }
-}
-
-// No other call has the day after, so the next three claims give the rules of a date without a year
-// in full. They hold for every custom.
-
-pub proof fn an_entry_without_a_year_ends_on_its_next_day(entry: Entry, today: NearDay) {
-  require has_no_year(entry) and -720 <= entry.zone <= 840
-
-  spec keeping = keeping_of(entry, as_lunar(entry.date))
-  claim if entry.next(gregorian_date(today)) returns coming {
-    Countdown { date, days_left, is_uncertain } = coming.countdown
-    coming.observance is :anniversary
-      and coming.number == 0
-      and is_next_kept(keeping, today, days_left, best_estimate(entry.zone))
-      and is_supported(today + days_left, entry.zone)
-      and date == gregorian_date(today + days_left)
-      and is_uncertain == may_be_another_day(keeping, today, days_left, entry.zone)
-  }
-
-  counts_without_a_year(entry, gregorian_date(today))
-  if is_possible(keeping.anniversary) { counts_to_next_kept(keeping, today, entry.zone) }
-}
-
-pub proof fn an_entry_without_a_year_is_not_refused_while_it_has_a_day_left(
-  entry: Entry,
-  today: NearDay,
-  later: NearDay,
-) {
-  spec keeping = keeping_of(entry, as_lunar(entry.date))
-
-  require has_no_year(entry) and is_possible(keeping.anniversary)
-  require today <= later and is_supported(today, entry.zone) and is_supported(later, entry.zone)
-  require best_estimate(entry.zone).is_kept(keeping, later)
-
-  claim entry.next(gregorian_date(today)) succeeds
-
-  skips_no_day_kept(keeping, today, later, entry.zone)
-  counts_without_a_year(entry, gregorian_date(today))
-}
-
-pub proof fn an_entry_without_a_year_is_refused_for_the_right_reason(
-  entry: Entry,
-  today: GregorianDate,
-) {
-  require has_no_year(entry)
-
-  spec is_real = is_possible(anniversary_of(entry, as_lunar(entry.date)))
-  spec is_sound = is_real and from_gregorian(today, entry.zone) succeeds
-  claim if entry.next(today) succeeds { is_sound }
-  claim if entry.next(today) fails problem {
-    problem == :no_such_date and not is_real or stops_countdown(problem, today, entry.zone)
-  }
-}
+// ---- Once a year ----
 
 // True if a day is in this lunar year, and the entry's row then says that its anniversary is today.
 spec fn falls_on(entry: Entry, year: Int, day: NearDay) -> Bool {
@@ -455,8 +261,120 @@ pub proof fn an_anniversary_comes_once_in_every_year(entry: Entry, year: Int, da
   falls_on_no_other_day(entry, year, day)
 }
 
-// The rest compare an entry's rows with the day after and without, apart from any calendar.
+// ---- Marked rows ----
 
+// True if the first day has another lunar date in some outcome. Its own is then on another day, or
+// doesn't exist.
+spec fn has_doubtful_start(entry: Entry, first: NearDay) -> Bool {
+  require begins_on(entry, first)
+
+  any outcome: Outcome {
+    outcome.zone == entry.date.zone and outcome.date_on(first) != first_date(entry, first)
+  }
+}
+
+// True if a lunar date's 100th day is today or later in some outcome.
+spec fn day_100_may_remain(date: LunarDate, zone: Int, today: NearDay) -> Bool {
+  any outcome: Outcome, day: NearDay {
+    outcome.zone == zone and outcome.date_on(day) == date and day + 99 >= today
+  }
+}
+
+// True if a doubt about the birth or the death marks the next anniversary.
+spec fn start_matters(entry: Entry, first: NearDay, today: NearDay) -> Bool {
+  opaque
+
+  require begins_on(entry, first)
+
+  if entry.date.form == Int(DateForm.gregorian) {
+    has_doubtful_start(entry, first)
+  } else {
+    day_100_may_remain(first_date(entry, first), entry.date.zone, today)
+  }
+}
+
+pub proof fn a_counted_day_is_marked_exactly_if_it_may_be_wrong(
+  entry: Entry,
+  first: NearDay,
+  today: NearDay,
+) {
+  require begins_on(entry, first)
+  claim if entry.next(gregorian_date(today)) returns coming
+      and coming.observance is not :anniversary {
+    coming.countdown.is_uncertain
+      == (entry.date.form == Int(DateForm.lunar) and has_doubtful_start(entry, first))
+  }
+
+  has_origin(entry, first)
+  has_row_of_its_event(entry, gregorian_date(today))
+  same_doubt_of_date(first, entry.date.zone)
+}
+
+pub proof fn an_anniversary_is_marked_exactly_if_it_may_be_wrong(
+  entry: Entry,
+  first: NearDay,
+  today: NearDay,
+) {
+  require begins_on(entry, first)
+
+  spec keeping = keeping_of(entry, first_date(entry, first))
+  claim if entry.next(gregorian_date(today)) returns coming and coming.observance is :anniversary {
+    coming.countdown.is_uncertain
+      == (may_be_another_day(keeping, today, coming.countdown.days_left, entry.zone)
+        or start_matters(entry, first, today))
+  }
+
+  has_origin(entry, first)
+  if entry.next(gregorian_date(today)) returns coming and coming.observance is :anniversary {
+    row_is_a_countdown(entry, first, today)
+    counts_to_next_kept(keeping, today, entry.zone)
+    if occasion_for(keeping)
+        .count_down(Sky { zone: entry.zone }, gregorian_date(today)) returns next {
+      prove next.days_left == coming.countdown.days_left
+      prove next.is_uncertain
+        == may_be_another_day(keeping, today, coming.countdown.days_left, entry.zone)
+    }
+  }
+}
+
+// ---- Rows and countdowns ----
+
+pub proof fn an_entry_without_a_year_is_its_countdown(entry: Entry, today: GregorianDate) {
+  require has_no_year(entry) and not chose_day_after(entry)
+
+  spec anniversary = anniversary_of(entry, as_lunar(entry.date))
+  claim if next_anniversary(anniversary, today, entry.zone) returns countdown {
+    entry.next(today) == Coming { observance: :anniversary, number: 0, countdown }
+  } else {
+    entry.next(today) fails problem
+      and next_anniversary(anniversary, today, entry.zone) fails reason
+      and problem == reason
+  }
+}
+
+pub proof fn an_anniversary_agrees_with_its_countdown(
+  entry: Entry,
+  first: NearDay,
+  today: NearDay,
+) {
+  require begins_on(entry, first) and not chose_day_after(entry)
+
+  spec anniversary = anniversary_of(entry, first_date(entry, first))
+  claim if entry.next(gregorian_date(today)) returns coming and coming.observance is :anniversary {
+    plain = next_anniversary(anniversary, gregorian_date(today), entry.zone)
+    coming.countdown.days_left == plain.days_left
+      and coming.countdown.is_uncertain
+        == (plain.is_uncertain or start_matters(entry, first, today))
+  }
+
+  has_origin(entry, first)
+  row_is_a_countdown(entry, first, today)
+  counts_to_birthday(anniversary, gregorian_date(today), entry.zone)
+}
+
+// ---- The day after ----
+
+// The claims below compare an entry's rows with the day after and without, apart from any calendar.
 spec fn with_day_after(entry: Entry) -> Entry {
   require 0 <= entry.custom <= 1
 
@@ -536,4 +454,70 @@ pub proof fn the_day_after_moves_an_anniversary_by_a_day_at_most(
       if date.on_day_29().day_of(sky, year) == yesterday { row_on_its_day(entry, year, yesterday) }
     }
   }
+}
+
+// ---- Refused entries ----
+
+// True if an entry or today has a fault that this names.
+spec fn has_fault(entry: Entry, today: GregorianDate, problem: Problem) -> Bool {
+  SavedDate { form, zone, .. } = entry.date
+  problem == :bad_entry and not is_family_entry(entry)
+    or (from_gregorian(today, entry.zone) fails reason and reason == problem)
+    or (form == Int(DateForm.gregorian)
+      and from_gregorian(as_gregorian(entry.date), zone) fails reason
+      and reason == problem)
+    or (form == Int(DateForm.lunar)
+      and from_lunar(as_lunar(entry.date), zone) fails reason
+      and reason == problem)
+}
+
+// Festivals and dates without a year have claims of their own.
+// `no_observance_is_skipped` says when a sound entry can't be out of range.
+pub proof fn an_entry_is_refused_for_the_right_reason(entry: Entry, today: GregorianDate) {
+  require entry.kind != Int(EntryKind.festival)
+  require not has_no_year(entry)
+
+  spec is_sound = from_gregorian(today, entry.zone) succeeds
+    and any first: NearDay { begins_on(entry, first) }
+  claim if entry.next(today) succeeds { is_sound }
+  claim if entry.next(today) fails problem {
+    has_fault(entry, today, problem) or problem == :out_of_range and is_sound
+  }
+
+  has_row_of_its_event(entry, today)
+  if is_family_entry(entry) and -720 <= entry.zone <= 840 and origin_of(entry) is some(origin) {
+    same_support(origin.day, origin.sky.zone)
+    has_origin(entry, origin.day)
+  }
+}
+
+pub proof fn an_entry_without_a_year_is_refused_for_the_right_reason(
+  entry: Entry,
+  today: GregorianDate,
+) {
+  require has_no_year(entry)
+
+  spec is_real = is_possible(anniversary_of(entry, as_lunar(entry.date)))
+  spec is_sound = is_real and from_gregorian(today, entry.zone) succeeds
+  claim if entry.next(today) succeeds { is_sound }
+  claim if entry.next(today) fails problem {
+    problem == :no_such_date and not is_real or stops_countdown(problem, today, entry.zone)
+  }
+}
+
+pub proof fn an_entry_without_a_year_is_not_refused_while_it_has_a_day_left(
+  entry: Entry,
+  today: NearDay,
+  later: NearDay,
+) {
+  spec keeping = keeping_of(entry, as_lunar(entry.date))
+
+  require has_no_year(entry) and is_possible(keeping.anniversary)
+  require today <= later and is_supported(today, entry.zone) and is_supported(later, entry.zone)
+  require best_estimate(entry.zone).is_kept(keeping, later)
+
+  claim entry.next(gregorian_date(today)) succeeds
+
+  skips_no_day_kept(keeping, today, later, entry.zone)
+  counts_without_a_year(entry, gregorian_date(today))
 }
