@@ -1,13 +1,14 @@
 // Compares every answer, and every mark of uncertainty, with the model's.
 
 import ../almanac
-import ../dates { GregorianDate, LunarDate, Problem }
+import ../dates { LunarDate }
 import ../festivals { Festival }
 import ../lunar
-import ../occasions { Anniversary, Countdown }
-import ../sky { Sky, Zone }
+import ../occasions { Anniversary }
+import ../sky { Zone }
+import ./comparisons { close_calls, compare_countdown, lunation_at }
 import ./helpers { gregorian, zone_with_midnight_at }
-import ./model
+import ./model { Calendars }
 
 type Year = Int where 1900 <= it <= 2199
 
@@ -18,9 +19,6 @@ fn compare_year(year: Year, zone: Zone) {
   compare_refusals(year, zone, calendars)
   if year < 2199 { compare_countdowns(year, zone, outcomes, calendars) }
 }
-
-// The months of each outcome.
-type Calendars = [List<model.Month>]
 
 fn compare_days(year: Year, zone: Zone, outcomes: [model.Events], calendars: Calendars) {
   for month in calendars[0].filter(each_month => each_month.year == year) {
@@ -72,51 +70,25 @@ fn compare_refusals(year: Year, zone: Zone, calendars: Calendars) {
 
 fn compare_countdowns(year: Year, zone: Zone, outcomes: [model.Events], calendars: Calendars) {
   years = [year - 1, year, year + 1]
-  own_months = calendars[0].filter(month => month.year == year)
-  span = (own_months[0].start, own_months[0].start + own_months.sum(month => month.length))
+  best = calendars[0]
   for month in 1..=12 {
     for (is_leap, day) in [(false, 1), (false, 30), (true, 1), (true, 30)] {
       anniversary = Anniversary { month, is_leap: u8(is_leap), day }
       kept = calendars.map(months => years.map(y => model.day_kept(months, y, anniversary)))
-      compare_countdown(span, kept, today => lunar.next_anniversary(anniversary, today, zone))
+      compare_countdown(year, best, kept, today => lunar.next_anniversary(anniversary, today, zone))
     }
   }
 
   eves = calendars.map(months => years.map(y => model.last_day(months, y)))
   compare_countdown(
-    span,
+    year,
+    best,
     eves,
     today => lunar.next_festival(Int(Festival.new_years_eve), today, zone),
   )
   for (festival, term) in [(Festival.qingming, 7), (Festival.winter_solstice, 24)] {
     kept = outcomes.map(events => [0, 24, 48].map(start => events.terms[start + term]))
-    compare_countdown(span, kept, today => lunar.next_festival(Int(festival), today, zone))
-  }
-}
-
-// For each outcome, `kept` has an occasion's day last year, this year and next. The answer can only
-// change around those days, so this asks there and at both ends of the year's span.
-fn compare_countdown(
-  span: (Int, Int),
-  kept: [List<Int>],
-  count_down: fn(GregorianDate) -> Countdown fails Problem,
-) {
-  var todays: List<Int> = [span.0, span.1 - 1]
-  for day in kept.join([]) {
-    for today in day..=day + 1 {
-      if span.0 <= today < span.1 { todays.push_unique(today) }
-    }
-  }
-
-  for today in todays {
-    // In an outcome where New Year comes a month sooner, even next year's may be over.
-    next = kept.map(days => days.find_where(day => day >= today).map(index => days[index]))
-    best = next[0] else panic("next year's is still to come")
-    expect count_down(gregorian(today)) == Countdown {
-      date: gregorian(best),
-      days_left: best - today,
-      is_uncertain: next.any(day => day != best),
-    }
+    compare_countdown(year, best, kept, today => lunar.next_festival(Int(festival), today, zone))
   }
 }
 
@@ -124,20 +96,16 @@ test "any year in any zone agrees with the model" (year: Year, zone: Zone) {
   compare_year(year, zone)
 }
 
-// A random year seldom has a doubtful month number, so this finds every major term that's within a
-// day of a new moon, and puts midnight on one and then the other.
+// A random year seldom has a doubtful month number, so this takes every close call, and puts
+// midnight on its term and then on its new moon.
 test "years whose month numbers hang on midnight agree with the model" {
   set_time_limit(120s)
-  decade = each(190..220)
-  for term in 240 * decade + 4..240 * decade + 244 by 2 {
-    minute = almanac.solar_term(term)
-    moon = almanac.new_moon(Sky { zone: 0 }.lunation_on(minute.floor_div(1440) + 2))
-    if (minute - moon).abs() > 1440 { continue }
-
-    year = (term - 4) / 24
-    for zone in [zone_with_midnight_at(minute), zone_with_midnight_at(moon + 1)] {
+  year = each(1900..2200)
+  for call in close_calls(year) {
+    for minute in [call.term_minute, call.moon_minute + 1] {
+      zone = zone_with_midnight_at(minute)
       compare_year(year, zone)
-      if term % 24 <= 2 and year < 2199 { compare_year(year + 1, zone) }
+      if call.term % 24 <= 2 and year < 2199 { compare_year(year + 1, zone) }
     }
   }
 }
@@ -147,7 +115,7 @@ test "years with a doubtful event near the winter solstice agree with the model"
   set_time_limit(120s)
   year = each(1900..2200)
   solstice = 24 * (year + 1)
-  lunation = Sky { zone: 0 }.lunation_on(almanac.solar_term(solstice).floor_div(1440))
+  lunation = lunation_at(almanac.solar_term(solstice))
   for step in -1..=1 {
     compare_year(year, zone_with_midnight_at(almanac.new_moon(lunation + step)))
     compare_year(year, zone_with_midnight_at(almanac.solar_term(solstice - 1 + step)))

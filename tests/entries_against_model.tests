@@ -4,11 +4,12 @@ import ../almanac
 import ../dates { LunarDate }
 import ../entries { Coming, Entry, LeapCustom, Observance }
 import ../occasions { Anniversary, Countdown }
-import ../sky { Sky, Zone }
+import ../sky { Zone }
+import ./comparisons { close_calls, compare_countdown, is_in_range, lunation_at }
 import ./helpers {
   birthday, gregorian, memorial, saved_gregorian, saved_lunar, yearless, zone_with_midnight_at,
 }
-import ./model
+import ./model { Calendars }
 
 // The months of each outcome, for a year and those on each side of it.
 fn calendars_around(year: Int, zone: Zone) -> List<List<model.Month>> {
@@ -75,8 +76,6 @@ fn compare_year(year: Int, old_zone: Zone, kept_year: Int, zone: Zone) {
   }
 }
 
-type Calendars = [List<model.Month>]
-
 fn Case.compare(self, entry: Entry, then: Calendars, now: Calendars, kept_year: Int) {
   counted = then.map(months => @counted_days(months))
   kept = now.map(months => @anniversaries(months, kept_year))
@@ -94,7 +93,7 @@ fn Case.compare(self, entry: Entry, then: Calendars, now: Calendars, kept_year: 
   for today in todays {
     next = outcomes.map(all => all.find_where(one => one.day >= today).map(index => all[index]))
     best = next[0] else panic("next year's is still to come")
-    if model.date_on(now[0], today).year < 1900 or model.date_on(now[0], best.day).year > 2199 {
+    if not is_in_range(now[0], today, best.day) {
       expect entry.next(gregorian(today)) fails :out_of_range
       continue
     }
@@ -126,27 +125,22 @@ test "entries of any year and zones agree with the model" (
 test "entries that begin or are kept in a doubtful month agree with the model" {
   set_time_limit(120s)
   year = each(1900..2199)
-  first = Sky { zone: 0 }.lunation_on(almanac.solar_term(24 * year + 4).floor_div(1440))
+  first = lunation_at(almanac.solar_term(24 * year + 4))
   zone = zone_with_midnight_at(almanac.new_moon(first + year % 13) + year % 2)
   compare_year(year, zone, year + 1, zone)
   if year > 1900 { compare_year(1900, 480, year, zone) }
 }
 
-// A major term that's within a day of a new moon can move a date by a whole month.
 test "entries whose month numbers hang on midnight agree with the model" {
   set_time_limit(120s)
   year = each(1900..2199)
-  for term in 24 * year + 4..24 * year + 28 by 2 {
-    minute = almanac.solar_term(term)
-    moon = almanac.new_moon(Sky { zone: 0 }.lunation_on(minute.floor_div(1440) + 2))
-    if (minute - moon).abs() > 1440 { continue }
-
+  for call in close_calls(year) {
     for side in 0..=1 {
-      compare_year(year, zone_with_midnight_at(minute + side), year + 1, 480)
+      compare_year(year, zone_with_midnight_at(call.term_minute + side), year + 1, 480)
 
       // It can also decide whether ordinary month 12 is the year's last.
-      compare_days_after(year, zone_with_midnight_at(minute + side))
-      compare_days_after(year, zone_with_midnight_at(moon + side))
+      compare_days_after(year, zone_with_midnight_at(call.term_minute + side))
+      compare_days_after(year, zone_with_midnight_at(call.moon_minute + side))
     }
   }
 }
@@ -162,19 +156,7 @@ fn compare_days_after(year: Int, zone: Zone) {
         [year - 1, year, year + 1].map(y => model.day_kept_or_after(months, y, anniversary))
       })
 
-      for today in kept.flat_map(days => [days[0], days[0] + 1, days[1], days[1] + 1]) {
-        next = kept.map(days => days.filter(day => day >= today)[0])
-        if [today, next[0]].any(day => not 1900 <= model.date_on(calendars[0], day).year <= 2199) {
-          expect entry.next(gregorian(today)) fails :out_of_range
-          continue
-        }
-
-        expect entry.next(gregorian(today)).countdown == Countdown {
-          date: gregorian(next[0]),
-          days_left: next[0] - today,
-          is_uncertain: next.any(day => day != next[0]),
-        }
-      }
+      compare_countdown(year, calendars[0], kept, today => entry.next(today).countdown)
     }
   }
 }
@@ -183,7 +165,7 @@ fn compare_days_after(year: Int, zone: Zone) {
 test "a day 30 that's kept on the day after agrees with the model around a doubtful New Year" {
   set_time_limit(120s)
   year = each(1900..=2200)
-  first = Sky { zone: 0 }.lunation_on(almanac.solar_term(24 * year + 4).floor_div(1440))
+  first = lunation_at(almanac.solar_term(24 * year + 4))
   for lunation in first - 1..=first {
     for side in 0..=1 {
       compare_days_after(min(year, 2199), zone_with_midnight_at(almanac.new_moon(lunation) + side))

@@ -39,6 +39,9 @@ pub fn outcomes(year: Int, zone: Int) -> List<Events> {
 
 pub data Month { year: Int, number: Int, is_leap: Bool, start: Int, length: Int }
 
+// The months of each outcome, in the order of `outcomes`.
+pub type Calendars = [List<Month>]
+
 // Returns the months from the first eleventh month up to the last.
 pub fn Events.months(self) -> List<Month> {
   var months = List<Month>(), year = @year - 2, number = 10
