@@ -186,8 +186,14 @@ test "whatever an entry doesn't use is ignored" (junk: Entry) {
     == memorial(gregorian).next(today)
 }
 
+// Chooses the day after for a missing day 30, and keeps the entry's choice of month.
 fn day_after(entry: Entry) -> Entry {
-  Entry { ..entry, custom: Int(LeapCustom.leap_month_if_any_day_after) }
+  custom: LeapCustom = match LeapCustom.all[entry.custom] {
+    :leap_month_if_any | :leap_month_if_any_day_after => :leap_month_if_any_day_after
+    :ordinary_month | :ordinary_month_day_after => :ordinary_month_day_after
+  }
+
+  Entry { ..entry, custom: Int(custom) }
 }
 
 test "a missing day 30 can be kept on the day after, in the month that the custom picks" {
@@ -200,7 +206,7 @@ test "a missing day 30 can be kept on the day after, in the month that the custo
   entry = day_after(birthday(date))
   expect entry.next(on(2027, 7, 4)) == due(:anniversary, this, on(2027, 7, 4), 0)
   expect entry.next(on(2027, 7, 5)) == due(:anniversary, next, on(2028, 7, 22), 383)
-  expect birthday(date, :ordinary_month_day_after).next(on(2028, 1, 1))
+  expect day_after(birthday(date, :ordinary_month)).next(on(2028, 1, 1))
     == due(:anniversary, next, on(2028, 6, 22), 173)
 }
 

@@ -31,17 +31,20 @@ __attribute__((noinline)) static bool ask_everything(void) {
   return is_ok;
 }
 
-// A long list, with a memorial for that month in each zone and each form.
+// Room for the two lists below, which each write every entry that they use.
 enum { zone_count = 1561, entry_count = 3 * zone_count };
 static lunar_Entry entries[entry_count];
 static lunar_Row rows[entry_count];
 
+// A long list, with a memorial for month 9 of 2057 in each zone and each form.
 __attribute__((noinline)) static bool list_everything(void) {
   for (int i = 0; i < entry_count; i++) {
-    entries[i].kind = lunar_EntryKind_memorial;
-    entries[i].zone = i % zone_count - 720;
-    entries[i].date = (lunar_SavedDate){
-        .form = i / zone_count, .year = 2057, .month = 9, .day = 29, .zone = entries[i].zone};
+    int zone = i % zone_count - 720;
+    entries[i] = (lunar_Entry){
+        .kind = lunar_EntryKind_memorial,
+        .zone = zone,
+        .date = {.form = i / zone_count, .year = 2057, .month = 9, .day = 29, .zone = zone},
+        .custom = lunar_LeapCustom_leap_month_if_any};
   }
 
   // The first list has 49th days, and the second anniversaries.
@@ -59,10 +62,11 @@ __attribute__((noinline)) static bool list_everything(void) {
 // With the day after, month 12 also has to look for New Year. In Korea, this is its eve.
 __attribute__((noinline)) static bool list_days_after(void) {
   for (int i = 0; i < zone_count; i++) {
-    entries[i].date.form = lunar_DateForm_lunar_without_year;
-    entries[i].date.month = 12;
-    entries[i].date.day = 30;
-    entries[i].custom = lunar_LeapCustom_leap_month_if_any_day_after;
+    entries[i] = (lunar_Entry){
+        .kind = lunar_EntryKind_memorial,
+        .zone = i - 720,
+        .date = {.form = lunar_DateForm_lunar_without_year, .month = 12, .day = 30},
+        .custom = lunar_LeapCustom_leap_month_if_any_day_after};
   }
 
   lunar_GregorianDate today = {.year = 2027, .month = 2, .day = 6};
