@@ -1,3 +1,5 @@
+<!-- test/readme.sh uses each block that has a "test:" line above it, so keep the two together. -->
+
 # Lunar calendar for wall clocks
 A library for C firmware that works out the traditional East Asian date from the sun and the moon,
 in any time zone, for the lunar years 1900 to 2199. It converts dates both ways, counts down to
@@ -11,6 +13,7 @@ stet release --lib c lunar.stet --freestanding -o dist/c
 cc -O2 -iquote dist/c hosts/c/clock.c dist/c/lunar_rt.c dist/c/liblunar.a -o dist/clock
 dist/clock 2027-01-06 480
 ```
+<!-- test: clock output -->
 ```text
 2027-01-06
 Lunar year 2026, month 11, day 29
@@ -34,6 +37,7 @@ leading zero, such as `+0800`.
 
 **Without floating point.** On x86-64, firmware that's built with `-mno-sse` or
 `-mgeneral-regs-only` needs one more option, for lunar_rt.c and each file that includes lunar.h:
+<!-- test: build without floating point -->
 ```sh
 cc -O2 -Werror -mno-sse '-D__builtin_ia32_stmxcsr()=0' -iquote dist/c \
   hosts/c/clock.c dist/c/lunar_rt.c dist/c/liblunar.a -o dist/clock
@@ -215,12 +219,12 @@ proved_entries.stet, lunar.stet and agenda.stet.
 - **The four countries' zones.**
 - **That layouts in flash haven't changed.** test/hosts.sh lists an entry from its saved words, under
   each custom. It also reads a saved lunar date and anniversary, with every value of the leap flag.
-- **The built library,** from C. test/hosts.sh converts every date in 105 zones and checks the
-  sample clock, and slow/every-zone.sh tries all 1,561 zones. Both also give each byte of an entry
+- **The built library,** from C. test/hosts.sh converts every date in 105 zones,
+  and slow/every-zone.sh tries all 1,561 zones. Both also give each byte of an entry
   every value, in room that isn't cleared, and list a million entries.
 - **The sample clock.** test/clock.sh checks that no face gives a birthday or a festival two days,
   over three years in seven zones, and that an offset such as `+0800` isn't read as minutes. On
-  x86-64, it runs this page's build without floating point, with each of the two options.
+  x86-64, test/readme.sh runs this page's build without floating point, with each of the two options.
 - **What it needs of the firmware.** test/bare.sh links and runs it with no C library, looks for
   floating-point registers in its code, and checks its size. It measures the stack over calls on a
   doubtful month in every zone, and over a list of 4,683 rows. It only runs on x86-64 Linux.

@@ -1,5 +1,8 @@
 #!/bin/sh
 # Converts every supported date both ways in all 1,561 zones, which takes over a minute. Run it from
-# the package's folder, after test/hosts.sh has built the program.
-set -e
-dist/check 1
+# the package's folder.
+. test/common.sh
+
+build_library dist/test/every-zone
+build_host check
+$out/check 1

@@ -1,27 +1,17 @@
 #!/bin/sh
 # Checks what README.md promises to firmware: no C library, heap or floating point, 80 KiB of flash
 # and under 2 KB of stack. It runs in the package's folder.
-set -eu
+. test/common.sh
 
 if [ "$(uname -sm)" != "Linux x86_64" ]; then
   echo "hosts/c/bare.c and the search for floating point only know Linux on x86-64" > "$SKIP_FILE"
   exit 0
 fi
 
-fail() {
-  echo "$1" >&2
-  exit 1
-}
-
-# test/hosts.sh runs at the same time, so this has a folder of its own.
-out=dist/bare
-flags="-O2 -ffreestanding -fno-stack-protector"
-stet build --lib c lunar.stet --freestanding -o $out
-cc $flags -c $out/lunar_rt.c -o $out/lunar_rt.o
+build_library dist/test/bare -fno-stack-protector
 
 # The link fails if anything at all is needed from the C library or the compiler's own.
-cc $flags -Wall -Wextra -Werror -nostdlib -static -iquote $out hosts/c/bare.c $out/lunar_rt.o \
-  $out/liblunar.a -o $out/bare
+build_host bare -ffreestanding -fno-stack-protector -nostdlib -static
 $out/bare || fail "hosts/c/bare.c exited with $?"
 
 # On x86-64, an F32 or an F64 is worked on in these registers. It's no use looking for the old x87

@@ -1,16 +1,25 @@
 #!/bin/sh
-# Tests the sample clock's own rules. It runs in the package's folder.
-set -eu
+# Tests the sample clock. It runs in the package's folder.
+. test/common.sh
 
-fail() {
-  echo "$1" >&2
-  exit 1
-}
+build_library dist/test/clock
+build_host clock
 
-# The other scripts run at the same time, so this has a folder of its own.
-out=dist/sample
-stet build --lib c lunar.stet --freestanding -o $out
-cc -O2 -iquote $out hosts/c/clock.c $out/lunar_rt.c $out/liblunar.a -o $out/clock
+# Whole faces, and whole refusals.
+{
+  $out/clock 2027-01-06
+  $out/clock 1952-07-21
+  $out/clock 1985-01-21 420
+  $out/clock 2057-10-01
+  $out/clock 2200-02-13
+  $out/clock 1900-01-30 -300
+  $out/clock 2027-01-07 480
+  $out/clock 2027-01-07 8
+  $out/clock 2027-02-30 || echo "exit $?"
+  $out/clock 2027-01-06 28800 || echo "exit $?"
+  $out/clock tomorrow || echo "exit $?"
+} > $out/clock.txt 2>&1
+diff hosts/c/clock.expected $out/clock.txt
 
 # Takes a date, a zone, and the name and the rest of a line that the face has to have.
 shows() {
@@ -79,20 +88,4 @@ done
 
 for zone in $(seq -720 840) $(seq -f +%g 0 840) -0; do
   $out/clock 2027-01-06 "$zone" > /dev/null || fail "the zone '$zone' is refused"
-done
-
-# The rest is about options for x86-64.
-[ "$(uname -m)" = x86_64 ] || exit 0
-
-# README.md's last cc command is for firmware without floating point. This runs that very command,
-# in this script's folder and with each way of turning it off, and expects README.md's face.
-build=$(sed -e :more -e '/\\$/ { N; s/\\\n//; b more' -e '}' README.md | grep '^cc ' | tail -n 1 |
-  sed "s| -mno-sse||; s|dist/clock|$out/clock|; s|dist/c|$out|g")
-awk '/^```/ { is_face = /text/; next } is_face' README.md > $out/face.txt
-for option in -mno-sse -mgeneral-regs-only; do
-  for level in -O0 -O2 -Os; do
-    rm $out/clock
-    sh -c "$build $option $level -Wall -Wextra -Werror"
-    $out/clock 2027-01-06 480 | diff $out/face.txt -
-  done
 done
