@@ -42,18 +42,13 @@ static const char *const problem_texts[] = {
     [lunar_Problem_bad_entry] = "damaged entry",
 };
 
-// Grandmother was born on July 21, 1952, which was day 30 of leap month 5. Her countdown and her
-// row keep one zone, wherever the clock hangs.
-static const lunar_Anniversary grandmother = {.month = 5, .is_leap = 1, .day = 30};
-enum { grandmothers_zone = lunar_china };
-
 static const struct {
   const char *name;
   lunar_Entry entry;
 } family[] = {
     {"Grandmother",
      {.kind = lunar_EntryKind_birthday,
-      .zone = grandmothers_zone,
+      .zone = lunar_china,
       .date = {.form = lunar_DateForm_gregorian, .year = 1952, .month = 7, .day = 21,
                .zone = lunar_china},
       .custom = lunar_LeapCustom_leap_month_if_any}},
@@ -71,6 +66,7 @@ static const struct {
 };
 
 enum {
+  grandmother = 0,  // Her place in the family.
   family_size = sizeof family / sizeof *family,
   entry_count = family_size + sizeof festival_names / sizeof *festival_names,
   rows_shown = 5,
@@ -114,25 +110,43 @@ static void show_countdown(const char *name, lunar_CountdownOrProblem next) {
   putchar('\n');
 }
 
-// Shows the nearest festival, unless that's New Year, which always has its own line.
-static void show_nearest_festival(const lunar_GregorianDate *today, int zone) {
-  lunar_Festival nearest = lunar_Festival_new_year;
-  int64_t days_left = INT64_MAX;
-  for (lunar_Festival festival = 0; festival <= lunar_last_festival; festival++) {
-    lunar_CountdownOrProblem next = lunar_next_festival(festival, today, zone);
-    if (next.kind == lunar_CountdownOrProblem_ok && next.ok.days_left < days_left) {
-      nearest = festival;
-      days_left = next.ok.days_left;
-    }
+// Counts down to the lunar birthday of an entry that has a Gregorian date. It's kept in the entry's
+// zone, as its row is, wherever the clock hangs. lunar_next_anniversary follows the custom
+// leap_month_if_any, so under any other custom, take the countdown from the entry's row instead.
+static lunar_CountdownOrProblem next_birthday(const lunar_Entry *entry,
+                                              const lunar_GregorianDate *today) {
+  const lunar_SavedDate *saved = &entry->date;
+  lunar_GregorianDate birth = {.year = saved->year, .month = saved->month, .day = saved->day};
+  lunar_CalendarDayOrProblem born = lunar_from_gregorian(&birth, saved->zone);
+  if (born.kind != lunar_CalendarDayOrProblem_ok) {
+    return (lunar_CountdownOrProblem){.kind = lunar_CountdownOrProblem_failed,
+                                      .failed = born.failed};
   }
 
-  if (nearest == lunar_Festival_new_year) return;
-  show_countdown(festival_names[nearest], lunar_next_festival(nearest, today, zone));
+  lunar_LunarDate date = born.ok.lunar;
+  lunar_Anniversary birthday = {.month = date.month, .is_leap = date.is_leap, .day = date.day};
+  return lunar_next_anniversary(&birthday, today, entry->zone);
 }
 
-static void show_row(const lunar_Row *row, const lunar_Entry *entry) {
-  bool is_family = row->entry < family_size;
-  printf("%-24s", is_family ? family[row->entry].name : festival_names[entry->festival]);
+// Gives every entry its row, soonest first. The family's days keep their own zones, and the
+// festivals follow the clock's.
+static void list_days(const lunar_GregorianDate *today, int zone, lunar_Row rows[entry_count]) {
+  lunar_Entry entries[entry_count];
+  for (int i = 0; i < family_size; i++) entries[i] = family[i].entry;
+  for (int i = family_size; i < entry_count; i++) {
+    entries[i] =
+        (lunar_Entry){.kind = lunar_EntryKind_festival, .zone = zone, .festival = i - family_size};
+  }
+
+  lunar_list_coming_days((lunar_EntrySlice){entries, entry_count}, today,
+                         (lunar_MutableRowSlice){rows, entry_count});
+}
+
+static bool is_family(const lunar_Row *row) { return row->entry < family_size; }
+static lunar_Festival festival_of(const lunar_Row *row) { return row->entry - family_size; }
+
+static void show_row(const lunar_Row *row) {
+  printf("%-24s", is_family(row) ? family[row->entry].name : festival_names[festival_of(row)]);
   if (row->is_refused) {
     puts(problem_texts[row->problem]);
     return;
@@ -142,27 +156,19 @@ static void show_row(const lunar_Row *row, const lunar_Entry *entry) {
   if (row->observance == lunar_Observance_day_49) printf("  49th day");
   if (row->observance == lunar_Observance_day_100) printf("  100th day");
   if (row->observance == lunar_Observance_anniversary) {
-    printf("  %s", entry->kind == lunar_EntryKind_birthday ? "birthday" : "memorial");
+    bool is_birthday = family[row->entry].entry.kind == lunar_EntryKind_birthday;
+    printf("  %s", is_birthday ? "birthday" : "memorial");
     if (row->number > 0) printf(" %" PRId64, row->number);
   }
 
   putchar('\n');
 }
 
-// The family's days keep their own zones, and the festivals follow the clock's.
-static void show_coming_days(const lunar_GregorianDate *today, int zone) {
-  lunar_Entry entries[entry_count];
-  for (int i = 0; i < family_size; i++) entries[i] = family[i].entry;
-  for (int i = family_size; i < entry_count; i++) {
-    entries[i] =
-        (lunar_Entry){.kind = lunar_EntryKind_festival, .zone = zone, .festival = i - family_size};
-  }
-
-  lunar_Row rows[rows_shown];
-  lunar_Listed listed = lunar_list_coming_days((lunar_EntrySlice){entries, entry_count}, today,
-                                               (lunar_MutableRowSlice){rows, rows_shown});
-  puts("\nComing days");
-  for (int i = 0; i < listed.written; i++) show_row(&rows[i], &entries[rows[i].entry]);
+// Shows the list's first festival, unless that's New Year, which always has its own line.
+static void show_nearest_festival(const lunar_Row rows[entry_count]) {
+  const lunar_Row *row = rows;
+  while (is_family(row)) row++;
+  if (!row->is_refused && festival_of(row) != lunar_Festival_new_year) show_row(row);
 }
 
 static lunar_GregorianDate today_in_china(void) {
@@ -170,6 +176,13 @@ static lunar_GregorianDate today_in_china(void) {
   const struct tm *parts = gmtime(&now);
   return (lunar_GregorianDate){
       .year = parts->tm_year + 1900, .month = parts->tm_mon + 1, .day = parts->tm_mday};
+}
+
+// This only reads the numbers. The library decides whether there's such a date.
+static bool read_date(const char *text, lunar_GregorianDate *date) {
+  char extra;
+  return sscanf(text, "%4" SCNd64 "-%2" SCNd64 "-%2" SCNd64 "%c", &date->year, &date->month,
+                &date->day, &extra) == 3;
 }
 
 // A leading zero is refused, since +0800 means eight hours and not 800 minutes.
@@ -184,10 +197,8 @@ static bool read_zone(const char *text, int *zone) {
 int main(int argc, char **argv) {
   lunar_GregorianDate today = today_in_china();
   int zone = lunar_china;
-  char extra;
-  if (argc > 3 || (argc > 2 && !read_zone(argv[2], &zone)) ||
-      (argc > 1 && sscanf(argv[1], "%4" SCNd64 "-%2" SCNd64 "-%2" SCNd64 "%c", &today.year,
-                          &today.month, &today.day, &extra) != 3)) {
+  if (argc > 3 || (argc > 1 && !read_date(argv[1], &today)) ||
+      (argc > 2 && !read_zone(argv[2], &zone))) {
     fputs("usage: clock [YYYY-MM-DD [MINUTES_EAST_OF_GREENWICH]]\n", stderr);
     return 2;
   }
@@ -198,10 +209,13 @@ int main(int argc, char **argv) {
     return 1;
   }
 
+  lunar_Row rows[entry_count];
+  list_days(&today, zone, rows);
+
   show_day(&day.ok);
-  show_nearest_festival(&today, zone);
+  show_nearest_festival(rows);
   show_countdown("New Year", lunar_next_festival(lunar_Festival_new_year, &today, zone));
-  show_countdown("Grandmother's birthday",
-                 lunar_next_anniversary(&grandmother, &today, grandmothers_zone));
-  show_coming_days(&today, zone);
+  show_countdown("Grandmother's birthday", next_birthday(&family[grandmother].entry, &today));
+  puts("\nComing days");
+  for (int i = 0; i < rows_shown && i < entry_count; i++) show_row(&rows[i]);
 }
