@@ -6,8 +6,8 @@ fail() {
   exit 1
 }
 
-# Builds the library as firmware would have it, in an empty folder that becomes $out. The scripts run
-# at the same time, so each names a folder of its own. Any more arguments are options for cc.
+# Builds the library as firmware would have it, in an empty folder that becomes $out. The scripts
+# run at the same time, so each names a folder of its own. Any more arguments are options for cc.
 build_library() {
   out=$1
   shift

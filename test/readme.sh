@@ -21,7 +21,17 @@ build_library $top/dist/c
 cp -R hosts $top
 cd $top
 
-block "clock output" > face.txt
+for example in clock birthday list; do
+  block "$example commands" > commands.sh
+  block "$example output" > $example.expected
+  sh -e commands.sh > $example.txt
+  diff $example.expected $example.txt
+done
+
+# The page shows these two programs in full.
+for example in birthday list; do
+  block "$example source" | diff hosts/c/$example.c -
+done
 
 # The rest is about options for x86-64.
 [ "$(uname -m)" = x86_64 ] || exit 0
@@ -33,6 +43,6 @@ for option in -mno-sse -mgeneral-regs-only; do
   for level in -O0 -O2 -Os; do
     rm -f dist/clock
     sh -c "$(sed "s/ -mno-sse / $option /" build.sh) $level -Wall -Wextra -Werror"
-    dist/clock 2027-01-06 480 | diff face.txt -
+    dist/clock 2027-01-06 480 | diff clock.expected -
   done
 done
