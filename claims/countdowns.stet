@@ -25,7 +25,6 @@ pub proof fn a_countdown_ends_on_the_birthday(birthday: Anniversary, today: Near
     counts_to_next_kept(on_day_29(birthday), today, zone)
     end = today + countdown.days_left
     same_support(end, zone)
-    lookup(end, zone)
     same_days_kept(birthday, end, zone)
   }
 }
@@ -43,13 +42,10 @@ pub proof fn no_birthday_is_skipped(
   claim next_anniversary(birthday, gregorian_date(today), zone) returns countdown
     and countdown.days_left <= later - today
 
-  lookup(today, zone)
-  lookup(later, zone)
   same_support(today, zone)
   same_support(later, zone)
   same_days_kept(birthday, later, zone)
   skips_no_day_kept(on_day_29(birthday), today, later, zone)
-  counts_to_birthday(birthday, gregorian_date(today), zone)
 }
 
 pub proof fn a_birthday_comes_once_in_every_year(birthday: Anniversary, year: Int, zone: Zone) {
@@ -65,7 +61,6 @@ pub proof fn a_birthday_comes_once_in_every_year(birthday: Anniversary, year: In
   kept = occasion.day_of(Sky { zone }, year)
   occasion.has_a_date_of_its_year(Sky { zone }, year)
   prove every day: NearDay { is_kept_in(birthday, year, day, zone) == (day == kept) } by {
-    lookup(day, zone)
     same_support(day, zone)
     same_days_kept(birthday, day, zone)
     is_kept_in_year(on_day_29(birthday), year, day, zone)

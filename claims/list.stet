@@ -328,12 +328,6 @@ pub proof fn an_anniversary_is_marked_exactly_if_it_may_be_wrong(
   if entry.next(gregorian_date(today)) returns coming and coming.observance is :anniversary {
     row_is_a_countdown(entry, first, today)
     counts_to_next_kept(keeping, today, entry.zone)
-    if occasion_for(keeping)
-        .count_down(Sky { zone: entry.zone }, gregorian_date(today)) returns next {
-      prove next.days_left == coming.countdown.days_left
-      prove next.is_uncertain
-        == may_be_another_day(keeping, today, coming.countdown.days_left, entry.zone)
-    }
   }
 }
 
@@ -369,7 +363,6 @@ pub proof fn an_anniversary_agrees_with_its_countdown(
 
   has_origin(entry, first)
   row_is_a_countdown(entry, first, today)
-  counts_to_birthday(anniversary, gregorian_date(today), entry.zone)
 }
 
 // ---- The day after ----
@@ -415,7 +408,6 @@ pub proof fn the_day_after_never_loses_an_anniversary(entry: Entry, today: NearD
     if origin_of(entry) is some(origin) {
       counts_to_anniversary(chosen, origin.day, today)
     } else {
-      occasion.counts_to_next_year(sky, today, occasion.next_year(sky, today))
       counts_without_a_year(chosen, gregorian_date(today))
     }
   }

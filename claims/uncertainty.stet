@@ -181,6 +181,5 @@ pub proof fn a_birthday_is_marked_exactly_if_it_may_be_wrong(
       and countdown.is_uncertain == may_be_another_day(keeping, today, countdown.days_left, zone)
   }
 
-  counts_to_birthday(birthday, gregorian_date(today), zone)
   if is_possible(birthday) { counts_to_next_kept(keeping, today, zone) }
 }

@@ -94,7 +94,6 @@ proof fn Outcome.same_plain_anniversary(
   if day == plain {
     @day_is_in_one_month(day, lunation)
     @numbered_in_order(lunation)
-    months.month_is_in_its_year(sky, lunation, year + 1)
     if month == 12 and date.day == 30 { @same_eve(sky, year, day) }
   }
 }

@@ -20,9 +20,6 @@ pub spec fn Date.on_day_29(self) -> Occasion { :on_date(Date { ..self, if_missin
 
 pub proof fn Date.moves_a_day_at_most(self, sky: Sky, year: Year) {
   claim 0 <= Occasion.on_date(self).day_of(sky, year) - @on_day_29().day_of(sky, year) <= 1
-
-  prove Occasion.on_date(self).day_of(sky, year) == Occasion.on_date(self).day_in(sky, year)
-  prove @on_day_29().day_of(sky, year) == @on_day_29().day_in(sky, year)
 }
 
 // True if a day is within 120 of when a year usually has the occasion. No day is near two years'.
@@ -136,7 +133,6 @@ pub proof fn Occasion.counts_to_next_year(self, sky: Sky, today: NearDay, year: 
       and countdown.date == dates.gregorian_date(@day_of(sky, year))
   }
 
-  prove dates.day_of_gregorian(sky, dates.gregorian_date(today)) == today
   @next_year_is_due(sky, today)
 }
 

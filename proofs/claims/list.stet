@@ -199,18 +199,6 @@ proof fn row_is_a_countdown(entry: Entry, first: NearDay, today: NearDay) {
   finds_day(sky, today)
   if today > first + 99 and dates.is_supported(sky, today) {
     same_doubt_of_start(entry, first, today)
-    if entry.checked() returns checked
-        and checked.subject is :with_year(event)
-        and entry.next(gregorian_date(today)) returns coming {
-      prove event.next_anniversary(sky, today) returns same and same == coming
-      prove occasion.count_down(sky, gregorian_date(today)) returns next
-        and next.days_left == coming.countdown.days_left
-      if occasion.count_down(sky, gregorian_date(today)) returns next {
-        prove coming.countdown.is_uncertain
-          == (next.is_uncertain or event.origin.puts_anniversary_in_doubt(today))
-        prove event.origin.puts_anniversary_in_doubt(today) == start_matters(entry, first, today)
-      }
-    }
   }
 }
 

@@ -140,7 +140,6 @@ proof fn counts_to_next_kept(keeping: Keeping, today: NearDay, zone: Zone) {
 
   if occasion.count_down(Sky { zone }, gregorian_date(today)) returns countdown {
     sky = Sky { zone }
-    finds_day(sky, today)
     occasion.counts_to_next_year(sky, today, occasion.next_year(sky, today))
     occasion.has_a_date_of_its_year(sky, occasion.next_year(sky, today))
     same_support(today + countdown.days_left, zone)
