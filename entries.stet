@@ -147,7 +147,7 @@ pub fn FamilyEvent.next(self, sky: Sky, from: GregorianDate) -> Coming fails Pro
 
 // By the 100th day, the date has passed in its own year, whatever the zone and the custom. So after
 // that, the next one is in a later year, and its number is at least 1.
-pub fn FamilyEvent.next_anniversary(self, sky: Sky, today: NearDay) -> Coming fails Problem {
+fn FamilyEvent.next_anniversary(self, sky: Sky, today: NearDay) -> Coming fails Problem {
   proved require dates.is_supported(sky, today)
 
   CheckedDate { year, month, is_leap, day } = @origin.lunar_date()

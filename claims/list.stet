@@ -327,7 +327,10 @@ pub proof fn an_anniversary_is_marked_exactly_if_it_may_be_wrong(
   has_origin(entry, first)
   if entry.next(gregorian_date(today)) returns coming and coming.observance is :anniversary {
     row_is_a_countdown(entry, first, today)
-    counts_to_next_kept(keeping, today, entry.zone)
+    sky = Sky { zone: entry.zone }
+    occasion = occasion_for(keeping)
+    occasion.counts_to_next_year(sky, today, occasion.next_year(sky, today))
+    kept_mark(keeping, today, entry.zone, occasion.count_down(sky, gregorian_date(today)))
   }
 }
 

@@ -95,6 +95,23 @@ proof fn counts_to_counted_day(entry: Entry, first: NearDay, today: NearDay) {
   has_row_of_its_event(entry, gregorian_date(today))
 }
 
+proof fn has_number_of_year_due(entry: Entry, first: NearDay, today: NearDay) {
+  require begins_on(entry, first) and today > first + 99
+  require dates.is_supported(Sky { zone: entry.zone }, today)
+
+  spec sky = Sky { zone: entry.zone }
+  spec occasion = occasion_kept(entry, first)
+  claim if entry.next(gregorian_date(today)) returns coming {
+    coming.number == occasion.next_year(sky, today) - first_date(entry, first).year
+  }
+
+  has_origin(entry, first)
+  has_row_of_its_event(entry, gregorian_date(today))
+  finds_day(sky, today)
+  occasion.next_year_is_due(sky, today)
+  prove occasion == occasion_for(keeping_of(entry, first_date(entry, first)))
+}
+
 proof fn counts_to_anniversary(entry: Entry, first: NearDay, today: NearDay) {
   require begins_on(entry, first) and today > first + 99
   require dates.is_supported(Sky { zone: entry.zone }, today)
@@ -118,6 +135,7 @@ proof fn counts_to_anniversary(entry: Entry, first: NearDay, today: NearDay) {
   finds_day(sky, today)
   occasion.next_year_is_next(sky, today, year)
   occasion.next_year_is_due(sky, today)
+  has_number_of_year_due(entry, first, today)
 }
 
 proof fn anniversaries_follow_day_100(
@@ -189,6 +207,10 @@ proof fn row_is_a_countdown(entry: Entry, first: NearDay, today: NearDay) {
   spec sky = Sky { zone: entry.zone }
   spec occasion = occasion_for(keeping)
   claim if entry.next(gregorian_date(today)) returns coming and coming.observance is :anniversary {
+    dates.is_supported(sky, today) and occasion.next_year(sky, today) < 2200
+  }
+
+  claim if entry.next(gregorian_date(today)) returns coming and coming.observance is :anniversary {
     occasion.count_down(sky, gregorian_date(today)) returns next
       and coming.countdown.days_left == next.days_left
       and coming.countdown.is_uncertain == (next.is_uncertain or start_matters(entry, first, today))
@@ -199,7 +221,17 @@ proof fn row_is_a_countdown(entry: Entry, first: NearDay, today: NearDay) {
   finds_day(sky, today)
   if today > first + 99 and dates.is_supported(sky, today) {
     same_doubt_of_start(entry, first, today)
+    counts_to_anniversary(entry, first, today)
   }
+}
+
+// This is one part of `counts_to_next_kept`, whose others would slow down the proof that uses it.
+proof fn kept_mark(keeping: Keeping, today: NearDay, zone: Zone, next: Countdown) {
+  require is_possible(keeping.anniversary)
+  require occasion_for(keeping).count_down(Sky { zone }, gregorian_date(today)) == next
+  claim next.is_uncertain == may_be_another_day(keeping, today, next.days_left, zone)
+
+  counts_to_next_kept(keeping, today, zone)
 }
 
 proof fn counts_without_a_year(entry: Entry, today: GregorianDate) {
