@@ -330,7 +330,9 @@ pub proof fn an_anniversary_is_marked_exactly_if_it_may_be_wrong(
     sky = Sky { zone: entry.zone }
     occasion = occasion_for(keeping)
     occasion.counts_to_next_year(sky, today, occasion.next_year(sky, today))
-    kept_mark(keeping, today, entry.zone, occasion.count_down(sky, gregorian_date(today)))
+    if occasion.count_down(sky, gregorian_date(today)) returns next {
+      kept_mark(keeping, today, entry.zone, next)
+    }
   }
 }
 
